@@ -1,0 +1,23 @@
+// What a closure's sheet says about one end of a sheath.
+
+import ./rolls { Roll, Slot, Tube }
+
+// A line of a sheet, counted from 1. A sheet goes by its path within the project folder.
+pub data Place { sheet: Text, line: Size }
+
+Place is Shown {
+  fn text(self) -> LogLine { "{@sheet}:{@line}" }
+}
+
+// A spare fiber has an empty name.
+pub data Fiber { name: Text, line: Size }
+
+// The roll counts from the end that records it to the far end.
+pub data RecordedRoll { roll: Roll, line: Size }
+
+pub data End {
+  sheath: Text,
+  place: Place,  // where the sheet first mentions the sheath
+  fibers: Map<Slot, Fiber> = Map(),
+  rolls: Map<Tube, RecordedRoll> = Map(),
+}

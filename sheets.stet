@@ -1,0 +1,110 @@
+// Reads a closure's splice sheet, which is a CSV file with a row for each fiber.
+
+import csv
+import unicode
+import ./colors { Position }
+import ./ends { End, Fiber, Place, RecordedRoll }
+import ./problems { Fault, Problem }
+import ./rolls { Roll, Shift, Slot, Tube }
+
+pub data BadSheet { problems: List<Problem> }
+
+// Returns an end for each sheath on the sheet, or fails with every row that's wrong.
+pub fn parse(sheet: Str, text: Str) -> List<End> fails BadSheet {
+  var reader = csv.reader(text, csv.guess_separator(text))
+  var ends = Map<Text, End>(), problems = List<Problem>()
+
+  // Nothing can be read past a bad header or a misplaced quote.
+  {
+    columns = read_header(edit reader)
+    while reader.next() {
+      if is_blank(reader.row) { continue }
+      add_row(edit ends, sheet, columns.parse_row(reader.row, reader.line)) catch fault {
+        problems.push(Problem { sheet, line: reader.line, fault })
+      }
+    }
+  } catch e {
+    problems.push(match e {
+      Fault(fault) => Problem { sheet, line: reader.line, fault }
+      csv.ParseError(error) => Problem { sheet, line: error.line, fault: :not_csv(error.kind) }
+    })
+  }
+
+  if not problems.is_empty() { fail BadSheet { problems } }
+  ends.values()
+}
+
+// Spreadsheets write an empty row as a line of separators.
+fn is_blank(cells: [Text]) -> Bool { cells.all(cell => unicode.trim(cell).is_empty()) }
+
+// The index of each column that matters, and how many there are in all.
+data Columns { sheath: Size, tube: Size, color: Size, name: Size, roll: Size?, count: Size }
+
+fn read_header(edit reader: csv.Reader) -> Columns {
+  var headings = List<Text>()
+  while is_blank(headings) and reader.next() {
+    headings = reader.row.map(cell => unicode.trim(cell).lower_ascii())
+  }
+
+  Columns {
+    sheath: required_column(headings, "sheath"),
+    tube: required_column(headings, "tube"),
+    color: required_column(headings, "color"),
+    name: required_column(headings, "name"),
+    roll: find_column(headings, "roll"),
+    count: headings.size,
+  }
+}
+
+fn find_column(headings: [Text], name: Str) -> Size? {
+  if headings.count(heading => heading == name) > 1 { fail Fault.repeated_column(name) }
+  headings.find_where(heading => heading == name)
+}
+
+fn required_column(headings: [Text], name: Str) -> Size {
+  find_column(headings, name) else fail Fault.missing_column(name)
+}
+
+data Row { sheath: Str, slot: Slot, name: Str, roll: Roll?, line: Size }
+
+fn Columns.parse_row(self, cells: [Text], line: Size) -> Row {
+  // A separator inside an unquoted name would put the rest of the row under the wrong headings.
+  if cells.size != @count { fail Fault.not_csv(:wrong_cell_count) }
+
+  sheath = unicode.trim(cells[@sheath])
+  if sheath.is_empty() { fail Fault.no_sheath }
+  tube = parse_tube(unicode.trim(cells[@tube]))
+  position = parse_color(unicode.trim(cells[@color]))
+  roll = if @roll is some(column) { parse_roll(unicode.trim(cells[column])) } else { none }
+  Row { sheath, slot: Slot { tube, position }, name: unicode.trim(cells[@name]), roll, line }
+}
+
+fn parse_tube(cell: Str) -> Tube {
+  if colors.position_of(cell.lower_ascii()) is some(position) { return position }
+  number = cell.to_int() else fail Fault.bad_tube(cell)
+  Tube.of(number) else fail Fault.bad_tube(cell)
+}
+
+fn parse_color(cell: Str) -> Position {
+  colors.position_of(cell.lower_ascii()) else fail Fault.bad_color(cell)
+}
+
+fn parse_roll(cell: Str) -> Roll? {
+  if cell.is_empty() { return none }
+  number = cell.to_int() else fail Fault.bad_roll(cell)
+  Roll { shift: Shift.of(number) else fail Fault.bad_roll(cell) }
+}
+
+fn add_row(edit ends: Map<Text, End>, sheet: Str, row: Row) {
+  edit end = ends.get_or_insert_by(unicode.name_key(row.sheath), () => {
+    End { sheath: row.sheath, place: Place { sheet, line: row.line } }
+  })
+
+  // If one row replaced another, the fiber on the first would never be checked.
+  if end.fibers.get(row.slot) is some(earlier) { fail Fault.repeated_fiber(earlier.line) }
+  end.fibers[row.slot] = Fiber { name: row.name, line: row.line }
+
+  roll = row.roll else return
+  recorded = end.rolls.get_or_insert(row.slot.tube, RecordedRoll { roll, line: row.line })
+  if not recorded.roll.is_equivalent(roll) { fail Fault.different_roll(recorded.line) }
+}

@@ -1,0 +1,87 @@
+const header = "sheath,tube,color,name,roll\n"
+
+// Returns what the user is told about a sheet, which is nothing if it's good.
+fn complaints(text: Str) -> List<Text> {
+  _ = parse("a.csv", text) catch e { return e.problems.map(problem => "{problem}") }
+  []
+}
+
+test "rows are gathered by sheath, with their lines" {
+  ends = parse("a.csv", header + "S1,blue,green,Bank,\nS2,14,aqua,,-2\n\ns1,orange,blue,Mill,\n")
+  expect ends == [
+    End {
+      sheath: "S1",
+      place: Place { sheet: "a.csv", line: 2 },
+      fibers: Map.of_pairs([
+        (Slot { tube: 1, position: 3 }, Fiber { name: "Bank", line: 2 }),
+        (Slot { tube: 2, position: 1 }, Fiber { name: "Mill", line: 5 }),
+      ]),
+    },
+    End {
+      sheath: "S2",
+      place: Place { sheet: "a.csv", line: 3 },
+      fibers: Map.of_pairs([(Slot { tube: 14, position: 12 }, Fiber { name: "", line: 3 })]),
+      rolls: Map.of_pairs([(14, RecordedRoll { roll: Roll { shift: -2 }, line: 3 })]),
+    },
+  ]
+}
+
+test "a sheet is read however a spreadsheet saved it" {
+  text = each(
+    "\u{feff}sheath,tube,color,name\r\nS1,blue,green,\"Smith, J\"\r\n,,,\r\n",
+    "sheath;tube;color;name\nS1;1;green;Smith, J",
+    "sheath\ttube\tcolor\tname\nS1\tblue\tgreen\tSmith, J\n  \n",
+    "Name , COLOR,Notes,Notes,Tube,Sheath\n\"Smith, J\",Green\u{a0},\"two\nlines\",, BLUE, S1 \n",
+  )
+
+  expect parse("a.csv", text) == parse("a.csv", header + `S1,blue,green,"Smith, J",`)
+}
+
+test "lines are counted past blank rows and line breaks in cells" {
+  text = ",,,,\nsheath,tube,color,name,notes\nS1,blue,blue,A,\"two\nlines\"\nS1,blue,teal,B,\n"
+  expect complaints(text) == [`"a.csv":5: the color teal isn't a standard color`]
+}
+
+test "a roll may be repeated on the rows of its tube" {
+  ends = parse("a.csv", header + "S1,1,blue,A,\nS1,1,red,B,+3\nS1,1,rose,C,3\nS1,1,aqua,D,-9\n")
+  expect ends[0].rolls == Map.of_pairs([(1, RecordedRoll { roll: Roll { shift: 3 }, line: 3 })])
+}
+
+test "a header needs each of its columns once" {
+  expect complaints("") == [`"a.csv":1: there's no sheath column`]
+  expect complaints("\nsheath,tube,color\n") == [`"a.csv":2: there's no name column`]
+  expect complaints("sheath,tube,color,name,roll,Roll\n")
+    == [`"a.csv":1: there's more than one roll column`]
+  expect parse("a.csv", header).is_empty()
+}
+
+test "every bad row is reported" {
+  rows = """
+    S1,blue,blue,A,2
+    ,blue,red,B,
+    S1,0,red,B,
+    S1,99999999999999999999,red,B,
+    S1,blue,7,B,
+    S1,blue,red,B,12
+    S1,blue,red,B,yes
+    s1,1,BLUE,C,
+    S1,blue,red,B,3
+    S1,blue,rose,Smith, J,
+    S1,blue,rose
+    S1,blue,aqua,"B,
+    """
+
+  expect complaints(header + rows) == [
+    `"a.csv":3: the sheath is blank`,
+    `"a.csv":4: the tube 0 isn't a standard color or a number from 1 up`,
+    `"a.csv":5: the tube 99999999999999999999 isn't a standard color or a number from 1 up`,
+    `"a.csv":6: the color 7 isn't a standard color`,
+    `"a.csv":7: the roll 12 isn't a whole number from -11 to 11`,
+    `"a.csv":8: the roll yes isn't a whole number from -11 to 11`,
+    `"a.csv":9: this sheath, tube and color are already on line 2`,
+    `"a.csv":10: this tube has a different roll on line 2`,
+    `"a.csv":11: a row has a different number of cells than the header`,
+    `"a.csv":12: a row has a different number of cells than the header`,
+    `"a.csv":13: a quote isn't closed`,
+  ]
+}
