@@ -1,14 +1,82 @@
-// Checks that the splice sheets at the two ends of every sheath agree.
+// Checks that the splice sheets at the two ends of every sheath name the same fibers in the same
+// positions, unless a roll is recorded.
+//
+//     report = asbuilt.check_folder(grants.readable("route-7"))
+//     for mismatch in report.mismatches { Console.print("{mismatch}") }
 
 pub module
 
 must be proved
 
+import grants
+import io
 import ./colors
+import ./ends { End }
+import ./mismatches
+import ./problems
+import ./reports
 import ./rolls
+import ./sheets
+
+pub type Report = reports.Report
+pub type OneEnded = reports.OneEnded
+pub type Ambiguous = reports.Ambiguous
+pub type Mismatch = mismatches.Mismatch
+pub type Difference = mismatches.Difference
+pub type Listing = mismatches.Listing
+pub type Place = ends.Place
+
+pub type CheckError = problems.CheckError
+pub type Problem = problems.Problem
+pub type Fault = problems.Fault
 
 pub type Color = colors.Color
 pub type Position = colors.Position
 pub type Tube = rolls.Tube
 pub type Slot = rolls.Slot
 pub type Roll = rolls.Roll
+
+// Checks the .csv sheets in the folder and its subfolders, apart from hidden ones.
+//
+// If any sheet is bad, this fails with the problems of all of them. A report on the rest would
+// leave sheaths unchecked, and would list others as having one end when both are on file.
+pub fn check_folder(folder: grants.Readable) -> Report fails CheckError uses files.read {
+  claim never uses files except [files.read]
+
+  entries = folder.walk(path => not is_hidden(path)) catch e { fail :unreadable_folder(e) }
+  var paths = List<Text>(), all_ends = List<End>(), all_problems = List<Problem>()
+  for entry in entries {
+    if not needs_checking(entry) { continue }
+    paths.push(entry.name)
+    all_ends.append(read_sheet(folder, entry) catch e {
+      all_problems.append(e.problems)
+      continue
+    })
+  }
+
+  if not all_problems.is_empty() { fail :bad_sheets(all_problems) }
+
+  // Otherwise the wrong folder would get a clean report.
+  if paths.is_empty() { fail :no_sheets }
+  Report { ..reports.report_on(all_ends), sheets: paths }
+}
+
+// A link counts whatever its name, since it may lead to a folder of sheets.
+fn needs_checking(entry: io.Entry) -> Bool {
+  if is_hidden(entry.name) or entry.stat.kind is :folder { return false }
+  entry.stat.kind is :link or entry.name.lower_ascii().ends_with(".csv")
+}
+
+fn is_hidden(path: Str) -> Bool { path.starts_with(".") or path.contains("/.") }
+
+fn read_sheet(folder: grants.Readable, entry: io.Entry) -> List<End> fails sheets.BadSheet {
+  // A link to another sheet would have that sheet's ends agree with themselves.
+  if entry.stat.kind is :link { fail bad_file(entry.name, :link) }
+  bytes = folder.read(entry.name) catch e { fail bad_file(entry.name, :unreadable(e)) }
+  text = bytes.utf8() else fail bad_file(entry.name, :not_utf8)
+  sheets.parse(entry.name, text)
+}
+
+fn bad_file(sheet: Str, take fault: Fault) -> sheets.BadSheet {
+  sheets.BadSheet { problems: [Problem { sheet, line: none, fault }] }
+}

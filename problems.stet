@@ -1,8 +1,24 @@
-// What can be wrong with a sheet, so that it can't be compared with others.
+// What can keep a project folder from being checked.
 
 import csv
+import io
+
+pub type CheckError = unreadable_folder(io.Error) | no_sheets | bad_sheets(List<Problem>)
+
+CheckError is Shown {
+  fn text(self) -> LogLine {
+    match self {
+      :unreadable_folder(error) => "the project folder can't be listed: {error}"
+      :no_sheets => "the project folder has no .csv sheets"
+      :bad_sheets(problems) => "some sheets can't be checked: {problems}"
+    }
+  }
+}
 
 pub type Fault =
+  | link
+  | unreadable(io.Error)
+  | not_utf8
   | not_csv(csv.ErrorKind)
   | missing_column(Text)
   | repeated_column(Text)
@@ -16,6 +32,9 @@ pub type Fault =
 Fault is Shown {
   fn text(self) -> LogLine {
     match self {
+      :link => "it's a link, and links aren't followed"
+      :unreadable(error) => "{error}"
+      :not_utf8 => "it isn't UTF-8 text, so save it as CSV UTF-8"
       :not_csv(kind) => "{kind.message()}"
       :missing_column(name) => "there's no {name} column"
       :repeated_column(name) => "there's more than one {name} column"
@@ -34,6 +53,7 @@ pub data Problem { sheet: Text, line: Size?, fault: Fault }
 
 Problem is Shown {
   fn text(self) -> LogLine {
+    if @fault is :unreadable(error) { return "{error}" }  // It names the sheet itself.
     if @line is some(line) { "{@sheet}:{line}: {@fault}" } else { "{@sheet}: {@fault}" }
   }
 }

@@ -4,9 +4,10 @@ import unicode
 import ./ends { End, Place }
 import ./mismatches { Mismatch }
 
-// Each list is in order of the sheaths' names.
+// The findings are in order of the sheaths' names.
 pub data Report {
-  paired: Size = 0,  // how many sheaths had their two ends compared
+  sheets: List<Text> = [],  // the path of each sheet that was read
+  paired: Size = 0,         // how many sheaths had their two ends compared
   mismatches: List<Mismatch> = [],
   one_ended: List<OneEnded> = [],
   ambiguous: List<Ambiguous> = [],

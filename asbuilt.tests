@@ -1,0 +1,94 @@
+import file_details
+import system { FakeDisk }
+
+with Fs, Disk, FileInfo, FileControl = FakeDisk.new()
+
+const header = "sheath,tube,color,name,roll\n"
+
+fn save(path: Str, contents: [u8]) { Fs.write_file("route/{path}", contents) }
+
+fn check() -> Report { check_folder(grants.readable("route")) }
+
+fn complaints() -> List<Text> {
+  _ = check() catch e {
+    return if e is :bad_sheets(found) { found.map(problem => "{problem}") } else { ["{e}"] }
+  }
+
+  []
+}
+
+test "sheets are paired across subfolders, and the folder is left as it was" {
+  save("hub.csv", header + "S1,blue,blue,Bank,1\nS1,blue,red,Mill,\nS2,blue,blue,Farm,\n")
+  save("north/mh-1.CSV", header + "S1,blue,black,Mall,\nS1,blue,orange,Bank,\n")
+  before = copy Fs.files
+  changes = Fs.changes_tried
+
+  expect check() == Report {
+    sheets: ["hub.csv", "north/mh-1.CSV"],
+    paired: 1,
+    mismatches: [
+      Mismatch {
+        sheath: "S1",
+        tube: 1,
+        first: Place { sheet: "hub.csv", line: 3 },
+        second: Place { sheet: "north/mh-1.CSV", line: 2 },
+        difference: :fibers(
+          Listing { color: :red, name: "Mill" },
+          Listing { color: :black, name: "Mall" },
+        ),
+      },
+    ],
+    one_ended: [OneEnded { sheath: "S2", place: Place { sheet: "hub.csv", line: 4 } }],
+  }
+
+  expect Fs.files == before and Fs.changes_tried == changes
+}
+
+test "hidden files and other kinds of file are passed over" {
+  for path in ["a.csv", "old.csv/b.csv"] { save(path, header + "S1,blue,blue,Bank,\n") }
+  for path in ["._a.csv", ".git/c.csv", "north/.d.csv", "map.pdf", "a.csv.bak"] {
+    save(path, [0xff])
+  }
+
+  expect check() == Report { sheets: ["a.csv", "old.csv/b.csv"], paired: 1 }
+}
+
+test "a folder with no sheets isn't called clean" {
+  expect check() fails :unreadable_folder(_)
+  save("a.xlsx", "")
+  expect check() fails :no_sheets
+}
+
+test "the problems of all bad sheets are reported together" {
+  save("a.csv", header + "S1,blue,teal,Bank,\n")
+  save("b.csv", header + "S1,blue,blue,Bank,\n")
+  save("c.csv", [0xe9])
+  save("d.csv", header)
+  file_details.chmod("route/d.csv", 0)
+
+  expect complaints() == [
+    `"a.csv":2: the color teal isn't a standard color`,
+    `"c.csv": it isn't UTF-8 text, so save it as CSV UTF-8`,
+    `"d.csv": access is denied`,
+  ]
+}
+
+test "a link can't stand in for the far end, or hide a folder of sheets" {
+  save("a.csv", header + "S1,blue,blue,Bank,\n")
+  file_details.make_symlink("a.csv", "route/b.csv")
+  file_details.make_symlink("../south", "route/south")
+  expect complaints() == [
+    `"b.csv": it's a link, and links aren't followed`,
+    `"south": it's a link, and links aren't followed`,
+  ]
+}
+
+test "a failing disk never gives a report on part of the folder" {
+  save("a.csv", header + "S1,blue,blue,Bank,\n")
+  save("north/b.csv", header + "S1,blue,blue,Mill,\n")
+  whole = check()
+  simulate(() => {
+    report = check() catch _ { return }
+    expect report == whole
+  })
+}
