@@ -1,0 +1,5 @@
+sheath,tube,color,name,roll,notes
+F-100,blue,blue,First Bank,,
+F-100,blue,orange,Grain Mill,,
+F-100,blue,green,High School,,
+F-100,blue,brown,,,spare

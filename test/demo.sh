@@ -1,0 +1,52 @@
+#!/bin/sh
+# Runs the built demo on its sample folder, and on a long route of 864-fiber cable.
+set -e
+
+work=$(mktemp -d)
+trap 'rm -rf "$work"' EXIT
+stet build demo/main.stet -o "$work/demo" >/dev/null
+
+# Takes a folder and an exit code, and reads the expected output from standard input.
+expect_check() {
+  code=0
+  "$work/demo" "$1" >"$work/output" 2>&1 || code=$?
+  diff - "$work/output"
+  test "$code" = "$2"
+}
+
+expect_check demo/route 1 <<'END'
+sheath F-200, tube blue: "manhole-7.csv":8 has "High School" on green, but "pole-31.csv":4 has "Fire Station" on slate
+sheath D-310 has only one end on file, at "pole-31.csv":5
+Compared 2 sheaths on 3 sheets.
+END
+
+# The closures form a ring, and every tube of every sheath is rolled by 5.
+mkdir "$work/ring"
+awk -v folder="$work/ring" -v closures=500 'BEGIN {
+  split("blue orange green brown slate white red black yellow violet rose aqua", colors, " ")
+  for (closure = 0; closure < closures; closure++) {
+    sheet = folder "/" closure ".csv"
+    print "sheath,tube,color,name,roll" > sheet
+    for (fiber = 0; fiber < 864; fiber++) {
+      tube = int(fiber / 12) + 1
+      print "S" closure "," tube "," colors[fiber % 12 + 1] ",C" fiber ",5" > sheet
+      print "S" (closure + 1) % closures "," tube "," colors[(fiber + 5) % 12 + 1] ",C" fiber "," > sheet
+    }
+    close(sheet)
+  }
+}'
+
+expect_check "$work/ring" 0 <<END
+Compared 500 sheaths on 500 sheets.
+END
+
+echo "S7,73,blue,Extra," >>"$work/ring/7.csv"
+expect_check "$work/ring" 1 <<END
+sheath S7, tube 73: "6.csv":3 doesn't list blue, but "7.csv":1730 has Extra on blue
+Compared 500 sheaths on 500 sheets.
+END
+
+echo "S7,73,teal,Extra," >>"$work/ring/7.csv"
+expect_check "$work/ring" 2 <<'END'
+"7.csv":1731: the color teal isn't a standard color
+END
