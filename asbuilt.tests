@@ -57,6 +57,7 @@ test "a folder with no sheets isn't called clean" {
   expect check() fails :unreadable_folder(_)
   save("a.xlsx", "")
   expect check() fails :no_sheets
+  expect complaints() == ["the project folder has no .csv sheets"]
 }
 
 test "the problems of all bad sheets are reported together" {
