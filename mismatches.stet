@@ -5,6 +5,8 @@ import ./colors { Color }
 import ./ends { End, Fiber, Place }
 import ./rolls { Roll, Slot, Tube }
 
+part mismatch_rules
+
 // One disagreement between the two ends of a sheath. If an end has no row for the fiber, its place
 // is where its sheet first mentions the sheath.
 pub data Mismatch { sheath: Text, tube: Tube, first: Place, second: Place, difference: Difference }
@@ -20,24 +22,83 @@ pub data Listing { color: Color, name: Text? }
 
 // Returns the mismatches in order of tube, and then of position at the first end.
 pub fn compare(first: End, second: End) -> List<Mismatch> {
+  // Each disagreement is reported once, and nothing else is.
+  claim every slot: Slot {
+    fiber_reports(result, slot) == if fiber_differs(first, second, slot) { 1 } else { 0 }
+  }
+
+  claim every tube: Tube {
+    roll_reports(result, tube) == if rolls_conflict(first, second, tube) { 1 } else { 0 }
+  }
+
+  claim every mismatch in result { cites_its_rows(mismatch, first, second) }
+
+  tubes = tubes_of(first, second)
   var found = List<Mismatch>()
-  for tube in tubes_of(first, second) { found.append(compare_tube(first, second, tube)) }
+  for at, tube in tubes {
+    invariant every slot: Slot {
+      fiber_reports(found, slot)
+        == if tubes[..at].has(slot.tube) and fiber_differs(first, second, slot) { 1 } else { 0 }
+    }
+
+    invariant every other: Tube {
+      roll_reports(found, other)
+        == if tubes[..at].has(other) and rolls_conflict(first, second, other) { 1 } else { 0 }
+    }
+
+    invariant every mismatch in found { cites_its_rows(mismatch, first, second) }
+
+    found.append(compare_tube(first, second, tube))
+  }
+
   found
 }
 
 fn tubes_of(first: End, second: End) -> List<Tube> {
-  var tubes = Set<Tube>()
-  for slot, _ in first.fibers { tubes.add(slot.tube) }
-  for slot, _ in second.fibers { tubes.add(slot.tube) }
+  claim every slot, _ in first.fibers { result.has(slot.tube) }
+  claim every slot, _ in second.fibers { result.has(slot.tube) }
+  claim every tube, _ in first.rolls { result.has(tube) }
+  claim every i in 0..result.size { not result[..i].has(result[i]) }
+
+  var tubes = Set.of(first.rolls.keys())
+  tubes.extend(first.fibers.map((slot, _) => slot.tube))
+  tubes.extend(second.fibers.map((slot, _) => slot.tube))
   tubes.keys().sorted()
 }
 
 fn compare_tube(first: End, second: End, tube: Tube) -> List<Mismatch> {
+  claim every slot: Slot {
+    fiber_reports(result, slot)
+      == if slot.tube == tube and fiber_differs(first, second, slot) { 1 } else { 0 }
+  }
+
+  claim every other: Tube {
+    roll_reports(result, other)
+      == if other == tube and rolls_conflict(first, second, tube) { 1 } else { 0 }
+  }
+
+  claim every mismatch in result { cites_its_rows(mismatch, first, second) }
+
   if compare_rolls(first, second, tube) is some(mismatch) { return [mismatch] }
 
   roll = roll_between(first, second, tube)
   var found = List<Mismatch>()
   for position in 1..13 {
+    invariant every slot: Slot {
+      fiber_reports(found, slot)
+        == if slot.tube == tube
+            and slot.position < position
+            and fiber_differs(first, second, slot) {
+              1
+            } else {
+              0
+            }
+    }
+
+    invariant every mismatch in found {
+      mismatch.difference is :fibers(_, _) and cites_its_rows(mismatch, first, second)
+    }
+
     near = Slot { tube, position }
     if compare_fibers(first, near, second, roll.apply(near)) is some(mismatch) {
       found.push(mismatch)
