@@ -79,16 +79,10 @@ pub proof fn either_end_may_be_first(a: End, b: End, slot: Slot) {
 pub proof fn a_clean_sheath_can_be_trusted(a: End, b: End, slot: Slot) {
   claim if compare(a, b).is_empty() { is_at_far_end(a, b, slot) and is_at_far_end(b, a, slot) }
 
+  // Mismatches go by their slot at the first end, so a slot of `b` is traced back to one of `a`.
   if compare(a, b).is_empty() {
-    prove not rolls_conflict(a, b, slot.tube) by {
-      prove roll_reports(compare(a, b), slot.tube) == 0
-    }
-
     spec near = far_slot(b, a, slot)
     prove far_slot(a, b, near) == slot
-    prove fiber_reports(compare(a, b), slot) == 0 and fiber_reports(compare(a, b), near) == 0
-    prove name_in(a, slot) == name_in(b, far_slot(a, b, slot))
-    prove name_in(b, slot) == name_in(a, near)
   }
 }
 

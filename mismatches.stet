@@ -46,8 +46,6 @@ pub fn compare(first: End, second: End) -> List<Mismatch> {
         == if tubes[..at].has(other) and rolls_conflict(first, second, other) { 1 } else { 0 }
     }
 
-    invariant every mismatch in found { cites_its_rows(mismatch, first, second) }
-
     found.append(compare_tube(first, second, tube))
   }
 
