@@ -5,6 +5,7 @@
 - **Does a roll shift the whole tube?** We take it that it does, and that it wraps from 12 to 1. Moving one fiber to a spare, or swapping two, can't be recorded as a roll, and is reported as a mismatch.
 - **Which end records a roll, and which way does it count?** Either end may, counting from itself to the far end. If both do, one has to be the reverse of the other. Crews that write the same number at both ends will get a mismatch.
 - **Can a sheath pass through a closure uncut?** We take a sheath to be one span between two different closures, so each span needs its own name.
+- **Can two files be the same closure?** A closure is known only by its sheet's path, so a stray copy of a sheet counts as another closure. Its sheaths then have three ends, which is reported, but one whose far end is missing agrees with its own copy.
 
 ## Rules that must always hold
 1. If the two ends of a sheath disagree about a fiber, and no recorded roll explains it, I'm told, with both sheets and lines. If they agree, I'm not.
@@ -13,3 +14,14 @@
 4. A color name turns into its position from 1 to 12 in the standard order, and back into the same name.
 5. A roll and then its reverse leave every position where it started, and a roll never moves a fiber to another tube.
 6. Nothing in my project folder is ever written to.
+
+## Other rules
+- A sheet is any file whose name ends in `.csv`, in upper or lower case. Other files, and hidden files and folders, are passed over.
+- A symbolic link that isn't hidden fails the check, since it could make a sheet agree with itself or hide a folder of sheets.
+- Cells may be separated by commas, semicolons, tabs or bars. Blank rows are skipped, and every other row needs as many cells as the header.
+- A sheet is refused if it lists a sheath, tube and color twice, or gives one tube two different rolls.
+- Only the twelve standard color names are accepted, so "gray" and "BL" are refused.
+- A fiber that only one end lists is a mismatch, even if it's a spare. The line given for the other end is where its sheet first mentions the sheath.
+- A mismatch is about one position, so two swapped fibers are two mismatches, and an unrecorded roll is up to twelve.
+- A roll of 0 says that the tube isn't rolled, and so contradicts a roll at the other end. A blank doesn't. Rolls that land in the same place, such as 3 and -9, count as the same.
+- A mismatch's first end is the one whose sheet's path sorts first, and that sheet gives the spelling of the sheath's name.
