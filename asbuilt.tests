@@ -44,6 +44,38 @@ test "sheets are paired across subfolders, and the folder is left as it was" {
   expect Fs.files == before and Fs.changes_tried == changes
 }
 
+test "a sheet is read however deep it lies" {
+  deep = "north/".repeat(each(2, 3, 40)) + "b.csv"
+  save("a.csv", header + "S1,blue,blue,Bank,\n")
+  save(deep, header + "S1,blue,blue,Bank,\n")
+  expect check() == Report { sheets: ["a.csv", deep], paired: 1 }
+}
+
+test "a sheet isn't passed over for having an odd name, or the name of one in another folder" {
+  path = each("north/a.csv", "v1.2/b.rev.Csv", "_old/~b.csv", "Pôle 7/b copy.csv", "tmp/b..csv")
+  save("a.csv", header + "S1,blue,blue,Bank,\n")
+  save(path, header + "S1,blue,blue,Bank,\n")
+  expect check() == Report { sheets: [Text("a.csv"), path].sorted(), paired: 1 }
+}
+
+test "a subfolder that can't be listed fails the check, unless it's hidden" {
+  for path in ["a.csv", "north/.old/b.csv", "north/east/c.csv"] { save(path, header) }
+  file_details.chmod("route/north/.old", 0)
+  expect check().sheets == ["a.csv", "north/east/c.csv"]
+  file_details.chmod("route/north/east", 0)
+  expect check() fails :unreadable_folder(_)
+}
+
+test "an empty file is a bad sheet, and so is a link, at any depth" {
+  save("a.csv", header)
+  save("north/east/b.csv", "")
+  file_details.make_symlink("../../a.csv", "route/north/east/c")
+  expect complaints() == [
+    `"north/east/b.csv":1: there's no sheath column`,
+    `"north/east/c": it's a link, and links aren't followed`,
+  ]
+}
+
 test "hidden files and other kinds of file are passed over" {
   for path in ["a.csv", "old.csv/b.csv"] { save(path, header + "S1,blue,blue,Bank,\n") }
   for path in ["._a.csv", ".git/c.csv", "north/.d.csv", "map.pdf", "a.csv.bak"] {

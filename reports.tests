@@ -43,3 +43,12 @@ test "a sheath with three ends isn't passed, even if they agree" {
     == [`sheath S1 has 3 ends on file, at ["a":2, "b":2, "c":2]`]
   expect report.paired == 0 and report.one_ended.is_empty() and not report.is_clean()
 }
+
+test "a sheath with more than three ends is listed with all of them" {
+  count = each(4, 5, 6, 300)
+  names = List.filled_by(count, index => "{index.zero_pad(3)}.csv")
+  report = report_of(names.map(name => (name[..], "S1,1,blue,X")))
+  expect report == Report {
+    ambiguous: [Ambiguous { sheath: "S1", places: names.map(sheet => Place { sheet, line: 2 }) }],
+  }
+}

@@ -85,3 +85,9 @@ test "every bad row is reported" {
     `"a.csv":13: a quote isn't closed`,
   ]
 }
+
+test "a long sheet has all of its bad rows reported" {
+  found = complaints(header + "S1,blue,teal,A,\n".repeat(1200))
+  expect found.size == 1200
+  expect found.last() == `"a.csv":1201: the color teal isn't a standard color`
+}

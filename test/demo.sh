@@ -1,5 +1,5 @@
 #!/bin/sh
-# Runs the built demo on its sample folder, and on a long route of 864-fiber cable.
+# Runs the built demo on its sample folder, and on long routes of 864-fiber cable.
 set -e
 
 work=$(mktemp -d)
@@ -10,7 +10,7 @@ stet build demo/main.stet -o "$work/demo" >/dev/null
 expect_check() {
   code=0
   "$work/demo" "$1" >"$work/output" 2>&1 || code=$?
-  diff - "$work/output"
+  diff - "$work/output" >"$work/diff" || { head -n 40 "$work/diff"; return 1; }
   test "$code" = "$2"
 }
 
@@ -50,3 +50,42 @@ echo "S7,73,teal,Extra," >>"$work/ring/7.csv"
 expect_check "$work/ring" 2 <<'END'
 "7.csv":1731: the color teal isn't a standard color
 END
+
+# Everything is wrong here, many times over, and nothing may be left out of the report. Each of the
+# sheaths P has every fiber misnamed at its far end, each Q has one end, and each R has four.
+awk -v folder="$work/wrong" -v spans=300 'BEGIN {
+  split("blue orange green brown slate white red black yellow violet rose aqua", colors, " ")
+  split("a b/b c/c/c d/d/d/d", sides, " ")
+  for (side = 1; side <= 4; side++) {
+    system("mkdir -p \"" folder "/" sides[side] "\"")
+    for (span = 1000; span < 1000 + spans; span++) {
+      sheet = folder "/" sides[side] "/" span ".csv"
+      print "sheath,tube,color,name\nR-" span ",1,blue," > sheet
+      if (side == 3) print "Q-" span ",1,blue," > sheet
+      for (fiber = 0; side <= 2 && fiber < 864; fiber++) {
+        print "P-" span "," 13 + int(fiber / 12) "," colors[fiber % 12 + 1] ",C" side "-" fiber > sheet
+      }
+      close(sheet)
+    }
+  }
+
+  for (span = 1000; span < 1000 + spans; span++) {
+    for (fiber = 0; fiber < 864; fiber++) {
+      row = span ".csv\":" fiber + 3
+      color = colors[fiber % 12 + 1]
+      printf "sheath P-%d, tube %d: ", span, 13 + int(fiber / 12)
+      print "\"a/" row " has C1-" fiber " on " color ", but \"b/b/" row " has C2-" fiber " on " color
+    }
+  }
+  for (span = 1000; span < 1000 + spans; span++) {
+    print "sheath Q-" span " has only one end on file, at \"c/c/c/" span ".csv\":3"
+  }
+  for (span = 1000; span < 1000 + spans; span++) {
+    row = span ".csv\":2"
+    printf "sheath R-%d has 4 ends on file, ", span
+    print "at [\"a/" row ", \"b/b/" row ", \"c/c/c/" row ", \"d/d/d/d/" row "]"
+  }
+  print "Compared " spans " sheaths on 1,200 sheets."
+}' >"$work/expected"
+
+expect_check "$work/wrong" 1 <"$work/expected"
