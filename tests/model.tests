@@ -10,22 +10,33 @@ const color_names: List<Text> = [
   "aqua",
 ]
 
+// One for each closure, in sorted order.
+const paths: List<Text> = ["1.csv", "2/1.csv", "3/x/1.csv", "3/x/y/2.csv", "4.csv"]
+
 // There are few of each thing, so that generated rows often meet.
-type Closure = a | b | c
-type Sheath = s1 | s2
-type TubeColor = blue | orange
-type Name = bank | mill | spare
+type Closure = a | b | c | d | e
+
+table Sheath | text: Str {
+  s1         | "F-1-12"
+  s2         | "F-11-2"
+}
+
+table Tube | text: Str | number: Int {
+  blue     | "blue"    | 1
+  orange   | "orange"  | 2
+  extra    | "13"      | 13
+}
+
+table Name | text: Str {
+  bank     | "CKT-1-12"
+  mill     | "CKT-11-2"
+  spare    | ""
+}
+
 type Shift = Int where -11 <= it <= 11
 type Index = Int where 0 <= it < 12
 
-data Row {
-  closure: Closure,
-  sheath: Sheath,
-  tube: TubeColor,
-  color: Index,
-  name: Name,
-  roll: Shift?,
-}
+data Row { closure: Closure, sheath: Sheath, tube: Tube, color: Index, name: Name, roll: Shift? }
 
 fn in_one_tube(a: Row, b: Row) -> Bool {
   a.closure == b.closure and a.sheath == b.sheath and a.tube == b.tube
@@ -44,13 +55,13 @@ fn made_valid(rows: [Row]) -> List<Row> {
   kept
 }
 
-fn check_rows(rows: [Row], file_names: [Str]) -> asbuilt.Report {
+fn check_rows(rows: [Row], file_names: [Text]) -> asbuilt.Report {
   for closure in Closure.all {
     var text = "sheath,tube,color,name,roll\n"
     for row in rows.filter(row => row.closure == closure) {
       roll = row.roll.map(shift => "{shift}") else ""
-      name = if row.name is :spare { "" } else { row.name.name }
-      text.add("{row.sheath},{row.tube},{color_names[row.color]},{name},{roll}\n")
+      color = color_names[row.color]
+      text.add("{row.sheath.text},{row.tube.text},{color},{row.name.text},{roll}\n")
     }
 
     Fs.write_file("route/{file_names[Int(closure)]}", text)
@@ -59,9 +70,15 @@ fn check_rows(rows: [Row], file_names: [Str]) -> asbuilt.Report {
   asbuilt.check_folder(grants.readable("route"))
 }
 
-fn line_of(rows: [Row], row: Row) -> Int {
-  2 + (rows.filter(other => other.closure == row.closure).find(row) else panic("it's a row"))
+// A sheet and a line.
+type Place = (Text, Int)
+
+fn place_of(rows: [Row], row: Row, file_names: [Text]) -> Place {
+  index = rows.filter(other => other.closure == row.closure).find(row) else panic("it's a row")
+  (file_names[Int(row.closure)], index + 2)
 }
+
+fn plain(place: asbuilt.Place) -> Place { (place.sheet, place.line) }
 
 // Returns a tube's twelve positions as a roll leaves them, by moving one place at a time.
 fn rolled(shift: Int) -> List<Int> {
@@ -72,7 +89,7 @@ fn rolled(shift: Int) -> List<Int> {
 }
 
 // A mismatch's sheath, its tube, and the sheet and line of each end.
-data Finding { sheath: Text, tube: Int, places: List<(Text, Int)> }
+data Finding { sheath: Text, tube: Int, places: List<Place> }
 
 Finding is Ordered
 
@@ -80,8 +97,8 @@ fn expected_in_tube(
   rows: [Row],
   near: [Row],
   far: [Row],
-  tube: TubeColor,
-  file_names: [Str],
+  tube: Tube,
+  file_names: [Text],
 ) -> List<Finding> {
   near_tube = near.filter(row => row.tube == tube)
   far_tube = far.filter(row => row.tube == tube)
@@ -103,45 +120,92 @@ fn expected_in_tube(
   }
 
   pairs.map(((here, there)) => Finding {
-    sheath: "{here.sheath}",
-    tube: Int(tube) + 1,
-    places: [here, there]
-      .map(row => (Text(file_names[Int(row.closure)]), line_of(rows, row)))
-      .sorted(),
+    sheath: here.sheath.text,
+    tube: tube.number,
+    places: [here, there].map(row => place_of(rows, row, file_names)).sorted(),
   })
 }
 
 fn finding_of(mismatch: asbuilt.Mismatch) -> Finding {
-  places = [mismatch.first, mismatch.second].map(place => (place.sheet, Int(place.line)))
+  places = [mismatch.first, mismatch.second].map(plain)
   Finding { sheath: mismatch.sheath, tube: mismatch.tube, places }
 }
 
-test "a report agrees with the model, whichever sheet is read first" (generated: List<Row>) {
-  rows = made_valid(generated)
-  file_names = each(["1.csv", "2.csv", "3.csv"], ["3.csv", "2.csv", "1.csv"])
-  var expected = List<Finding>(), one_ended = List<Text>(), ambiguous = List<Text>(), paired = 0
+fn expect_what_the_model_finds(rows: [Row]) {
+  file_names = each(paths, paths.reversed())
+  var expected = List<Finding>(), paired = 0
+  var one_ended = List<(Text, Place)>(), ambiguous = List<(Text, List<Place>)>()
   for sheath in Sheath.all {
     ends = Closure.all
       .map(closure => rows.filter(row => row.closure == closure and row.sheath == sheath))
       .filter(end => not end.is_empty())
 
-    if ends.size == 1 { one_ended.push("{sheath}") }
-    if ends.size > 2 { ambiguous.push("{sheath}") }
+    places = ends.map(end => place_of(rows, end[0], file_names)).sorted()
+    if ends.size == 1 { one_ended.push((sheath.text, places[0])) }
+    if ends.size > 2 { ambiguous.push((sheath.text, places)) }
     if ends.size != 2 { continue }
     paired += 1
-    for tube in TubeColor.all {
+    for tube in Tube.all {
       expected.append(expected_in_tube(rows, ends[0], ends[1], tube, file_names))
     }
   }
 
   report = check_rows(rows, file_names)
+  expect report.sheets == paths
   expect report.mismatches.map(finding_of).sorted() == expected.sorted()
-  expect report.one_ended.map(found => found.sheath) == one_ended
-  expect report.ambiguous.map(found => found.sheath) == ambiguous
+  expect report.one_ended.map(found => (found.sheath, plain(found.place))) == one_ended
+  expect report.ambiguous.map(found => (found.sheath, found.places.map(plain))) == ambiguous
   expect report.paired == paired
+  expect report.is_clean()
+    == (expected.is_empty() and one_ended.is_empty() and ambiguous.is_empty())
 }
 
-// Generated rows seldom agree, so this starts from a full tube whose ends do.
+test "a report agrees with the model, whichever sheet is read first" (generated: List<Row>) {
+  // Among few closures a sheath mostly has two ends, and among many it has more.
+  closures = each(3, 5)
+  rows = generated.map(row => Row { ..row, closure: Closure.all[Int(row.closure) % closures] })
+  expect_what_the_model_finds(made_valid(rows))
+}
+
+// What a crew can get wrong on a row.
+type Slip = left_out | renamed(Name) | roll_changed(Shift?) | copied_to(Closure)
+type Slips = List<(u8, Slip)> where it.size <= 3
+
+// Returns the rows of sheaths that run from closure a to b, and are rolled as `shifts` says.
+fn sound_route(fibers: [(Sheath, Tube, Index, Name)], shifts: [Shift; 3]) -> List<Row> {
+  near = made_valid(fibers.map(((sheath, tube, color, name)) => {
+    Row { closure: :a, sheath, tube, color, name, roll: shifts[Int(tube)] }
+  }))
+
+  far = near.map(row => {
+    Row { ..row, closure: :b, color: rolled(shifts[Int(row.tube)])[row.color], roll: none }
+  })
+
+  near + far.reversed()
+}
+
+test "a sound route is clean, and after a few slips its report agrees with the model" (
+  fibers: List<(Sheath, Tube, Index, Name)>,
+  shifts: [Shift; 3],
+  slips: Slips,
+) {
+  var rows = sound_route(fibers, shifts)
+  expect check_rows(rows, paths).is_clean()
+  for (pick, slip) in slips {
+    if rows.is_empty() { break }
+    at = pick % rows.size
+    match slip {
+      :left_out => _ = rows.remove(at)
+      :renamed(name) => rows[at].name = name
+      :roll_changed(roll) => rows[at].roll = roll
+      :copied_to(closure) => rows.push(Row { ..rows[at], closure })
+    }
+  }
+
+  expect_what_the_model_finds(made_valid(rows))
+}
+
+// Generated rows seldom fill a tube, so this starts from a full one whose ends agree.
 test "one wrong name in a rolled tube is one mismatch, wherever it is" {
   shift = each(-11..12)
   wrong = each(0..12)
