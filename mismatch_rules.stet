@@ -2,6 +2,21 @@
 
 part of mismatches
 
+// Each disagreement is reported once, and nothing else is.
+pub spec fn are_the_mismatches(found: [Mismatch], first: End, second: End) -> Bool {
+  opaque
+
+  fibers_once = every slot: Slot {
+    fiber_reports(found, slot) == if fiber_differs(first, second, slot) { 1 } else { 0 }
+  }
+
+  rolls_once = every tube: Tube {
+    roll_reports(found, tube) == if rolls_conflict(first, second, tube) { 1 } else { 0 }
+  }
+
+  fibers_once and rolls_once and every mismatch in found { cites_its_rows(mismatch, first, second) }
+}
+
 // How many places a tube's fibers move from one end to the other, by the records.
 spec fn recorded_shift(from: End, to: End, tube: Tube) -> Int {
   if from.rolls.get(tube) is some(forward) { return forward.roll.shift }
@@ -40,6 +55,7 @@ spec fn roll_reports(found: [Mismatch], tube: Tube) -> Int {
 }
 
 spec fn cites_its_rows(mismatch: Mismatch, first: End, second: End) -> Bool {
+  if mismatch.sheath != first.sheath { return false }
   if mismatch.first.sheet != first.place.sheet or mismatch.second.sheet != second.place.sheet {
     return false
   }

@@ -22,16 +22,8 @@ pub data Listing { color: Color, name: Text? }
 
 // Returns the mismatches in order of tube, and then of position at the first end.
 pub fn compare(first: End, second: End) -> List<Mismatch> {
-  // Each disagreement is reported once, and nothing else is.
-  claim every slot: Slot {
-    fiber_reports(result, slot) == if fiber_differs(first, second, slot) { 1 } else { 0 }
-  }
-
-  claim every tube: Tube {
-    roll_reports(result, tube) == if rolls_conflict(first, second, tube) { 1 } else { 0 }
-  }
-
-  claim every mismatch in result { cites_its_rows(mismatch, first, second) }
+  claim are_the_mismatches(result, first, second)
+  claim every mismatch in result { mismatch.sheath == first.sheath }
 
   tubes = tubes_of(first, second)
   var found = List<Mismatch>()

@@ -4,6 +4,8 @@ import unicode
 import ./ends { End, Place }
 import ./mismatches { Mismatch }
 
+part report_rules
+
 // The findings are in order of the sheaths' names.
 pub data Report {
   sheets: List<Text> = [],  // the path of each sheet that was read
@@ -25,20 +27,76 @@ pub fn Report.is_clean(self) -> Bool {
 }
 
 pub fn report_on(take ends: List<End>) -> Report {
+  claim every key: Text { accounts_for(result, key, ends_of(old ends, key)) }
+
   // With the ends in order of their sheets, it makes no difference which was read first.
   ends.sort_by(end => end.place.sheet[..])
+  spec sorted = ends
+  prove are_in_order(sorted)
+  report = report_on_groups(group_by_sheath(ends))
+  prove every key: Text { accounts_for(report, key, ends_of(old ends, key)) } by {
+    the_order_of_reading_is_ignored(report, key, sorted, old ends)
+  }
+
+  report
+}
+
+// This moves the ends, where `group_by` would copy each one's fibers.
+fn group_by_sheath(take ends: List<End>) -> Map<Text, List<End>> {
+  claim every key: Text { identical(result.get(key) else [], ends_of(old ends, key)) }
+  claim every key, group in result { is_group(key, group) }
+  proved require are_in_order(ends)
 
   var by_sheath = Map<Text, List<End>>()
-  for end in take ends {
+  for at, end in take ends {
+    invariant every key: Text {
+      identical(by_sheath.get(key) else [], ends_of((old ends)[..at], key))
+    }
+
+    invariant every _, group in by_sheath { group.size > 0 }
+
     by_sheath.get_or_insert(unicode.name_key(end.sheath), []).push(end)
   }
 
+  prove every key, group in by_sheath { is_group(key, group) } by {
+    prove identical(group, ends_of(old ends, key))
+    a_sheaths_ends_stay_in_order(old ends, key)
+  }
+
+  by_sheath
+}
+
+fn report_on_groups(by_sheath: Map<Text, List<End>>) -> Report {
+  proved require every key, group in by_sheath { is_group(key, group) }
+  claim every key: Text { accounts_for(result, key, by_sheath.get(key) else []) }
+
+  keys = by_sheath.keys().sorted()
+  prove every i in 0..keys.size { not keys[..i].has(keys[i]) }
+  prove every key: Text { keys.has(key) == by_sheath.has(key) }
   var report = Report {}
-  for key in by_sheath.keys().sorted() { report.add_sheath(by_sheath[key]) }
+  for at, key in keys {
+    invariant every other: Text {
+      accounts_for(report, other, if keys[..at].has(other) { by_sheath[other] } else { [] })
+    }
+
+    spec before = report
+    prove accounts_for(report, key, [])
+    prove unicode.name_key(by_sheath[key][0].sheath) == key
+    prove is_group(key, by_sheath[key])
+    report.add_sheath(by_sheath[key])
+    prove accounts_for(report, key, by_sheath[key])
+    prove every other: Text { other == key or has_same_findings(report, before, other) }
+  }
+
   report
 }
 
 fn Report.add_sheath(edit self, ends: [End]) {
+  proved require ends.size > 0 and are_in_order(ends)
+  spec key = unicode.name_key(ends[0].sheath)
+  claim if accounts_for(old self, key, []) { accounts_for(self, key, ends) }
+  claim every other: Text { other == key or has_same_findings(self, old self, other) }
+
   match ends {
     [] => panic("a sheath is only known from one of its ends")
     [only] => @one_ended.push(OneEnded { sheath: only.sheath, place: only.place })
