@@ -95,14 +95,22 @@ pub proof fn either_end_may_be_first(a: End, b: End, slot: Slot) {
 pub proof fn a_clean_sheath_can_be_trusted(a: End, b: End, slot: Slot) {
   claim if compare(a, b).is_empty() { is_at_far_end(a, b, slot) and is_at_far_end(b, a, slot) }
 
-  // Mismatches go by their slot at the first end, so a slot of `b` is traced back to one of `a`.
-  if compare(a, b).is_empty() {
-    spec near = far_slot(b, a, slot)
-    prove far_slot(a, b, near) == slot
-  }
+  if compare(a, b).is_empty() { no_mismatch_means_no_move(compare(a, b), a, b, slot) }
 }
 
-spec fn is_at_far_end(from: End, to: End, slot: Slot) -> Bool {
+pub proof fn no_mismatch_means_no_move(found: [Mismatch], a: End, b: End, slot: Slot) {
+  require found.size == 0, are_the_mismatches(found, a, b)
+  claim is_at_far_end(a, b, slot) and is_at_far_end(b, a, slot)
+
+  // Mismatches go by their slot at the first end, so a slot of `b` is traced back to one of `a`.
+  spec near = far_slot(b, a, slot)
+  prove roll_reports(found, slot.tube) == 0 and not rolls_conflict(a, b, slot.tube)
+  prove fiber_reports(found, slot) == 0 and not fiber_differs(a, b, slot)
+  prove fiber_reports(found, near) == 0 and not fiber_differs(a, b, near)
+  prove far_slot(a, b, near) == slot
+}
+
+pub spec fn is_at_far_end(from: End, to: End, slot: Slot) -> Bool {
   if from.rolls.has(slot.tube) or to.rolls.has(slot.tube) {
     any other: Slot {
       other.tube == slot.tube and name_in(to, other) == name_in(from, slot)

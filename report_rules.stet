@@ -84,3 +84,30 @@ pub proof fn the_order_of_reading_is_ignored(report: Report, key: Text, a: [End]
       or (identical(ours[0], theirs[1]) and identical(ours[1], theirs[0]))
   }
 }
+
+// The harm is a clean report on records that would have a repair cut the wrong customer. So if a
+// report is clean, each sheath has two ends, and whoever is on a fiber at one is at the other too.
+pub proof fn a_clean_report_can_be_trusted(ends: List<End>, end: End, slot: Slot) {
+  require ends.any(other => identical(other, end))
+
+  spec key = unicode.name_key(end.sheath)
+  spec both = ends_of(ends, key)
+  claim if report_on(ends).is_clean() {
+    both.size == 2
+      and mismatches.is_at_far_end(both[0], both[1], slot)
+      and mismatches.is_at_far_end(both[1], both[0], slot)
+  }
+
+  spec report = report_on(ends)
+  if report.is_clean() {
+    prove accounts_for(report, key, both)
+    prove both.size > 0
+    prove both.size == 2
+    spec found = mismatches_of(report, key)
+    if is_compared(found, both[0], both[1]) {
+      mismatches.no_mismatch_means_no_move(found, both[0], both[1], slot)
+    } else {
+      mismatches.no_mismatch_means_no_move(found, both[1], both[0], slot)
+    }
+  }
+}

@@ -3,6 +3,7 @@
 import unicode
 import ./ends { End, Place }
 import ./mismatches { Mismatch }
+import ./rolls { Slot }
 
 part report_rules
 
