@@ -7,6 +7,8 @@ import ./ends { End, Fiber, Place, RecordedRoll }
 import ./problems { Fault, Problem }
 import ./rolls { Roll, Shift, Slot, Tube }
 
+part sheet_rules
+
 pub data BadSheet { problems: List<Problem> }
 
 // Returns an end for each sheath on the sheet, or fails with every row that's wrong.
@@ -68,6 +70,9 @@ fn required_column(headings: [Text], name: Str) -> Size {
 data Row { sheath: Str, slot: Slot, name: Str, roll: Roll?, line: Size }
 
 fn Columns.parse_row(self, cells: [Text], line: Size) -> Row {
+  claim succeeds == @is_good_row(cells)
+  claim if succeeds { result.says(@statement_in(cells)) and result.line == line }
+
   // A separator inside an unquoted name would put the rest of the row under the wrong headings.
   if cells.size != @count { fail Fault.not_csv(:wrong_cell_count) }
 
