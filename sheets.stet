@@ -19,8 +19,7 @@ pub fn parse(sheet: Str, text: Str) -> List<End> fails BadSheet {
   // Nothing can be read past a bad header or a misplaced quote.
   {
     columns = read_header(edit reader)
-    while reader.next() {
-      if is_blank(reader.row) { continue }
+    while next_row(edit reader) {
       add_row(edit ends, sheet, columns.parse_row(reader.row, reader.line)) catch fault {
         problems.push(Problem { sheet, line: reader.line, fault })
       }
@@ -36,6 +35,32 @@ pub fn parse(sheet: Str, text: Str) -> List<End> fails BadSheet {
   ends.values()
 }
 
+// Moves to the next row that isn't blank, or returns false if there's none.
+fn next_row(edit reader: csv.Reader) -> Bool fails csv.ParseError {
+  proved require not reader.is_exact()
+  claim not reader.is_exact()
+  claim if succeeds and result { rows_left(old reader) == [reader.row] + rows_left(reader) }
+  claim if succeeds and not result { rows_left(old reader).size == 0 }
+
+  loop {
+    invariant not reader.is_exact()
+    invariant rows_left(reader) == rows_left(old reader)
+
+    spec before = reader
+    if not reader.next() { return false }
+    spec cells = csv.table_of(before.remaining(), before.separator_byte())[0]
+    prove cells.size == reader.row.size
+    prove every i in 0..cells.size { cells[i] == reader.row[i].bytes }
+    prove every i in 0..cells.size { as_text(cells[i]) == reader.row[i] }
+    prove as_texts(cells) == reader.row
+    prove csv.table_of(before.remaining(), before.separator_byte())
+      == [cells] + csv.table_of(reader.remaining(), reader.separator_byte())
+    proof a_row_counts_if_filled(cells, csv.table_of(reader.remaining(), reader.separator_byte()))
+    prove is_filled(as_texts(cells)) == not is_blank(reader.row)
+    if not is_blank(reader.row) { return true }
+  }
+}
+
 // Spreadsheets write an empty row as a line of separators.
 fn is_blank(cells: [Text]) -> Bool { cells.all(cell => unicode.trim(cell).is_empty()) }
 
@@ -43,10 +68,14 @@ fn is_blank(cells: [Text]) -> Bool { cells.all(cell => unicode.trim(cell).is_emp
 data Columns { sheath: Size, tube: Size, color: Size, name: Size, roll: Size?, count: Size }
 
 fn read_header(edit reader: csv.Reader) -> Columns {
-  var headings = List<Text>()
-  while is_blank(headings) and reader.next() {
-    headings = reader.row.map(cell => unicode.trim(cell).lower_ascii())
-  }
+  proved require not reader.is_exact()
+  claim not reader.is_exact()
+  claim if succeeds { rows_left(old reader) == [reader.row] + rows_left(reader) }
+  claim if succeeds { result.are_named_in(reader.row) }
+
+  if not next_row(edit reader) { fail Fault.missing_column("sheath") }
+  headings = reader.row.map(cell => unicode.trim(cell).lower_ascii())
+  prove headings == reader.row.map(cell => heading_in(cell))
 
   Columns {
     sheath: required_column(headings, "sheath"),
