@@ -2,8 +2,85 @@
 
 part of sheets
 
+// Each sheath on the sheet has one end, which holds all that its rows say and nothing else.
+pub spec fn is_reading_of(ends: [End], sheet: Str, text: Str) -> Bool {
+  are_the_ends(ends, sheet, statements_in(text))
+}
+
+spec fn are_the_ends(ends: [End], sheet: Str, said: [Statement]) -> Bool {
+  opaque
+
+  none_is_lost = every key: Text {
+    if sheath_rows(said, key).size > 0 {
+      any end in ends { unicode.name_key(end.sheath) == key }
+    }
+  }
+
+  none_is_split = every j in 0..ends.size {
+    every i in 0..j {
+      unicode.name_key(ends[i].sheath) != unicode.name_key(ends[j].sheath)
+    }
+  }
+
+  none_is_lost and none_is_split and every end in ends {
+    end.place.sheet == sheet and holds_just(end, sheath_rows(said, unicode.name_key(end.sheath)))
+  }
+}
+
+spec fn holds_just(end: End, said: [Statement]) -> Bool {
+  opaque
+
+  said.size > 0
+    and end.sheath == said[0].sheath
+    and (every slot: Slot { holds_fiber(end.fibers.get(slot), fiber_rows(said, slot)) })
+    and (every tube: Tube { holds_roll(end.rolls.get(tube), roll_rows(said, tube)) })
+}
+
+spec fn holds_fiber(held: Fiber?, rows: [Statement]) -> Bool {
+  if held is some(fiber) { rows.size == 1 and rows[0].name == fiber.name } else { rows.size == 0 }
+}
+
+spec fn holds_roll(held: RecordedRoll?, rows: [Statement]) -> Bool {
+  recorded = held else return rows.size == 0
+  rows.size > 0 and every row in rows { ((row.shift else 0) - recorded.roll.shift) % 12 == 0 }
+}
+
+spec fn sheath_rows(said: [Statement], key: Text) -> [Statement] {
+  said.filter(row => key_of(row) == key)
+}
+
+spec fn fiber_rows(said: [Statement], slot: Slot) -> [Statement] {
+  said.filter(row => row.tube == slot.tube and row.position == slot.position)
+}
+
+spec fn roll_rows(said: [Statement], tube: Tube) -> [Statement] {
+  said.filter(row => row.tube == tube and row.shift is not none)
+}
+
 // What one row says. A number is none if its cell doesn't hold one.
 spec data Statement { sheath: Text, tube: Int?, position: Int?, name: Text, shift: Int? }
+
+// The first row that isn't blank is the header, and each later one makes a statement.
+spec fn statements_in(text: Str) -> [Statement] {
+  rows = rows_in(csv.without_bom(text, true), csv.guess_separator(text))
+  if rows.size == 0 { [] } else { statements_under(rows[0], rows[1..]) }
+}
+
+spec fn statements_under(header: [Text], rows: [List<Text>]) -> [Statement] {
+  rows.map(cells => statement_under(header, cells))
+}
+
+spec fn statement_under(header: [Text], cells: [Text]) -> Statement {
+  opaque
+
+  statement_of(
+    cell_at(cells, column_of(header, "sheath")),
+    cell_at(cells, column_of(header, "tube")),
+    cell_at(cells, column_of(header, "color")),
+    cell_at(cells, column_of(header, "name")),
+    cell_at(cells, column_of(header, "roll")),
+  )
+}
 
 // Takes the cells of a row, without the spaces around them.
 spec fn statement_of(sheath: Str, tube: Str, color: Str, name: Str, roll: Str) -> Statement {
@@ -20,35 +97,12 @@ spec fn statement_of(sheath: Str, tube: Str, color: Str, name: Str, roll: Str) -
   }
 }
 
-spec fn Columns.statement_in(self, cells: [Text]) -> Statement {
-  statement_of(
-    cell_at(cells, @sheath),
-    cell_at(cells, @tube),
-    cell_at(cells, @color),
-    cell_at(cells, @name),
-    cell_at(cells, @roll),
-  )
+spec fn column_of(header: [Text], heading: Str) -> Int? {
+  header.map(cell => heading_in(cell)).find_where(cell => cell == heading)
 }
 
-spec fn cell_at(cells: [Text], column: Size?) -> Str {
-  if column is some(at) and at < cells.size { trimmed(cells[at]) } else { "" }
-}
-
-spec fn Columns.is_good_row(self, cells: [Text]) -> Bool {
-  said = @statement_in(cells)
-  cells.size == @count
-    and said.sheath != ""
-    and (said.tube else 0) >= 1
-    and said.position is not none
-    and (cell_at(cells, @roll) == "" or (said.shift is some(shift) and -11 <= shift <= 11))
-}
-
-spec fn Row.says(self, said: Statement) -> Bool {
-  @sheath == said.sheath
-    and said.tube == @slot.tube
-    and said.position == @slot.position
-    and @name == said.name
-    and if @roll is some(roll) { said.shift == roll.shift } else { said.shift is none }
+spec fn cell_at(cells: [Text], column: Int?) -> Str {
+  if column is some(at) and 0 <= at < cells.size { trimmed(cells[at]) } else { "" }
 }
 
 // The rows of some CSV text, apart from blank ones.
@@ -64,42 +118,23 @@ spec fn is_filled(cells: [Text]) -> Bool {
   any cell in cells { trimmed(cell) != "" }
 }
 
-proof fn a_row_counts_if_filled(cells: List<List<u8>>, rest: [List<List<u8>>]) {
-  claim filled_rows([cells] + rest)
-    == if is_filled(as_texts(cells)) {
-      [as_texts(cells)] + filled_rows(rest)
-    } else {
-      filled_rows(rest)
-    }
-
-  map_join([cells], rest, row => as_texts(row))
-  filter_join([as_texts(cells)], rest.map(row => as_texts(row)), row => is_filled(row))
+spec fn Columns.is_good_row(self, cells: [Text]) -> Bool {
+  said = @statement_in(cells)
+  cells.size == @count
+    and said.sheath != ""
+    and (said.tube else 0) >= 1
+    and said.position is not none
+    and (cell_at(cells, @roll) == "" or (said.shift is some(shift) and -11 <= shift <= 11))
 }
 
-spec fn rows_left(reader: csv.Reader) -> [List<Text>] {
-  rows_in(reader.remaining(), reader.separator_byte())
+spec fn clashes(end: End, row: Row) -> Bool {
+  end.fibers.has(row.slot)
+    or (row.roll is some(roll)
+      and end.rolls.get(row.slot.tube) is some(recorded)
+      and (roll.shift - recorded.roll.shift) % 12 != 0)
 }
 
-spec fn as_texts(cells: [List<u8>]) -> List<Text> { cells.map(cell => as_text(cell)) }
-
-// csv describes a cell by its bytes. Those of a real sheet always pass this test.
-spec fn as_text(cell: [u8]) -> Text {
-  if cell.size <= 1 << 48 and is_utf8(cell) { cell } else { "" }
-}
-
-spec fn column_of(header: [Text], heading: Str) -> Int? {
-  header.map(cell => heading_in(cell)).find_where(cell => cell == heading)
-}
-
-spec fn Columns.are_named_in(self, header: [Text]) -> Bool {
-  column_of(header, "sheath") == @sheath
-    and column_of(header, "tube") == @tube
-    and column_of(header, "color") == @color
-    and column_of(header, "name") == @name
-    and column_of(header, "roll") == @roll
-    and header.size == @count
-}
-
+// A proof's texts have no limit on their size, and real ones always pass the tests below.
 spec fn trimmed(cell: Str) -> Str {
   if cell.size <= Size.max_items() { unicode.trim(cell) } else { "" }
 }
@@ -107,3 +142,14 @@ spec fn trimmed(cell: Str) -> Str {
 spec fn heading_in(cell: Str) -> Text {
   if cell.size <= Size.max_items() { unicode.trim(cell).lower_ascii() } else { "" }
 }
+
+spec fn key_of(row: Statement) -> Text {
+  if row.sheath.size <= Size.max_items() { unicode.name_key(row.sheath) } else { "" }
+}
+
+// csv describes a cell by its bytes.
+spec fn as_text(cell: [u8]) -> Text {
+  if cell.size <= Size.max_items() and is_utf8(cell) { cell } else { "" }
+}
+
+spec fn as_texts(cells: [List<u8>]) -> List<Text> { cells.map(cell => as_text(cell)) }

@@ -7,23 +7,44 @@ import ./ends { End, Fiber, Place, RecordedRoll }
 import ./problems { Fault, Problem }
 import ./rolls { Roll, Shift, Slot, Tube }
 
-part sheet_rules
+part sheet_rules, proofs/sheet_steps
 
 pub data BadSheet { problems: List<Problem> }
 
 // Returns an end for each sheath on the sheet, or fails with every row that's wrong.
 pub fn parse(sheet: Str, text: Str) -> List<End> fails BadSheet {
+  claim if succeeds { is_reading_of(result, sheet, text) }
+
   var reader = csv.reader(text, csv.guess_separator(text))
   var ends = Map<Text, End>(), problems = List<Problem>()
 
   // Nothing can be read past a bad header or a misplaced quote.
   {
     columns = read_header(edit reader)
+    spec header = reader.row
+    spec var said: [Statement] = []
+    prove statements_in(text) == statements_under(header, rows_left(reader))
     while next_row(edit reader) {
-      add_row(edit ends, sheet, columns.parse_row(reader.row, reader.line)) catch fault {
+      invariant not reader.is_exact()
+      invariant statements_in(text) == said + statements_under(header, rows_left(reader))
+      invariant if problems.is_empty() { are_gathered(ends, sheet, said) }
+
+      spec before = said
+      spec next = statement_under(header, reader.row)
+      spec said = said + [next]
+      proof map_join([reader.row], rows_left(reader), cells => statement_under(header, cells))
+      prove next == columns.statement_in(reader.row)
+      {
+        row = columns.parse_row(reader.row, reader.line)
+        spec earlier = ends
+        add_row(edit ends, sheet, row)
+        proof a_row_is_gathered(ends, earlier, sheet, row, before, next)
+      } catch fault {
         problems.push(Problem { sheet, line: reader.line, fault })
       }
     }
+
+    prove said == statements_in(text)
   } catch e {
     problems.push(match e {
       Fault(fault) => Problem { sheet, line: reader.line, fault }
@@ -32,6 +53,8 @@ pub fn parse(sheet: Str, text: Str) -> List<End> fails BadSheet {
   }
 
   if not problems.is_empty() { fail BadSheet { problems } }
+  prove are_gathered(ends, sheet, statements_in(text))
+  proof gathered_ends_are_a_reading(ends, sheet, statements_in(text))
   ends.values()
 }
 
@@ -130,6 +153,9 @@ fn parse_roll(cell: Str) -> Roll? {
 }
 
 fn add_row(edit ends: Map<Text, End>, sheet: Str, row: Row) {
+  claim fails == clashes(end_for(old ends, sheet, row), row)
+  claim if succeeds { is_added(ends, old ends, sheet, row) }
+
   edit end = ends.get_or_insert_by(unicode.name_key(row.sheath), () => {
     End { sheath: row.sheath, place: Place { sheet, line: row.line } }
   })
