@@ -18,6 +18,8 @@ import ./reports
 import ./rolls
 import ./sheets
 
+part folder_rules
+
 pub type Report = reports.Report
 pub type OneEnded = reports.OneEnded
 pub type Ambiguous = reports.Ambiguous
@@ -43,9 +45,48 @@ pub type Roll = rolls.Roll
 pub fn check_folder(folder: grants.Readable) -> Report fails CheckError uses files.read {
   claim never uses files except [files.read]
 
-  entries = folder.walk(path => not is_hidden(path)) catch e { fail :unreadable_folder(e) }
+  // A report covers every sheet that the walk found, each read once, and all of their ends.
+  claim if succeeds {
+    any grants.Readable.walk returned entries { result.sheets == paths_that_count(entries) }
+  }
+
+  claim if succeeds {
+    read_sheet.calls.size == result.sheets.size and read_sheet never failed
+  }
+
+  claim if succeeds {
+    every path in result.sheets {
+      any read_sheet(_, entry) returned _ { entry.name == path }
+    }
+  }
+
+  claim if succeeds {
+    every key: Text {
+      reports.accounts_for(result, key, reports.ends_of(ends_read(), key))
+    }
+  }
+
+  entries = folder.walk(path => {
+    claim result == not has_hidden_part(path)
+
+    not is_hidden(path)
+  }) catch e {
+    fail :unreadable_folder(e)
+  }
+
   var paths = List<Text>(), all_ends = List<End>(), all_problems = List<Problem>()
-  for entry in entries {
+  for at, entry in entries {
+    invariant paths == paths_that_count(entries[..at])
+    invariant paths.size == read_sheet.calls.size
+    invariant if all_problems.is_empty() {
+      every path in paths {
+        any read_sheet(_, sheet) returned _ { sheet.name == path }
+      }
+    }
+
+    invariant identical(all_ends, ends_read())
+    invariant if all_problems.is_empty() { read_sheet never failed }
+
     if not needs_checking(entry) { continue }
     paths.push(entry.name)
     all_ends.append(read_sheet(folder, entry) catch e {
@@ -63,13 +104,30 @@ pub fn check_folder(folder: grants.Readable) -> Report fails CheckError uses fil
 
 // A link counts whatever its name, since it may lead to a folder of sheets.
 fn needs_checking(entry: io.Entry) -> Bool {
+  claim result == counts(entry)
+
   if is_hidden(entry.name) or entry.stat.kind is :folder { return false }
   entry.stat.kind is :link or entry.name.lower_ascii().ends_with(".csv")
 }
 
-fn is_hidden(path: Str) -> Bool { path.starts_with(".") or path.contains("/.") }
+fn is_hidden(path: Str) -> Bool {
+  claim result == has_hidden_part(path)
+
+  prove every at in 1..path.size {
+    if path[at - 1] == '/' and path[at] == '.' { appears_at(path, "/.", at - 1) }
+  }
+
+  path.starts_with(".") or path.contains("/.")
+}
 
 fn read_sheet(folder: grants.Readable, entry: io.Entry) -> List<End> fails sheets.BadSheet {
+  claim if entry.stat.kind is :link { fails }
+  claim if succeeds {
+    any grants.Readable.read(_, name, _) returned bytes {
+      name == entry.name and bytes.utf8() is some(text) and sheets.is_reading_of(result, name, text)
+    }
+  }
+
   // A link to another sheet would have that sheet's ends agree with themselves.
   if entry.stat.kind is :link { fail bad_file(entry.name, :link) }
   bytes = folder.read(entry.name) catch e { fail bad_file(entry.name, :unreadable(e)) }

@@ -4,7 +4,7 @@
 part of reports
 
 // The report says all that it should about the sheath that has these ends, once, and no more.
-spec fn accounts_for(report: Report, key: Text, ends: [End]) -> Bool {
+pub spec fn accounts_for(report: Report, key: Text, ends: [End]) -> Bool {
   opaque
 
   is_compared_if_paired(mismatches_of(report, key), ends)
@@ -31,7 +31,7 @@ spec fn is_listed_if_ambiguous(listed: [Ambiguous], ends: [End]) -> Bool {
   listed.size == 1 and is_permutation(listed[0].places, ends.map(end => end.place))
 }
 
-spec fn ends_of(ends: [End], key: Text) -> [End] {
+pub spec fn ends_of(ends: [End], key: Text) -> [End] {
   ends.filter(end => unicode.name_key(end.sheath) == key)
 }
 

@@ -9,7 +9,7 @@ import ./rolls { Roll, Shift, Slot, Tube }
 
 part sheet_rules, proofs/sheet_steps
 
-pub data BadSheet { problems: List<Problem> }
+pub data BadSheet { problems: List<Problem> } where problems.size > 0
 
 // Returns an end for each sheath on the sheet, or fails with every row that's wrong.
 pub fn parse(sheet: Str, text: Str) -> List<End> fails BadSheet {

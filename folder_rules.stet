@@ -1,0 +1,23 @@
+// Which of a folder's entries count, stated apart from the code that reads them.
+
+part of asbuilt
+
+spec fn has_hidden_part(path: Str) -> Bool {
+  any at in 0..path.size { path[at] == '.' and (at == 0 or path[at - 1] == '/') }
+}
+
+// Each of these has to be read as a sheet, or else fail the check.
+spec fn counts(entry: io.Entry) -> Bool {
+  not has_hidden_part(entry.name) and match entry.stat.kind {
+    :folder => false
+    :link => true
+    else => entry.name.lower_ascii().ends_with(".csv")
+  }
+}
+
+spec fn paths_that_count(entries: [io.Entry]) -> [Text] {
+  entries.filter(entry => counts(entry)).map(entry => entry.name)
+}
+
+// The ends on all the sheets that have been read so far.
+spec fn ends_read() -> [End] { read_sheet.calls.flat_map(call => call.result else []) }
