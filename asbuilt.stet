@@ -77,7 +77,6 @@ pub fn check_folder(folder: grants.Readable) -> Report fails CheckError uses fil
   var paths = List<Text>(), all_ends = List<End>(), all_problems = List<Problem>()
   for at, entry in entries {
     invariant paths == paths_that_count(entries[..at])
-    invariant paths.size == read_sheet.calls.size
     invariant if all_problems.is_empty() {
       every path in paths {
         any read_sheet(_, sheet) returned _ { sheet.name == path }

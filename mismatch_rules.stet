@@ -104,9 +104,6 @@ pub proof fn no_mismatch_means_no_move(found: [Mismatch], a: End, b: End, slot: 
 
   // Mismatches go by their slot at the first end, so a slot of `b` is traced back to one of `a`.
   spec near = far_slot(b, a, slot)
-  prove roll_reports(found, slot.tube) == 0 and not rolls_conflict(a, b, slot.tube)
-  prove fiber_reports(found, slot) == 0 and not fiber_differs(a, b, slot)
-  prove fiber_reports(found, near) == 0 and not fiber_differs(a, b, near)
   prove far_slot(a, b, near) == slot
 }
 

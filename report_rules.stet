@@ -76,13 +76,7 @@ pub proof fn the_order_of_reading_is_ignored(report: Report, key: Text, a: [End]
   permutation_filter(a, b, end => unicode.name_key(end.sheath) == key)
   spec ours = ends_of(a, key)
   spec theirs = ends_of(b, key)
-  permutation_size(ours, theirs)
   permutation_map(ours, theirs, end => end.place)
-  prove if ours.size == 1 { identical(ours[0], theirs[0]) }
-  prove if ours.size == 2 {
-    (identical(ours[0], theirs[0]) and identical(ours[1], theirs[1]))
-      or (identical(ours[0], theirs[1]) and identical(ours[1], theirs[0]))
-  }
 }
 
 // The harm is a clean report on records that would have a repair cut the wrong customer. So if a
@@ -101,8 +95,6 @@ pub proof fn a_clean_report_can_be_trusted(ends: List<End>, end: End, slot: Slot
   spec report = report_on(ends)
   if report.is_clean() {
     prove accounts_for(report, key, both)
-    prove both.size > 0
-    prove both.size == 2
     spec found = mismatches_of(report, key)
     if is_compared(found, both[0], both[1]) {
       mismatches.no_mismatch_means_no_move(found, both[0], both[1], slot)

@@ -33,7 +33,6 @@ pub fn report_on(take ends: List<End>) -> Report {
   // With the ends in order of their sheets, it makes no difference which was read first.
   ends.sort_by(end => end.place.sheet[..])
   spec sorted = ends
-  prove are_in_order(sorted)
   report = report_on_groups(group_by_sheath(ends))
   prove every key: Text { accounts_for(report, key, ends_of(old ends, key)) } by {
     the_order_of_reading_is_ignored(report, key, sorted, old ends)

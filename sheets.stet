@@ -23,17 +23,13 @@ pub fn parse(sheet: Str, text: Str) -> List<End> fails BadSheet {
     columns = read_header(edit reader)
     spec header = reader.row
     spec var said: [Statement] = []
-    prove statements_in(text) == statements_under(header, rows_left(reader))
     while next_row(edit reader) {
-      invariant not reader.is_exact()
       invariant statements_in(text) == said + statements_under(header, rows_left(reader))
       invariant if problems.is_empty() { are_gathered(ends, sheet, said) }
 
       spec before = said
       spec next = statement_under(header, reader.row)
       spec said = said + [next]
-      proof map_join([reader.row], rows_left(reader), cells => statement_under(header, cells))
-      prove next == columns.statement_in(reader.row)
       {
         row = columns.parse_row(reader.row, reader.line)
         spec earlier = ends
@@ -43,8 +39,6 @@ pub fn parse(sheet: Str, text: Str) -> List<End> fails BadSheet {
         problems.push(Problem { sheet, line: reader.line, fault })
       }
     }
-
-    prove said == statements_in(text)
   } catch e {
     problems.push(match e {
       Fault(fault) => Problem { sheet, line: reader.line, fault }
@@ -74,10 +68,7 @@ fn next_row(edit reader: csv.Reader) -> Bool fails csv.ParseError {
     spec cells = csv.table_of(before.remaining(), before.separator_byte())[0]
     prove cells.size == reader.row.size
     prove every i in 0..cells.size { cells[i] == reader.row[i].bytes }
-    prove every i in 0..cells.size { as_text(cells[i]) == reader.row[i] }
     prove as_texts(cells) == reader.row
-    prove csv.table_of(before.remaining(), before.separator_byte())
-      == [cells] + csv.table_of(reader.remaining(), reader.separator_byte())
     proof a_row_counts_if_filled(cells, csv.table_of(reader.remaining(), reader.separator_byte()))
     prove is_filled(as_texts(cells)) == not is_blank(reader.row)
     if not is_blank(reader.row) { return true }

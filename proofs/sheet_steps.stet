@@ -13,9 +13,6 @@ proof fn a_row_counts_if_filled(cells: List<List<u8>>, rest: [List<List<u8>>]) {
     } else {
       filled_rows(rest)
     }
-
-  map_join([cells], rest, row => as_texts(row))
-  filter_join([as_texts(cells)], rest.map(row => as_texts(row)), row => is_filled(row))
 }
 
 spec fn Columns.are_named_in(self, header: [Text]) -> Bool {
@@ -105,26 +102,6 @@ proof fn a_row_joins_its_end(
       and before.fibers.is_empty()
       and before.rolls.is_empty())
   claim holds_just(after, said + [next])
-
-  prove every slot: Slot {
-    holds_fiber(after.fibers.get(slot), fiber_rows(said + [next], slot))
-  } by {
-    prove holds_fiber(before.fibers.get(slot), fiber_rows(said, slot))
-    prove fiber_rows(said + [next], slot)
-      == if slot == row.slot { fiber_rows(said, slot) + [next] } else { fiber_rows(said, slot) }
-  }
-
-  prove every tube: Tube {
-    holds_roll(after.rolls.get(tube), roll_rows(said + [next], tube))
-  } by {
-    prove holds_roll(before.rolls.get(tube), roll_rows(said, tube))
-    prove roll_rows(said + [next], tube)
-      == if tube == row.slot.tube and row.roll is not none {
-        roll_rows(said, tube) + [next]
-      } else {
-        roll_rows(said, tube)
-      }
-  }
 }
 
 proof fn a_row_is_gathered(
@@ -142,16 +119,7 @@ proof fn a_row_is_gathered(
 
   if are_gathered(before, sheet, said) {
     spec key = unicode.name_key(row.sheath)
-    prove is_gathered(before.get(key), sheet, key, sheath_rows(said, key))
     a_row_joins_its_end(after[key], end_for(before, sheet, row), row, sheath_rows(said, key), next)
-    prove every other: Text {
-      is_gathered(after.get(other), sheet, other, sheath_rows(said + [next], other))
-    } by {
-      prove is_gathered(before.get(other), sheet, other, sheath_rows(said, other))
-      prove sheath_rows(said + [next], other)
-        == if other == key { sheath_rows(said, other) + [next] } else { sheath_rows(said, other) }
-      cases other == key
-    }
   }
 }
 
