@@ -18,7 +18,7 @@
 ## Other rules
 - A sheet is any file whose name ends in `.csv`, in upper or lower case. Other files, and hidden files and folders, are passed over.
 - A symbolic link that isn't hidden fails the check, since it could make a sheet agree with itself or hide a folder of sheets.
-- Cells may be separated by commas, semicolons, tabs or bars. Blank rows are skipped, and every other row needs as many cells as the header.
+- Cells may be separated by commas, semicolons, tabs or bars, and the header shows which. Blank rows are skipped, and every other row needs as many cells as the header.
 - A sheet is refused if it lists a sheath, tube and color twice, or gives one tube two different rolls.
 - Only the twelve standard color names are accepted, so "gray" and "BL" are refused.
 - A fiber that only one end lists is a mismatch, even if it's a spare. The line given for the other end is where its sheet first mentions the sheath.

@@ -62,7 +62,7 @@ spec data Statement { sheath: Text, tube: Int?, position: Int?, name: Text, shif
 
 // The first row that isn't blank is the header, and each later one makes a statement.
 spec fn statements_in(text: Str) -> [Statement] {
-  rows = rows_in(csv.without_bom(text, true), csv.guess_separator(text))
+  rows = rows_in(csv.without_bom(text, true), separator_of(text))
   if rows.size == 0 { [] } else { statements_under(rows[0], rows[1..]) }
 }
 

@@ -15,7 +15,7 @@ pub data BadSheet { problems: List<Problem> } where problems.size > 0
 pub fn parse(sheet: Str, text: Str) -> List<End> fails BadSheet {
   claim if succeeds { is_reading_of(result, sheet, text) }
 
-  var reader = csv.reader(text, csv.guess_separator(text))
+  var reader = csv.reader(text, separator_of(text))
   var ends = Map<Text, End>(), problems = List<Problem>()
 
   // Nothing can be read past a bad header or a misplaced quote.
@@ -50,6 +50,20 @@ pub fn parse(sheet: Str, text: Str) -> List<End> fails BadSheet {
   prove are_gathered(ends, sheet, statements_in(text))
   proof gathered_ends_are_a_reading(ends, sheet, statements_in(text))
   ends.values()
+}
+
+const separators: [csv.Separator; 4] = [',', ';', '\t', '|']
+
+// The header decides, since a guess from the rows can be misled by the marks in their names.
+fn separator_of(text: Str) -> csv.Separator {
+  for separator in separators {
+    var reader = csv.reader(text, separator)
+    _ = read_header(edit reader) catch _ { continue }
+    return separator
+  }
+
+  // The sheet will be refused, and the likeliest separator gives the best reason.
+  csv.guess_separator(text)
 }
 
 // Moves to the next row that isn't blank, or returns false if there's none.

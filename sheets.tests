@@ -37,6 +37,15 @@ test "a sheet is read however a spreadsheet saved it" {
   expect parse("a.csv", text) == parse("a.csv", header + `S1,blue,green,"Smith, J",`)
 }
 
+test "marks in the cells aren't mistaken for the separator" {
+  text = each(
+    "sheath|tube|color|note|name\n  \nS1|1|blue||\nS1|2|blue|\"\t\n\tBank\"|\n",
+    "sheath;tube;color;name\n  \nS1;1;blue;Smith, J\nS1;2;blue;Jones, K\n",
+  )
+
+  expect complaints(text).is_empty()
+}
+
 test "lines are counted past blank rows and line breaks in cells" {
   text = ",,,,\nsheath,tube,color,name,notes\nS1,blue,blue,A,\"two\nlines\"\nS1,blue,teal,B,\n"
   expect complaints(text) == [`"a.csv":5: the color teal isn't a standard color`]
@@ -52,6 +61,7 @@ test "a header needs each of its columns once" {
   expect complaints("\nsheath,tube,color\n") == [`"a.csv":2: there's no name column`]
   expect complaints("sheath,tube,color,name,roll,Roll\n")
     == [`"a.csv":1: there's more than one roll column`]
+  expect complaints("sheath;tube;name\n") == [`"a.csv":1: there's no color column`]
   expect parse("a.csv", header).is_empty()
 }
 
@@ -90,4 +100,71 @@ test "a long sheet has all of its bad rows reported" {
   found = complaints(header + "S1,blue,teal,A,\n".repeat(1200))
   expect found.size == 1200
   expect found.last() == `"a.csv":1201: the color teal isn't a standard color`
+}
+
+// The proofs don't cover the choice of separator or the line numbers, and would allow a good
+// sheet to be refused. So this writes good sheets in many layouts, and reads them back.
+table Separator | text: Str {
+  comma         | ","
+  semicolon     | ";"
+  tab           | "\t"
+  bar           | "|"
+}
+
+type Piece = word | digit | quote | line_break | mark(Separator)
+type Gap = empty_line | empty_cells | spaces
+data Written { gap: Gap?, name: List<Piece>, note: List<Piece> }
+
+fn spelled(pieces: [Piece]) -> Text {
+  texts = pieces.map(piece => match piece {
+    :word => Text("Bank")
+    :digit => "7"
+    :quote => "\""
+    :line_break => "\n"
+    :mark(separator) => separator.text
+  })
+
+  texts.join("")
+}
+
+// Quotes only the cells that need it, as a spreadsheet does.
+fn csv_row(cells: [Text], separator: Str) -> Text {
+  written = cells.map(cell => {
+    needs_quotes = cell.contains(separator) or cell.has('"') or cell.has('\n')
+    if needs_quotes { "\"" + cell.replace("\"", "\"\"") + "\"" } else { cell }
+  })
+
+  written.join(separator)
+}
+
+test "a good sheet is read in any layout, and each fiber has the line that its row starts on" (
+  rows: List<Written>,
+  is_reversed: Bool,
+) {
+  separator = each(Separator.all).text
+  line_end = each("\n", "\r\n")
+  var text = "", expected = List<Fiber>()
+  for index in 0..=rows.size {
+    var cells: List<Text> = ["sheath", "tube", "color", "note", "name"]
+    if rows.get(index - 1) is some(row) {
+      if row.gap is some(gap) {
+        text.add(match gap {
+          :empty_line => Text("")
+          :empty_cells => separator.repeat(4)
+          :spaces => "  "
+        })
+
+        text.add(line_end)
+      }
+
+      name = spelled(row.name)
+      cells = ["S1", "{index}", "blue", spelled(row.note), name]
+      expected.push(Fiber { name: name.trim(), line: text.count("\n") + 1 })
+    }
+
+    if is_reversed { cells.reverse() }
+    text.add(csv_row(cells, separator) + line_end)
+  }
+
+  expect parse("a.csv", text).flat_map(end => end.fibers.values()) == expected
 }
