@@ -59,11 +59,21 @@ Columns may come in any order, and others are ignored. So are case, and spaces a
 Proved, for every input:
 - The colors are in the standard order, and converting a color's name to its position and back returns the original.
 - A roll and then its reverse leave every position where it started, and a roll never moves a fiber to another tube.
-- Once a sheath's two ends have been read and paired, each disagreement between them is reported exactly once, with both sheets and lines, and nothing else is. Taking the ends in the other order finds the same disagreements. If the ends record rolls that contradict each other, that's reported in place of the tube's fibers.
-- If two paired ends have no mismatch, every fiber at either end has its name in the same tube at the other, and on the same color unless that tube has a recorded roll.
+- A report covers every sheet in the folder's listing, which is asked to enter every subfolder that isn't hidden. If a listed sheet is bad or can't be read, or is a link, there's no report.
+- A sheet that's accepted is read as it's written. Every row under the header that isn't blank puts its fiber's name, tube, color and any roll under its own sheath, and nothing is added. A row is refused just when it has a bad cell or the wrong number of cells, repeats a fiber, or contradicts its tube's roll.
+- Every sheath that was read is accounted for, however many there are, and whichever sheet was read first. With one end it's listed once as one-ended, with three or more it's listed once with all of them, and with two they're compared.
+- Each disagreement between a sheath's two ends is reported exactly once, with both sheets and the lines that were noted for its rows, and nothing else is. Taking the ends in the other order finds the same disagreements. If the ends record rolls that contradict each other, that's reported in place of the tube's fibers.
+- If a report is clean, every sheath has two ends. Every fiber at either end has its name in the same tube at the other, and on the same color unless that tube has a recorded roll.
 
-The compiler checks that `check_folder` only reads files, and the grant that it takes can't write.
+The rules behind these are in the files that end in `_rules.stet`. The compiler checks that `check_folder` only reads files, and the grant that it takes can't write.
 
-Finding and reading the sheets, pairing the ends, listing sheaths with too few or too many, and the wording of messages are only tested. The tests include generated folders, which are compared with a plain model and read in both orders.
+The proofs rely on Stet's libraries to list the folder, to split CSV into cells, to trim them, and to say which names differ only in case. They say nothing about a call that panics or runs out of memory. These are only tested:
+- That the listing really has every file, at any depth.
+- That names which differ in a hyphen, a digit or any other mark count as different, and those which differ only in case don't.
+- Choosing a sheet's separator, and counting its lines.
+- That a good folder gets a report at all, and which problems a bad one is refused with.
+- The order of the findings, the count in `paired`, the wording of messages, and the demo.
+
+The tests include generated folders, which are compared with a plain model and read in both orders, generated sheets in many layouts, a failing disk, and a report of 259,200 mismatches from the built demo.
 
 The whole project is held in memory. 5,000 closures on 864-fiber cable, or 8.6 million rows, took 4 seconds and 800 MB.
