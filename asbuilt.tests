@@ -116,6 +116,12 @@ test "a link can't stand in for the far end, or hide a folder of sheets" {
   ]
 }
 
+test "a hard link can't stand in for the far end" {
+  save("a.csv", header + "S1,blue,blue,Bank,\n")
+  file_details.make_hard_link("route/a.csv", "route/b.csv")
+  expect complaints() == [`"b.csv": it's the same file as "a.csv", so it can't be another closure`]
+}
+
 test "a failing disk never gives a report on part of the folder" {
   save("a.csv", header + "S1,blue,blue,Bank,\n")
   save("north/b.csv", header + "S1,blue,blue,Mill,\n")
