@@ -66,6 +66,11 @@ pub fn check_folder(folder: grants.Readable) -> Report fails CheckError uses fil
     }
   }
 
+  // No file is taken for two closures, whatever names it has.
+  claim if succeeds {
+    any grants.Readable.walk returned entries { are_separate_files(entries) }
+  }
+
   entries = folder.walk(path => {
     claim result == not has_hidden_part(path)
 

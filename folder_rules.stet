@@ -19,5 +19,15 @@ spec fn paths_that_count(entries: [io.Entry]) -> [Text] {
   entries.filter(entry => counts(entry)).map(entry => entry.name)
 }
 
+spec fn are_separate_files(entries: [io.Entry]) -> Bool {
+  every j in 0..entries.size {
+    every i in 0..j {
+      not (counts(entries[i])
+        and counts(entries[j])
+        and entries[i].stat.is_same_file(entries[j].stat))
+    }
+  }
+}
+
 // The ends on all the sheets that have been read so far.
 spec fn ends_read() -> [End] { read_sheet.calls.flat_map(call => call.result else []) }
