@@ -5,7 +5,7 @@
 - **Does a roll shift the whole tube?** We take it that it does, and that it wraps from 12 to 1. Moving one fiber to a spare, or swapping two, can't be recorded as a roll, and is reported as a mismatch.
 - **Which end records a roll, and which way does it count?** Either end may, counting from itself to the far end. If both do, one has to be the reverse of the other. Crews that write the same number at both ends will get a mismatch.
 - **Can a sheath pass through a closure uncut?** We take a sheath to be one span between two different closures, so each span needs its own name.
-- **Can two files be the same closure?** A closure is known only by its sheet's path, so a stray copy of a sheet, or a hard link to it, counts as another closure. Its sheaths then have three ends, which is reported, but one whose far end is missing agrees with its own copy.
+- **Can two files be the same closure?** A closure is known only by its sheet's file, so a stray copy of a sheet counts as another closure. A sheath whose far end is on file then has three ends, which is reported. But one whose far end is missing agrees with its own copy, and isn't listed. Refusing identical sheets would also refuse a sound route of two closures, so telling them apart needs the closure's name on each sheet.
 
 ## Rules that must always hold
 1. If the two ends of a sheath disagree about a fiber, and no recorded roll explains it, I'm told, with both sheets and lines. If they agree, I'm not.
@@ -17,7 +17,7 @@
 
 ## Other rules
 - A sheet is any file whose name ends in `.csv`, in upper or lower case. Other files, and hidden files and folders, are passed over.
-- A symbolic link that isn't hidden fails the check, since it could make a sheet agree with itself or hide a folder of sheets.
+- A symbolic link that isn't hidden fails the check, since it could make a sheet agree with itself or hide a folder of sheets. So do two sheets that are hard links to one file.
 - Cells may be separated by commas, semicolons, tabs or bars, and the header shows which. Blank rows are skipped, and every other row needs as many cells as the header.
 - A sheet is refused if it lists a sheath, tube and color twice, or gives one tube two different rolls.
 - Names of fibers and sheaths are the same if they differ only in case, in spaces around them, or in how an accent was typed. Every other character counts, so F-1-12, F-11-2 and F112 are three sheaths.

@@ -80,6 +80,7 @@ pub fn check_folder(folder: grants.Readable) -> Report fails CheckError uses fil
   }
 
   var paths = List<Text>(), all_ends = List<End>(), all_problems = List<Problem>()
+  var path_by_file = Map<FileId, Text>()
   for at, entry in entries {
     invariant paths == paths_that_count(entries[..at])
     invariant if all_problems.is_empty() {
@@ -90,9 +91,21 @@ pub fn check_folder(folder: grants.Readable) -> Report fails CheckError uses fil
 
     invariant identical(all_ends, ends_read())
     invariant if all_problems.is_empty() { read_sheet never failed }
+    invariant if all_problems.is_empty() { are_separate_files(entries[..at]) }
+    invariant every i in 0..at {
+      if counts(entries[i]) { path_by_file.has(file_id(entries[i])) }
+    }
 
     if not needs_checking(entry) { continue }
     paths.push(entry.name)
+
+    // A second name for a sheet, such as a hard link, would have its ends agree with themselves.
+    if path_by_file.get(file_id(entry)) is some(earlier) {
+      all_problems.push(Problem { sheet: entry.name, line: none, fault: :same_file(earlier) })
+      continue
+    }
+
+    path_by_file[file_id(entry)] = entry.name
     all_ends.append(read_sheet(folder, entry) catch e {
       all_problems.append(e.problems)
       continue
@@ -105,6 +118,11 @@ pub fn check_folder(folder: grants.Readable) -> Report fails CheckError uses fil
   if paths.is_empty() { fail :no_sheets }
   Report { ..reports.report_on(all_ends), sheets: paths }
 }
+
+// A device and an inode, which a file has whatever its name.
+type FileId = (Int, Int)
+
+fn file_id(entry: io.Entry) -> FileId { (entry.stat.device, entry.stat.inode) }
 
 // A link counts whatever its name, since it may lead to a folder of sheets.
 fn needs_checking(entry: io.Entry) -> Bool {

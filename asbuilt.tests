@@ -122,6 +122,13 @@ test "a hard link can't stand in for the far end" {
   expect complaints() == [`"b.csv": it's the same file as "a.csv", so it can't be another closure`]
 }
 
+test "a sheet may have other names, as long as they aren't sheets" {
+  for path in ["a.csv", "b.csv"] { save(path, header + "S1,blue,blue,Bank,\n") }
+  file_details.make_hard_link("route/a.csv", "route/{each(".a.csv", "a.bak")}")
+  file_details.make_hard_link("route/b.csv", "backup.csv")
+  expect check() == Report { sheets: ["a.csv", "b.csv"], paired: 1 }
+}
+
 test "a failing disk never gives a report on part of the folder" {
   save("a.csv", header + "S1,blue,blue,Bank,\n")
   save("north/b.csv", header + "S1,blue,blue,Mill,\n")

@@ -17,6 +17,7 @@ CheckError is Shown {
 
 pub type Fault =
   | link
+  | same_file(earlier_sheet: Text)
   | unreadable(io.Error)
   | not_utf8
   | not_csv(csv.ErrorKind)
@@ -33,6 +34,10 @@ Fault is Shown {
   fn text(self) -> LogLine {
     match self {
       :link => "it's a link, and links aren't followed"
+      :same_file(sheet) => {
+        path: LogLine = "{sheet}"  // On its own it's always quoted, as paths are elsewhere.
+        "it's the same file as {path}, so it can't be another closure"
+      }
       :unreadable(error) => "{error}"
       :not_utf8 => "it isn't UTF-8 text, so save it as CSV UTF-8"
       :not_csv(kind) => "{kind.message()}"

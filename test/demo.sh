@@ -20,6 +20,14 @@ sheath D-310 has only one end on file, at "pole-31.csv":5
 Compared 2 sheaths on 3 sheets.
 END
 
+# A hard link isn't the far end, on a real disk either.
+mkdir -p "$work/linked/north"
+cp demo/route/hub.csv "$work/linked"
+ln "$work/linked/hub.csv" "$work/linked/north/pole.csv"
+expect_check "$work/linked" 2 <<'END'
+"north/pole.csv": it's the same file as "hub.csv", so it can't be another closure
+END
+
 # The closures form a ring, and every tube of every sheath is rolled by 5.
 mkdir "$work/ring"
 awk -v folder="$work/ring" -v closures=500 'BEGIN {
