@@ -1,0 +1,21 @@
+#!/bin/sh
+# Follows README.md in a new project. An added package has fewer rights than it has here, so no
+# other test shows that an importer can build it.
+set -e
+
+package=$PWD
+work=$(mktemp -d)
+trap 'rm -rf "$work"' EXIT
+stet new "$work/records" tool empty >/dev/null
+cd "$work/records"
+
+echo "  may read route" >>package.stet
+stet add "$package" acme/asbuilt >/dev/null
+echo "  may use files.read" >>package.stet
+sed -n '/^```stet$/,/^```$/{/^```/!p;}' "$package/README.md" >src/main.stet
+cp -R "$package/demo/route" route
+
+code=0
+stet run src/main.stet >output || code=$?
+sed -n 's/^    \(sheath .*\)/\1/p' "$package/README.md" | diff - output
+test "$code" = 1
