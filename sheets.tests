@@ -65,6 +65,11 @@ test "a header needs each of its columns once" {
   expect parse("a.csv", header).is_empty()
 }
 
+test "marks in the cells don't get the wrong column blamed" {
+  text = "sheath|tube|colour|name\nS1|1|blue|Smith, J|\nS1|2|blue|Jones, K|\n"
+  expect complaints(text) == [`"a.csv":1: there's no color column`]
+}
+
 test "every bad row is reported" {
   rows = """
     S1,blue,blue,A,2
