@@ -142,15 +142,13 @@ fn csv_row(cells: [Text], separator: Str) -> Text {
   written.join(separator)
 }
 
-test "a good sheet is read in any layout, and each fiber has the line that its row starts on" (
-  rows: List<Written>,
-  is_reversed: Bool,
-) {
+// Returns a sheet's text, and the fibers that were written on it.
+fn written_sheet(headings: [Text], rows: [Written], is_reversed: Bool) -> (Text, List<Fiber>) {
   separator = each(Separator.all).text
   line_end = each("\n", "\r\n")
-  var text = "", expected = List<Fiber>()
+  var text = "", fibers = List<Fiber>()
   for index in 0..=rows.size {
-    var cells: List<Text> = ["sheath", "tube", "color", "note", "name"]
+    var cells: List<Text> = copy headings
     if rows.get(index - 1) is some(row) {
       if row.gap is some(gap) {
         text.add(match gap {
@@ -164,12 +162,36 @@ test "a good sheet is read in any layout, and each fiber has the line that its r
 
       name = spelled(row.name)
       cells = ["S1", "{index}", "blue", spelled(row.note), name]
-      expected.push(Fiber { name: name.trim(), line: text.count("\n") + 1 })
+      fibers.push(Fiber { name: name.trim(), line: text.count("\n") + 1 })
     }
 
     if is_reversed { cells.reverse() }
     text.add(csv_row(cells, separator) + line_end)
   }
 
-  expect parse("a.csv", text).flat_map(end => end.fibers.values()) == expected
+  (text, fibers)
+}
+
+const good_headings: List<Text> = ["sheath", "tube", "color", "note", "name"]
+
+test "a good sheet is read in any layout, and each fiber has the line that its row starts on" (
+  rows: List<Written>,
+  is_reversed: Bool,
+) {
+  (text, fibers) = written_sheet(good_headings, rows, is_reversed)
+  expect parse("a.csv", text).flat_map(end => end.fibers.values()) == fibers
+}
+
+test "a bad header is refused for what's wrong with it, in any layout" (
+  rows: List<Written>,
+  is_reversed: Bool,
+) {
+  heading = each("sheath", "tube", "color", "name")
+  (from, to, complaint) = each(
+    (heading, "other", "there's no {heading} column"),
+    ("note", heading, "there's more than one {heading} column"),
+  )
+
+  (text, _) = written_sheet(good_headings.map(cell => cell.replace(from, to)), rows, is_reversed)
+  expect complaints(text) == ["\"a.csv\":1: {complaint}"]
 }
