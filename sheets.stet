@@ -56,14 +56,28 @@ const separators: [csv.Separator; 4] = [',', ';', '\t', '|']
 
 // The header decides, since a guess from the rows can be misled by the marks in their names.
 fn separator_of(text: Str) -> csv.Separator {
+  var best: csv.Separator? = none, most = 0
   for separator in separators {
-    var reader = csv.reader(text, separator)
-    _ = read_header(edit reader) catch _ { continue }
-    return separator
+    found = required_headings_found(text, separator)
+    if found > most {
+      best = separator
+      most = found
+    }
   }
 
-  // The sheet will be refused, and the likeliest separator gives the best reason.
-  csv.guess_separator(text)
+  // With none of the headings the sheet will be refused, and a guess gives the best reason.
+  best else csv.guess_separator(text)
+}
+
+const required_headings: List<Text> = ["sheath", "tube", "color", "name"]
+
+fn required_headings_found(text: Str, separator: csv.Separator) -> Int {
+  var reader = csv.reader(text, separator)
+
+  // Quotes look misplaced when it's the wrong separator.
+  if not (next_row(edit reader) catch _ { false }) { return 0 }
+  headings = headings_in(reader.row)
+  required_headings.count(heading => headings.has(heading))
 }
 
 // Moves to the next row that isn't blank, or returns false if there's none.
@@ -102,7 +116,7 @@ fn read_header(edit reader: csv.Reader) -> Columns {
   claim if succeeds { result.are_named_in(reader.row) }
 
   if not next_row(edit reader) { fail Fault.missing_column("sheath") }
-  headings = reader.row.map(cell => unicode.trim(cell).lower_ascii())
+  headings = headings_in(reader.row)
   prove headings == reader.row.map(cell => heading_in(cell))
 
   Columns {
@@ -114,6 +128,8 @@ fn read_header(edit reader: csv.Reader) -> Columns {
     count: headings.size,
   }
 }
+
+fn headings_in(cells: [Text]) -> List<Text> { cells.map(cell => unicode.trim(cell).lower_ascii()) }
 
 fn find_column(headings: [Text], name: Str) -> Size? {
   if headings.count(heading => heading == name) > 1 { fail Fault.repeated_column(name) }

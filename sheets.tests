@@ -41,6 +41,7 @@ test "marks in the cells aren't mistaken for the separator" {
   text = each(
     "sheath|tube|color|note|name\n  \nS1|1|blue||\nS1|2|blue|\"\t\n\tBank\"|\n",
     "sheath;tube;color;name\n  \nS1;1;blue;Smith, J\nS1;2;blue;Jones, K\n",
+    "sheath;tube;color;name;address, name\nS1;1;blue;Bank;\n",
   )
 
   expect complaints(text).is_empty()
@@ -62,6 +63,7 @@ test "a header needs each of its columns once" {
   expect complaints("sheath,tube,color,name,roll,Roll\n")
     == [`"a.csv":1: there's more than one roll column`]
   expect complaints("sheath;tube;name\n") == [`"a.csv":1: there's no color column`]
+  expect complaints(`"pole";"height"`) == [`"a.csv":1: there's no sheath column`]
   expect parse("a.csv", header).is_empty()
 }
 
