@@ -146,7 +146,10 @@ fn read_sheet(folder: grants.Readable, entry: io.Entry) -> List<End> fails sheet
   claim if entry.stat.kind is :link { fails }
   claim if succeeds {
     any grants.Readable.read(_, name, _) returned bytes {
-      name == entry.name and bytes.utf8() is some(text) and sheets.is_reading_of(result, name, text)
+      name == entry.name
+        and bytes.utf8() is some(text)
+        and sheets.is_good_sheet(text)
+        and sheets.is_reading_of(result, name, text)
     }
   }
 

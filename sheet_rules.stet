@@ -2,6 +2,52 @@
 
 part of sheets
 
+// A good sheet is CSV, with a good header and good rows under it.
+pub spec fn is_good_sheet(text: Str) -> Bool {
+  body = csv.without_bom(text, true)
+  rows = rows_in(body, separator_of(text))
+  csv.is_table(body, separator_of(text), system.no_limit)
+    and rows.size > 0
+    and is_good_header(rows[0])
+    and are_good_rows(statements_in(text))
+}
+
+spec fn is_good_header(header: [Text]) -> Bool {
+  columns_named(header, "sheath") == 1
+    and columns_named(header, "tube") == 1
+    and columns_named(header, "color") == 1
+    and columns_named(header, "name") == 1
+    and columns_named(header, "roll") <= 1
+}
+
+spec fn columns_named(header: [Text], heading: Str) -> Int {
+  header.map(cell => heading_in(cell)).count(cell => cell == heading)
+}
+
+spec fn are_good_rows(said: [Statement]) -> Bool {
+  opaque
+
+  every j in 0..said.size {
+    is_well_formed(said[j]) and every i in 0..j { not are_at_odds(said[i], said[j]) }
+  }
+}
+
+spec fn is_well_formed(row: Statement) -> Bool {
+  row.fits_header
+    and row.sheath != ""
+    and (row.tube else 0) >= 1
+    and row.position is not none
+    and (not row.has_roll or (row.shift is some(shift) and -11 <= shift <= 11))
+}
+
+// Two rows list the same fiber, or give one tube different rolls.
+spec fn are_at_odds(a: Statement, b: Statement) -> Bool {
+  key_of(a) == key_of(b)
+    and a.tube == b.tube
+    and (a.position == b.position
+      or (a.shift is some(one) and b.shift is some(other) and (one - other) % 12 != 0))
+}
+
 // Each sheath on the sheet has one end, which holds all that its rows say and nothing else.
 pub spec fn is_reading_of(ends: [End], sheet: Str, text: Str) -> Bool {
   are_the_ends(ends, sheet, statements_in(text))
@@ -58,7 +104,15 @@ spec fn roll_rows(said: [Statement], tube: Tube) -> [Statement] {
 }
 
 // What one row says. A number is none if its cell doesn't hold one.
-spec data Statement { sheath: Text, tube: Int?, position: Int?, name: Text, shift: Int? }
+spec data Statement {
+  sheath: Text,
+  tube: Int?,
+  position: Int?,
+  name: Text,
+  shift: Int?,
+  has_roll: Bool,     // The roll's cell isn't blank.
+  fits_header: Bool,  // The row has as many cells as the header.
+}
 
 // The first row that isn't blank is the header, and each later one makes a statement.
 spec fn statements_in(text: Str) -> [Statement] {
@@ -79,11 +133,19 @@ spec fn statement_under(header: [Text], cells: [Text]) -> Statement {
     cell_at(cells, column_of(header, "color")),
     cell_at(cells, column_of(header, "name")),
     cell_at(cells, column_of(header, "roll")),
+    cells.size == header.size,
   )
 }
 
 // Takes the cells of a row, without the spaces around them.
-spec fn statement_of(sheath: Str, tube: Str, color: Str, name: Str, roll: Str) -> Statement {
+spec fn statement_of(
+  sheath: Str,
+  tube: Str,
+  color: Str,
+  name: Str,
+  roll: Str,
+  fits_header: Bool,
+) -> Statement {
   Statement {
     sheath,
     tube: if colors.position_of(tube.lower_ascii()) is some(number) {
@@ -94,6 +156,8 @@ spec fn statement_of(sheath: Str, tube: Str, color: Str, name: Str, roll: Str) -
     position: colors.position_of(color.lower_ascii()),
     name,
     shift: roll.to_int(),
+    has_roll: roll != "",
+    fits_header,
   }
 }
 
@@ -116,15 +180,6 @@ spec fn filled_rows(table: [List<List<u8>>]) -> [List<Text>] {
 
 spec fn is_filled(cells: [Text]) -> Bool {
   any cell in cells { trimmed(cell) != "" }
-}
-
-spec fn Columns.is_good_row(self, cells: [Text]) -> Bool {
-  said = @statement_in(cells)
-  cells.size == @count
-    and said.sheath != ""
-    and (said.tube else 0) >= 1
-    and said.position is not none
-    and (cell_at(cells, @roll) == "" or (said.shift is some(shift) and -11 <= shift <= 11))
 }
 
 spec fn clashes(end: End, row: Row) -> Bool {

@@ -1,6 +1,7 @@
 // Reads a closure's splice sheet, which is a CSV file with a row for each fiber.
 
 import csv
+import system
 import unicode
 import ./colors { Position }
 import ./ends { End, Fiber, Place, RecordedRoll }
@@ -13,9 +14,11 @@ pub data BadSheet { problems: List<Problem> } where problems.size > 0
 
 // Returns an end for each sheath on the sheet, or fails with every row that's wrong.
 pub fn parse(sheet: Str, text: Str) -> List<End> fails BadSheet {
+  claim succeeds == is_good_sheet(text)
   claim if succeeds { is_reading_of(result, sheet, text) }
 
   var reader = csv.reader(text, separator_of(text))
+  spec is_csv = is_rest_csv(reader)
   var ends = Map<Text, End>(), problems = List<Problem>()
 
   // Nothing can be read past a bad header or a misplaced quote.
@@ -25,14 +28,18 @@ pub fn parse(sheet: Str, text: Str) -> List<End> fails BadSheet {
     spec var said: [Statement] = []
     while next_row(edit reader) {
       invariant statements_in(text) == said + statements_under(header, rows_left(reader))
+      invariant is_ready(reader) and is_rest_csv(reader) == is_csv
+      invariant problems.is_empty() == are_good_rows(said)
       invariant if problems.is_empty() { are_gathered(ends, sheet, said) }
 
       spec before = said
       spec next = statement_under(header, reader.row)
       spec said = said + [next]
+      proof good_rows_grow_by_one(before, next)
       {
         row = columns.parse_row(reader.row, reader.line)
         spec earlier = ends
+        proof a_clash_is_with_an_earlier_row(ends, sheet, row, before, next)
         add_row(edit ends, sheet, row)
         proof a_row_is_gathered(ends, earlier, sheet, row, before, next)
       } catch fault {
@@ -82,13 +89,18 @@ fn required_headings_found(text: Str, separator: csv.Separator) -> Int {
 
 // Moves to the next row that isn't blank, or returns false if there's none.
 fn next_row(edit reader: csv.Reader) -> Bool fails csv.ParseError {
-  proved require not reader.is_exact()
-  claim not reader.is_exact()
+  proved require is_ready(reader)
+  claim if succeeds {
+    is_ready(reader) and is_rest_csv(reader) == is_rest_csv(old reader)
+  }
+
+  claim if fails { not is_rest_csv(old reader) }
+  claim if succeeds and not result { is_rest_csv(reader) }
   claim if succeeds and result { rows_left(old reader) == [reader.row] + rows_left(reader) }
   claim if succeeds and not result { rows_left(old reader).size == 0 }
 
   loop {
-    invariant not reader.is_exact()
+    invariant is_ready(reader) and is_rest_csv(reader) == is_rest_csv(old reader)
     invariant rows_left(reader) == rows_left(old reader)
 
     spec before = reader
@@ -110,10 +122,17 @@ fn is_blank(cells: [Text]) -> Bool { cells.all(cell => unicode.trim(cell).is_emp
 data Columns { sheath: Size, tube: Size, color: Size, name: Size, roll: Size?, count: Size }
 
 fn read_header(edit reader: csv.Reader) -> Columns {
-  proved require not reader.is_exact()
-  claim not reader.is_exact()
+  proved require is_ready(reader)
+  spec rows = rows_left(old reader)
+  claim if is_rest_csv(old reader) and rows.size > 0 and is_good_header(rows[0]) { succeeds }
+  claim if succeeds {
+    is_ready(reader) and is_rest_csv(reader) == is_rest_csv(old reader)
+  }
+
   claim if succeeds { rows_left(old reader) == [reader.row] + rows_left(reader) }
-  claim if succeeds { result.are_named_in(reader.row) }
+  claim if succeeds {
+    is_good_header(reader.row) and result.are_named_in(reader.row)
+  }
 
   if not next_row(edit reader) { fail Fault.missing_column("sheath") }
   headings = headings_in(reader.row)
@@ -143,7 +162,7 @@ fn required_column(headings: [Text], name: Str) -> Size {
 data Row { sheath: Str, slot: Slot, name: Str, roll: Roll?, line: Size }
 
 fn Columns.parse_row(self, cells: [Text], line: Size) -> Row {
-  claim succeeds == @is_good_row(cells)
+  claim succeeds == is_well_formed(@statement_in(cells))
   claim if succeeds { result.says(@statement_in(cells)) and result.line == line }
 
   // A separator inside an unquoted name would put the rest of the row under the wrong headings.

@@ -109,8 +109,8 @@ test "a long sheet has all of its bad rows reported" {
   expect found.last() == `"a.csv":1201: the color teal isn't a standard color`
 }
 
-// The proofs don't cover the choice of separator or the line numbers, and would allow a good
-// sheet to be refused. So this writes good sheets in many layouts, and reads them back.
+// The proofs don't cover the choice of separator, the line numbers, or the reason for a refusal.
+// So these tests write sheets in many layouts, and read them back.
 table Separator | text: Str {
   comma         | ","
   semicolon     | ";"

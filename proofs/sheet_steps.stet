@@ -6,6 +6,18 @@ spec fn rows_left(reader: csv.Reader) -> [List<Text>] {
   rows_in(reader.remaining(), reader.separator_byte())
 }
 
+// The reader is as `csv.reader` made it, and hasn't failed.
+spec fn is_ready(reader: csv.Reader) -> Bool {
+  not reader.is_exact()
+    and not reader.has_failed()
+    and reader.names.size == 0
+    and reader.max_cells == system.no_limit
+}
+
+spec fn is_rest_csv(reader: csv.Reader) -> Bool {
+  csv.is_table(reader.remaining(), reader.separator_byte(), system.no_limit)
+}
+
 proof fn a_row_counts_if_filled(cells: List<List<u8>>, rest: [List<List<u8>>]) {
   claim filled_rows([cells] + rest)
     == if is_filled(as_texts(cells)) {
@@ -31,6 +43,7 @@ spec fn Columns.statement_in(self, cells: [Text]) -> Statement {
     cell_at(cells, @color),
     cell_at(cells, @name),
     cell_at(cells, @roll),
+    cells.size == @count,
   )
 }
 
@@ -126,4 +139,48 @@ proof fn a_row_is_gathered(
 proof fn gathered_ends_are_a_reading(ends: Map<Text, End>, sheet: Str, said: [Statement]) {
   require are_gathered(ends, sheet, said)
   claim are_the_ends(ends.entry_list().map(entry => entry.value), sheet, said)
+}
+
+spec fn is_at_odds_with(said: [Statement], next: Statement) -> Bool {
+  any earlier in said { are_at_odds(earlier, next) }
+}
+
+proof fn good_rows_grow_by_one(said: [Statement], next: Statement) {
+  claim are_good_rows(said + [next])
+    == (are_good_rows(said) and is_well_formed(next) and not is_at_odds_with(said, next))
+}
+
+proof fn a_clash_is_with_an_earlier_row(
+  ends: Map<Text, End>,
+  sheet: Str,
+  row: Row,
+  said: [Statement],
+  next: Statement,
+) {
+  require row.says(next)
+  claim if are_gathered(ends, sheet, said) {
+    clashes(end_for(ends, sheet, row), row) == is_at_odds_with(said, next)
+  }
+
+  if are_gathered(ends, sheet, said) {
+    spec key = unicode.name_key(row.sheath)
+    spec ours = sheath_rows(said, key)
+    prove key_of(next) == key
+    prove is_gathered(ends.get(key), sheet, key, ours)
+    prove is_at_odds_with(said, next) == is_at_odds_with(ours, next)
+    if ends.get(key) is some(end) { an_end_clashes_as_its_rows_do(end, row, ours, next) }
+  }
+}
+
+proof fn an_end_clashes_as_its_rows_do(end: End, row: Row, said: [Statement], next: Statement) {
+  require row.says(next), holds_just(end, said)
+  require every earlier in said { key_of(earlier) == key_of(next) }
+  claim clashes(end, row) == is_at_odds_with(said, next)
+
+  spec fibers = fiber_rows(said, row.slot)
+  spec tube_rolls = roll_rows(said, row.slot.tube)
+  prove holds_fiber(end.fibers.get(row.slot), fibers)
+  prove holds_roll(end.rolls.get(row.slot.tube), tube_rolls)
+  if fibers.size > 0 { prove said.has(fibers[0]) and are_at_odds(fibers[0], next) }
+  if tube_rolls.size > 0 { prove said.has(tube_rolls[0]) }
 }
