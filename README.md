@@ -60,6 +60,7 @@ Proved, for every input:
 - The colors are in the standard order, and converting a color's name to its position and back returns the original.
 - A roll and then its reverse leave every position where it started, and a roll never moves a fiber to another tube.
 - A report covers every sheet in the folder's listing, which is asked to enter every subfolder that isn't hidden. If a listed sheet is bad or can't be read, or is a symbolic link, or is the same file as another sheet, there's no report.
+- A folder is only refused for one of those reasons, or because it can't be listed or has no sheets.
 - A sheet that's accepted is read as it's written. Every row under the header that isn't blank puts its fiber's name, tube, color and any roll under its own sheath, and nothing is added.
 - A sheet's text is accepted just when it's good, however long it is. It has to be valid CSV, with a header that names each column once, though `roll` may be left out. No row may have a bad cell or the wrong number of cells, repeat a fiber, or contradict its tube's roll.
 - Every sheath that was read is accounted for, however many there are, and whichever sheet was read first. With one end it's listed once as one-ended, with three or more it's listed once with all of them, and with two they're compared.
@@ -68,11 +69,11 @@ Proved, for every input:
 
 The rules behind these are in the files that end in `_rules.stet`. The compiler checks that `check_folder` only reads files, and the grant that it takes can't write.
 
-The proofs rely on Stet's libraries to list the folder, to split CSV into cells, to trim them, and to say which names differ only in case. They say nothing about a call that panics or runs out of memory. These are only tested:
+The proofs rely on Stet's libraries to list the folder, to say which names are the same file, to split CSV into cells, to trim them, and to say which names differ only in case. They say nothing about a call that panics or runs out of memory. These are only tested:
 - That the listing really has every file, at any depth.
 - That names which differ in a hyphen, a digit or any other mark count as different, and those which differ only in case don't.
 - Choosing a sheet's separator, and counting its lines.
-- That a good folder gets a report at all, and which problems a bad one is refused with.
+- Which problems a bad folder is refused with.
 - The order of the findings, the count in `paired`, the wording of messages, and the demo.
 
 The tests include generated folders, which are compared with a plain model and read in both orders, generated sheets in many layouts, a failing disk, and a report of 259,200 mismatches from the built demo.

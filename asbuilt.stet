@@ -10,6 +10,7 @@ must be proved
 
 import grants
 import io
+import system
 import ./colors
 import ./ends { End }
 import ./mismatches
@@ -71,6 +72,13 @@ pub fn check_folder(folder: grants.Readable) -> Report fails CheckError uses fil
     any grants.Readable.walk returned entries { are_separate_files(entries) }
   }
 
+  // A folder isn't refused without a reason.
+  claim if fails {
+    grants.Readable.walk failed or read_sheet failed or any grants.Readable.walk returned entries {
+      paths_that_count(entries).size == 0 or not are_separate_files(entries)
+    }
+  }
+
   entries = folder.walk(path => {
     claim result == not has_hidden_part(path)
 
@@ -92,6 +100,11 @@ pub fn check_folder(folder: grants.Readable) -> Report fails CheckError uses fil
     invariant identical(all_ends, ends_read())
     invariant if all_problems.is_empty() { read_sheet never failed }
     invariant if all_problems.is_empty() { are_separate_files(entries[..at]) }
+    invariant all_problems.is_empty() or read_sheet failed or not are_separate_files(entries)
+    invariant every id, _ in path_by_file {
+      any i in 0..at { counts(entries[i]) and file_id(entries[i]) == id }
+    }
+
     invariant every i in 0..at {
       if counts(entries[i]) { path_by_file.has(file_id(entries[i])) }
     }
@@ -151,6 +164,16 @@ fn read_sheet(folder: grants.Readable, entry: io.Entry) -> List<End> fails sheet
         and sheets.is_good_sheet(text)
         and sheets.is_reading_of(result, name, text)
     }
+  }
+
+  // A good sheet is read, whatever its size.
+  claim before grants.Readable.read(_, _, max_bytes) { max_bytes == system.no_limit }
+  claim if fails {
+    entry.stat.kind is :link
+      or grants.Readable.read(_, entry.name, _) failed
+      or any grants.Readable.read(_, name, _) returned bytes {
+        name == entry.name and not (bytes.utf8() is some(text) and sheets.is_good_sheet(text))
+      }
   }
 
   // A link to another sheet would have that sheet's ends agree with themselves.
