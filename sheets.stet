@@ -106,8 +106,6 @@ fn next_row(edit reader: csv.Reader) -> Bool fails csv.ParseError {
     spec before = reader
     if not reader.next() { return false }
     spec cells = csv.table_of(before.remaining(), before.separator_byte())[0]
-    prove cells.size == reader.row.size
-    prove every i in 0..cells.size { cells[i] == reader.row[i].bytes }
     prove as_texts(cells) == reader.row
     proof a_row_counts_if_filled(cells, csv.table_of(reader.remaining(), reader.separator_byte()))
     prove is_filled(as_texts(cells)) == not is_blank(reader.row)

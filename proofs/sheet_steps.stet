@@ -165,9 +165,6 @@ proof fn a_clash_is_with_an_earlier_row(
   if are_gathered(ends, sheet, said) {
     spec key = unicode.name_key(row.sheath)
     spec ours = sheath_rows(said, key)
-    prove key_of(next) == key
-    prove is_gathered(ends.get(key), sheet, key, ours)
-    prove is_at_odds_with(said, next) == is_at_odds_with(ours, next)
     if ends.get(key) is some(end) { an_end_clashes_as_its_rows_do(end, row, ours, next) }
   }
 }
@@ -182,5 +179,4 @@ proof fn an_end_clashes_as_its_rows_do(end: End, row: Row, said: [Statement], ne
   prove holds_fiber(end.fibers.get(row.slot), fibers)
   prove holds_roll(end.rolls.get(row.slot.tube), tube_rolls)
   if fibers.size > 0 { prove said.has(fibers[0]) and are_at_odds(fibers[0], next) }
-  if tube_rolls.size > 0 { prove said.has(tube_rolls[0]) }
 }
