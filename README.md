@@ -53,7 +53,7 @@ Each closure has one CSV file in UTF-8, in the folder or a subfolder, with a row
 
 Above, First Bank has to be on green at the far end, and Grain Mill on brown. The far end may record the roll as -2, or leave it blank.
 
-Columns may come in any order, and others are ignored. So are case, and spaces around a cell.
+Columns may come in any order, and others are ignored. So are case, and spaces around a cell's text.
 
 ## What's proved, and what's tested
 Proved, for every input:
