@@ -62,7 +62,7 @@ Proved, for every input:
 - A report covers every sheet in the folder's listing, which is asked to enter every subfolder that isn't hidden. If a listed sheet is bad or can't be read, or is a symbolic link, or is the same file as another sheet, there's no report.
 - A folder is only refused for one of those reasons, or because it can't be listed or has no sheets.
 - A sheet that's accepted is read as it's written. Every row under the header that isn't blank puts its fiber's name, tube, color and any roll under its own sheath, and nothing is added.
-- A sheet's text is accepted just when it's good, however long it is. It has to be valid CSV, with a header that names each column once, though `roll` may be left out. No row may have a bad cell or the wrong number of cells, repeat a fiber, or contradict its tube's roll.
+- Once its separator is chosen, a sheet is accepted just when it's good, however long it is. It has to be valid CSV, with a header that names each column once, though `roll` may be left out. No row may have a bad cell or the wrong number of cells, repeat a fiber, or contradict its tube's roll.
 - Every sheath that was read is accounted for, however many there are, and whichever sheet was read first. With one end it's listed once as one-ended, with three or more it's listed once with all of them, and with two they're compared.
 - Each disagreement between a sheath's two ends is reported exactly once, with both sheets and the lines that were noted for its rows, and nothing else is. Taking the ends in the other order finds the same disagreements. If the ends record rolls that contradict each other, that's reported in place of the tube's fibers.
 - If a report is clean, every sheath has two ends. Every fiber at either end has its name in the same tube at the other, and on the same color unless that tube has a recorded roll.
