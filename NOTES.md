@@ -5,7 +5,6 @@
 - **Does a roll shift the whole tube?** We take it that it does, and that it wraps from 12 to 1. Moving one fiber to a spare, or swapping two, can't be recorded as a roll, and is reported as a mismatch.
 - **Which end records a roll, and which way does it count?** Either end may, counting from itself to the far end. If both do, one has to be the reverse of the other. Crews that write the same number at both ends will get a mismatch.
 - **Can a sheath pass through a closure uncut?** We take a sheath to be one span between two different closures, so each span needs its own name.
-- **Can two files be the same closure?** A closure is known only by its sheet's file, so a stray copy of a sheet counts as another closure. A sheath whose far end is on file then has three ends, which is reported. But one whose far end is missing agrees with its own copy, and isn't listed. Refusing identical sheets would also refuse a sound route of two closures, so telling them apart needs the closure's name on each sheet.
 - **Should a sheet with only a header be refused?** We accept it as a closure with no sheaths. So a folder of blank templates gets a clean report, with `paired` at 0.
 - **Should what looks like a record, and isn't read, fail the check?** We pass over files such as `.xlsx`, and columns such as "rolls", without a word. So a sheath with both ends in `.xlsx` files goes unchecked, and so does a roll under the wrong heading that was never made. Refusing them could refuse other papers in the folder, and other columns.
 - **If a tube's two rolls contradict each other, should its fibers be reported too?** We report only the rolls, since nothing says which one to pair the fibers by. A misnamed fiber in that tube shows up once the rolls are mended.
@@ -17,6 +16,7 @@
 4. A color name turns into its position from 1 to 12 in the standard order, and back into the same name.
 5. A roll and then its reverse leave every position where it started, and a roll never moves a fiber to another tube.
 6. Nothing in my project folder is ever written to.
+7. Two sheets that name the same closure are never taken for the two ends of a sheath.
 
 ## Other rules
 - A sheet is any file whose name ends in `.csv`, in upper or lower case. Other files, and hidden files and folders, are passed over.
@@ -24,7 +24,10 @@
 - Cells may be separated by commas, semicolons, tabs or bars, and the header shows which. Blank rows are skipped, and every other row needs as many cells as the header.
 - A sheet is refused if a line ends in a lone CR, or a quote is misplaced, as in `12" duct` without quotes around the cell, or with a space outside them.
 - A sheet is refused if it lists a sheath, tube and color twice, or gives one tube two different rolls.
-- Names of fibers and sheaths are the same if they differ only in case, in spaces around them, or in how an accent was typed. Case follows Unicode, so ß is the same as ss. Every other character counts, so F-1-12, F-11-2 and F112 are three sheaths.
+- A sheet's closure is the first name that it gives, even on a row that's bad in another way, unless that row has the wrong number of cells. So a sheet that's refused for something else still takes part in the check for two sheets of one closure. The problem spells the closure as its own sheet does.
+- A row that names a closure and nothing else isn't blank, and is refused for having no sheath.
+- A folder's problems are in order of path, and then of line.
+- Names of fibers, sheaths and closures are the same if they differ only in case, in spaces around them, or in how an accent was typed. Case follows Unicode, so ß is the same as ss. Every other character counts, so F-1-12, F-11-2 and F112 are three sheaths.
 - Only the twelve standard color names are accepted, so "gray" and "BL" are refused.
 - A fiber that only one end lists is a mismatch, even if it's a spare. The line given for the other end is where its sheet first mentions the sheath.
 - A mismatch is about one position, so two swapped fibers are two mismatches, and an unrecorded roll is up to twelve.

@@ -31,20 +31,21 @@ demo/main.stet is a small records tool to start from. Run it with `stet run demo
 | `ambiguous` | The sheaths that are on three or more sheets, and so weren't compared |
 | `sheets`, `paired` | The sheets that were read, and how many sheaths were compared |
 
-`check_folder` never reports on part of a folder. It fails with `:unreadable_folder`, with `:no_sheets`, or with `:bad_sheets`, which lists the problems of all the sheets that can't be read.
+`check_folder` never reports on part of a folder. It fails with `:unreadable_folder`, with `:no_sheets`, or with `:bad_sheets`, which lists the problems of all the sheets that can't be read or that name another sheet's closure.
 
 The modules `acme/asbuilt/colors` and `acme/asbuilt/rolls` have the arithmetic: `colors.position_of("slate")` is 5, `colors.name_at(5)` is "slate", and a `Roll` has `apply` and `reverse`.
 
 ## Sheets
 Each closure has one CSV file in UTF-8, in the folder or a subfolder, with a row for each fiber of each sheath that enters it.
 
-    sheath,tube,color,name,roll
-    F-200,blue,blue,First Bank,+2
-    F-200,blue,orange,Grain Mill,
-    F-200,orange,blue,,
+    closure,sheath,tube,color,name,roll
+    MH-7,F-200,blue,blue,First Bank,+2
+    MH-7,F-200,blue,orange,Grain Mill,
+    MH-7,F-200,orange,blue,,
 
 | Column | What it holds |
 |-|-|
+| `closure` | The name of the sheet's own closure, on any or all of its rows. A blank cell says nothing, and a row that differs from the first name is refused. The column is optional |
 | `sheath` | The sheath's name, which is the same at both ends |
 | `tube` | The tube's color, or its number from 1 up, for cables with more than 12 |
 | `color` | The fiber's color: blue, orange, green, brown, slate, white, red, black, yellow, violet, rose or aqua, which are positions 1 to 12 |
@@ -53,16 +54,20 @@ Each closure has one CSV file in UTF-8, in the folder or a subfolder, with a row
 
 Above, First Bank has to be on green at the far end, and Grain Mill on brown. The far end may record the roll as -2, or leave it blank.
 
+If sheets name the same closure, the folder is refused, whether or not their rows are alike. Each but the one whose path sorts first gets a problem, at the line where it first gives the name.
+
+**A sheet that names no closure counts as a closure of its own,** since a sound route of two closures can have identical sheets. So a stray copy of such a sheet agrees with its original, and can hide a far end that isn't on file. Name the closure on every sheet to rule that out.
+
 Columns may come in any order, and others are ignored. So are case, and spaces around a cell's text.
 
 ## What's proved, and what's tested
 Proved, for every input:
 - The colors are in the standard order, and converting a color's name to its position and back returns the original.
 - A roll and then its reverse leave every position where it started, and a roll never moves a fiber to another tube.
-- A report covers every sheet in the folder's listing, which is asked to enter every subfolder that isn't hidden. If a listed sheet is bad or can't be read, or is a symbolic link, or is the same file as another sheet, there's no report.
+- A report covers every sheet in the folder's listing, which is asked to enter every subfolder that isn't hidden. If a listed sheet is bad or can't be read, or is a symbolic link, or is the same file as another sheet, or names the same closure as another, there's no report.
 - A folder is only refused for one of those reasons, or because it can't be listed or has no sheets.
-- A sheet that's accepted is read as it's written. Every row under the header that isn't blank puts its fiber's name, tube, color and any roll under its own sheath, and nothing is added.
-- Once its separator is chosen, a sheet is accepted just when it's good, however long it is. It has to be valid CSV, with a header that names each column once, though `roll` may be left out. No row may have a bad cell or the wrong number of cells, repeat a fiber, or contradict its tube's roll.
+- A sheet that's accepted is read as it's written. Every row under the header that isn't blank puts its fiber's name, tube, color and any roll under its own sheath, and nothing is added. If any row names a closure, that's the sheet's closure.
+- Once its separator is chosen, a sheet is accepted just when it's good, however long it is. It has to be valid CSV, with a header that names each column once, though `closure` and `roll` may be left out. No row may have a bad cell or the wrong number of cells, repeat a fiber, contradict its tube's roll, or name a second closure.
 - Every sheath that was read is accounted for, however many there are, and whichever sheet was read first. With one end it's listed once as one-ended, with three or more it's listed once with all of them, and with two they're compared.
 - Each disagreement between a sheath's two ends is reported exactly once, with both sheets and the lines that were noted for its rows, and nothing else is. Taking the ends in the other order finds the same disagreements. If the ends record rolls that contradict each other, that's reported in place of the tube's fibers.
 - If a report is clean, every sheath has two ends. Every fiber at either end has its name in the same tube at the other, and on the same color unless that tube has a recorded roll.

@@ -11,8 +11,9 @@ must be proved
 import grants
 import io
 import system
+import unicode
 import ./colors
-import ./ends { End }
+import ./ends { Closure, End }
 import ./mismatches
 import ./problems
 import ./reports
@@ -72,11 +73,17 @@ pub fn check_folder(folder: grants.Readable) -> Report fails CheckError uses fil
     any grants.Readable.walk returned entries { are_separate_files(entries) }
   }
 
+  // Sheets that name the same closure are never taken for the two ends of a sheath.
+  claim if succeeds { are_different(closures_read()) }
+
   // A folder isn't refused without a reason.
   claim if fails {
-    grants.Readable.walk failed or read_sheet failed or any grants.Readable.walk returned entries {
-      paths_that_count(entries).size == 0 or not are_separate_files(entries)
-    }
+    grants.Readable.walk failed
+      or read_sheet failed
+      or not are_different(closures_read())
+      or any grants.Readable.walk returned entries {
+        paths_that_count(entries).size == 0 or not are_separate_files(entries)
+      }
   }
 
   entries = folder.walk(path => {
@@ -88,17 +95,21 @@ pub fn check_folder(folder: grants.Readable) -> Report fails CheckError uses fil
   }
 
   var paths = List<Text>(), all_ends = List<End>(), all_problems = List<Problem>()
-  var path_by_file = Map<FileId, Text>()
+  var path_by_file = Map<FileId, Text>(), closures = List<Closure>()
   for at, entry in entries {
     invariant paths == paths_that_count(entries[..at])
     invariant if all_problems.is_empty() {
       every path in paths {
-        any read_sheet(_, sheet) returned _ { sheet.name == path }
+        any read_sheet(_, other) returned _ { other.name == path }
       }
     }
 
     invariant identical(all_ends, ends_read())
-    invariant if all_problems.is_empty() { read_sheet never failed }
+    invariant if all_problems.is_empty() { closures == closures_read() }
+    invariant if all_problems.is_empty() {
+      read_sheet.calls.size == paths.size and read_sheet never failed
+    }
+
     invariant if all_problems.is_empty() { are_separate_files(entries[..at]) }
     invariant all_problems.is_empty() or read_sheet failed or not are_separate_files(entries)
     invariant every id, _ in path_by_file {
@@ -119,17 +130,47 @@ pub fn check_folder(folder: grants.Readable) -> Report fails CheckError uses fil
     }
 
     path_by_file[file_id(entry)] = entry.name
-    all_ends.append(read_sheet(folder, entry) catch e {
+    sheet = read_sheet(folder, entry) catch e {
       all_problems.append(e.problems)
+      if e.closure is some(closure) { closures.push(closure) }
       continue
-    })
+    }
+
+    if sheet.closure is some(closure) { closures.push(closure) }
+    all_ends.append(sheet.ends)
   }
 
+  all_problems = repeated_closures(closures) + all_problems
+  all_problems.sort_by(problem => (problem.sheet[..], problem.line else 0))
   if not all_problems.is_empty() { fail :bad_sheets(all_problems) }
 
   // Otherwise the wrong folder would get a clean report.
   if paths.is_empty() { fail :no_sheets }
   Report { ..reports.report_on(all_ends), sheets: paths }
+}
+
+// A copy of a sheet would agree with the original, and so hide a far end that isn't on file.
+// Returns a problem for each closure that has the name of an earlier one.
+fn repeated_closures(closures: [Closure]) -> List<Problem> {
+  claim result.is_empty() == are_different(closures)
+
+  var sheet_by_key = Map<Text, Text>(), found = List<Problem>()
+  for at, closure in closures {
+    invariant found.is_empty() == are_different(closures[..at])
+    invariant every other: Text {
+      sheet_by_key.has(other) == any i in 0..at { unicode.name_key(closures[i].name) == other }
+    }
+
+    key = unicode.name_key(closure.name)
+    if sheet_by_key.get(key) is some(earlier) {
+      fault = Fault.same_closure(closure.name, earlier)
+      found.push(Problem { sheet: closure.place.sheet, line: closure.place.line, fault })
+    } else {
+      sheet_by_key[key] = closure.place.sheet
+    }
+  }
+
+  found
 }
 
 // A device and an inode, which a file has whatever its name.
@@ -155,7 +196,7 @@ fn is_hidden(path: Str) -> Bool {
   path.starts_with(".") or path.contains("/.")
 }
 
-fn read_sheet(folder: grants.Readable, entry: io.Entry) -> List<End> fails sheets.BadSheet {
+fn read_sheet(folder: grants.Readable, entry: io.Entry) -> sheets.Sheet fails sheets.BadSheet {
   claim if entry.stat.kind is :link { fails }
   claim if succeeds {
     any grants.Readable.read(_, name, _) returned bytes {

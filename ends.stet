@@ -1,4 +1,4 @@
-// What a closure's sheet says about one end of a sheath.
+// What a closure's sheet says about the closure, and about one end of a sheath.
 
 import ./rolls { Roll, Slot, Tube }
 
@@ -8,6 +8,9 @@ pub data Place { sheet: Text, line: Size }
 Place is Shown {
   fn text(self) -> LogLine { "{@sheet}:{@line}" }
 }
+
+// The closure that a sheet says it's for, and where it first says so.
+pub data Closure { name: Text, place: Place }
 
 // A spare fiber has an empty name.
 pub data Fiber { name: Text, line: Size }

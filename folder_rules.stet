@@ -30,4 +30,23 @@ spec fn are_separate_files(entries: [io.Entry]) -> Bool {
 }
 
 // The ends on all the sheets that have been read so far.
-spec fn ends_read() -> [End] { read_sheet.calls.flat_map(call => call.result else []) }
+spec fn ends_read() -> [End] { read_sheet.calls.flat_map(call => call.result?.ends else []) }
+
+// The closures that those sheets name.
+spec fn closures_read() -> [Closure] {
+  read_sheet.calls.flat_map(
+    call => if call.result is some(sheet) and sheet.closure is some(closure) {
+      [closure]
+    } else {
+      []
+    }
+  )
+}
+
+spec fn are_different(closures: [Closure]) -> Bool {
+  every j in 0..closures.size {
+    every i in 0..j {
+      unicode.name_key(closures[i].name) != unicode.name_key(closures[j].name)
+    }
+  }
+}

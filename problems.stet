@@ -18,6 +18,7 @@ CheckError is Shown {
 pub type Fault =
   | link
   | same_file(earlier_sheet: Text)
+  | same_closure(closure: Text, earlier_sheet: Text)
   | unreadable(io.Error)
   | not_utf8
   | not_csv(csv.ErrorKind)
@@ -29,6 +30,7 @@ pub type Fault =
   | bad_roll(Text)
   | repeated_fiber(earlier_line: Size)
   | different_roll(earlier_line: Size)
+  | different_closure(earlier_line: Size)
 
 Fault is Shown {
   fn text(self) -> LogLine {
@@ -37,6 +39,10 @@ Fault is Shown {
       :same_file(sheet) => {
         path: LogLine = "{sheet}"  // On its own it's always quoted, as paths are elsewhere.
         "it's the same file as {path}, so it can't be another closure"
+      }
+      :same_closure(closure, sheet) => {
+        path: LogLine = "{sheet}"
+        "it names closure {closure}, as {path} does"
       }
       :unreadable(error) => "{error}"
       :not_utf8 => "it isn't UTF-8 text, so save it as CSV UTF-8"
@@ -49,6 +55,7 @@ Fault is Shown {
       :bad_roll(cell) => "the roll {cell} isn't a whole number from -11 to 11"
       :repeated_fiber(line) => "this sheath, tube and color are already on line {line}"
       :different_roll(line) => "this tube has a different roll on line {line}"
+      :different_closure(line) => "this sheet names a different closure on line {line}"
     }
   }
 }

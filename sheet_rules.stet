@@ -10,6 +10,7 @@ pub spec fn is_good_sheet(text: Str) -> Bool {
     and rows.size > 0
     and is_good_header(rows[0])
     and are_good_rows(statements_in(text))
+    and names_one_closure(statements_in(text))
 }
 
 spec fn is_good_header(header: [Text]) -> Bool {
@@ -18,6 +19,7 @@ spec fn is_good_header(header: [Text]) -> Bool {
     and columns_named(header, "color") == 1
     and columns_named(header, "name") == 1
     and columns_named(header, "roll") <= 1
+    and columns_named(header, "closure") <= 1
 }
 
 spec fn columns_named(header: [Text], heading: Str) -> Int {
@@ -48,11 +50,37 @@ spec fn are_at_odds(a: Statement, b: Statement) -> Bool {
       or (a.shift is some(one) and b.shift is some(other) and (one - other) % 12 != 0))
 }
 
-// Each sheath on the sheet has one end, which holds all that its rows say and nothing else.
-pub spec fn is_reading_of(ends: [End], sheet: Str, text: Str) -> Bool {
-  are_the_ends(ends, sheet, statements_in(text))
+spec fn names_one_closure(said: [Statement]) -> Bool {
+  opaque
+
+  every j in 0..said.size {
+    every i in 0..j {
+      said[i].closure == ""
+        or said[j].closure == ""
+        or key_for(said[i].closure) == key_for(said[j].closure)
+    }
+  }
 }
 
+pub spec fn is_reading_of(reading: Sheet, sheet: Str, text: Str) -> Bool {
+  is_closure_of(reading.closure, sheet, statements_in(text))
+    and are_the_ends(reading.ends, sheet, statements_in(text))
+}
+
+// The closure is one that a row names, and no row names any other.
+spec fn is_closure_of(held: Closure?, sheet: Str, said: [Statement]) -> Bool {
+  opaque
+
+  closure = held else return every row in said { row.closure == "" }
+  closure.place.sheet == sheet
+    and closure.name != ""
+    and (any row in said { row.closure == closure.name })
+    and every row in said {
+      row.closure == "" or key_for(row.closure) == unicode.name_key(closure.name)
+    }
+}
+
+// Each sheath on the sheet has one end, which holds all that its rows say and nothing else.
 spec fn are_the_ends(ends: [End], sheet: Str, said: [Statement]) -> Bool {
   opaque
 
@@ -105,6 +133,7 @@ spec fn roll_rows(said: [Statement], tube: Tube) -> [Statement] {
 
 // What one row says. A number is none if its cell doesn't hold one.
 spec data Statement {
+  closure: Text,
   sheath: Text,
   tube: Int?,
   position: Int?,
@@ -128,6 +157,7 @@ spec fn statement_under(header: [Text], cells: [Text]) -> Statement {
   opaque
 
   statement_of(
+    cell_at(cells, column_of(header, "closure")),
     cell_at(cells, column_of(header, "sheath")),
     cell_at(cells, column_of(header, "tube")),
     cell_at(cells, column_of(header, "color")),
@@ -139,6 +169,7 @@ spec fn statement_under(header: [Text], cells: [Text]) -> Statement {
 
 // Takes the cells of a row, without the spaces around them.
 spec fn statement_of(
+  closure: Str,
   sheath: Str,
   tube: Str,
   color: Str,
@@ -147,6 +178,7 @@ spec fn statement_of(
   fits_header: Bool,
 ) -> Statement {
   Statement {
+    closure,
     sheath,
     tube: if colors.position_of(tube.lower_ascii()) is some(number) {
       number
@@ -198,9 +230,11 @@ spec fn heading_in(cell: Str) -> Text {
   if cell.size <= Size.max_items() { unicode.trim(cell).lower_ascii() } else { "" }
 }
 
-spec fn key_of(row: Statement) -> Text {
-  if row.sheath.size <= Size.max_items() { unicode.name_key(row.sheath) } else { "" }
+spec fn key_for(name: Str) -> Text {
+  if name.size <= Size.max_items() { unicode.name_key(name) } else { "" }
 }
+
+spec fn key_of(row: Statement) -> Text { key_for(row.sheath) }
 
 // csv describes a cell by its bytes.
 spec fn as_text(cell: [u8]) -> Text {

@@ -4,22 +4,26 @@ import csv
 import system
 import unicode
 import ./colors { Position }
-import ./ends { End, Fiber, Place, RecordedRoll }
+import ./ends { Closure, End, Fiber, Place, RecordedRoll }
 import ./problems { Fault, Problem }
 import ./rolls { Roll, Shift, Slot, Tube }
 
 part sheet_rules, proofs/sheet_steps
 
-pub data BadSheet { problems: List<Problem> } where problems.size > 0
+// There's an end for each sheath on the sheet. The closure is none if no row names it.
+pub data Sheet { closure: Closure?, ends: List<End> }
 
-// Returns an end for each sheath on the sheet, or fails with every row that's wrong.
-pub fn parse(sheet: Str, text: Str) -> List<End> fails BadSheet {
+// A bad sheet may still have named its closure, which no other sheet can then have.
+pub data BadSheet { problems: List<Problem>, closure: Closure? = none } where problems.size > 0
+
+// Returns what the sheet says, or fails with every row that's wrong.
+pub fn parse(sheet: Str, text: Str) -> Sheet fails BadSheet {
   claim succeeds == is_good_sheet(text)
   claim if succeeds { is_reading_of(result, sheet, text) }
 
   var reader = csv.reader(text, separator_of(text))
   spec is_csv = is_rest_csv(reader)
-  var ends = Map<Text, End>(), problems = List<Problem>()
+  var closure: Closure? = none, ends = Map<Text, End>(), problems = List<Problem>()
 
   // Nothing can be read past a bad header or a misplaced quote.
   {
@@ -29,14 +33,19 @@ pub fn parse(sheet: Str, text: Str) -> List<End> fails BadSheet {
     while next_row(edit reader) {
       invariant statements_in(text) == said + statements_under(header, rows_left(reader))
       invariant is_ready(reader) and is_rest_csv(reader) == is_csv
-      invariant problems.is_empty() == are_good_rows(said)
+      invariant problems.is_empty() == (are_good_rows(said) and names_one_closure(said))
+      invariant if problems.is_empty() { is_closure_of(closure, sheet, said) }
       invariant if problems.is_empty() { are_gathered(ends, sheet, said) }
 
       spec before = said
       spec next = statement_under(header, reader.row)
       spec said = said + [next]
       proof good_rows_grow_by_one(before, next)
+      proof closures_grow_by_one(closure, sheet, before, next)
       {
+        spec named = closure
+        note_closure(edit closure, columns.closure_in(reader.row), sheet, reader.line)
+        proof a_closure_is_noted(closure, named, sheet, before, next)
         row = columns.parse_row(reader.row, reader.line)
         spec earlier = ends
         proof a_clash_is_with_an_earlier_row(ends, sheet, row, before, next)
@@ -53,10 +62,10 @@ pub fn parse(sheet: Str, text: Str) -> List<End> fails BadSheet {
     })
   }
 
-  if not problems.is_empty() { fail BadSheet { problems } }
+  if not problems.is_empty() { fail BadSheet { problems, closure } }
   prove are_gathered(ends, sheet, statements_in(text))
   proof gathered_ends_are_a_reading(ends, sheet, statements_in(text))
-  ends.values()
+  Sheet { closure, ends: ends.values() }
 }
 
 const separators: [csv.Separator; 4] = [',', ';', '\t', '|']
@@ -117,7 +126,15 @@ fn next_row(edit reader: csv.Reader) -> Bool fails csv.ParseError {
 fn is_blank(cells: [Text]) -> Bool { cells.all(cell => unicode.trim(cell).is_empty()) }
 
 // The index of each column that matters, and how many there are in all.
-data Columns { sheath: Size, tube: Size, color: Size, name: Size, roll: Size?, count: Size }
+data Columns {
+  sheath: Size,
+  tube: Size,
+  color: Size,
+  name: Size,
+  roll: Size?,
+  closure: Size?,
+  count: Size,
+}
 
 fn read_header(edit reader: csv.Reader) -> Columns {
   proved require is_ready(reader)
@@ -142,6 +159,7 @@ fn read_header(edit reader: csv.Reader) -> Columns {
     color: required_column(headings, "color"),
     name: required_column(headings, "name"),
     roll: find_column(headings, "roll"),
+    closure: find_column(headings, "closure"),
     count: headings.size,
   }
 }
@@ -155,6 +173,28 @@ fn find_column(headings: [Text], name: Str) -> Size? {
 
 fn required_column(headings: [Text], name: Str) -> Size {
   find_column(headings, name) else fail Fault.missing_column(name)
+}
+
+// Returns an empty name if the row gives none, or if its cells may be under the wrong headings.
+fn Columns.closure_in(self, cells: [Text]) -> Str {
+  if @closure is some(column) and cells.size == @count { unicode.trim(cells[column]) } else { "" }
+}
+
+// Keeps the first name that the sheet gives its closure, and fails if a later one differs.
+fn note_closure(edit closure: Closure?, name: Str, sheet: Str, line: Size) {
+  claim fails == is_other_closure(old closure, name)
+  claim is_noted(closure, old closure, sheet, name)
+
+  if name.is_empty() { return }
+  first = closure else {
+    closure = Closure { name, place: Place { sheet, line } }
+    return
+  }
+
+  // Nearly all rows spell it alike, and those don't need a key.
+  if name != first.name and unicode.name_key(name) != unicode.name_key(first.name) {
+    fail Fault.different_closure(first.place.line)
+  }
 }
 
 data Row { sheath: Str, slot: Slot, name: Str, roll: Roll?, line: Size }

@@ -7,7 +7,8 @@ fn complaints(text: Str) -> List<Text> {
 }
 
 test "rows are gathered by sheath, with their lines" {
-  ends = parse("a.csv", header + "S1,blue,green,Bank,\nS2,14,aqua,,-2\n\ns1,orange,blue,Mill,\n")
+  ends =
+    parse("a.csv", header + "S1,blue,green,Bank,\nS2,14,aqua,,-2\n\ns1,orange,blue,Mill,\n").ends
   expect ends == [
     End {
       sheath: "S1",
@@ -53,8 +54,36 @@ test "lines are counted past blank rows and line breaks in cells" {
 }
 
 test "a roll may be repeated on the rows of its tube" {
-  ends = parse("a.csv", header + "S1,1,blue,A,\nS1,1,red,B,+3\nS1,1,rose,C,3\nS1,1,aqua,D,-9\n")
+  ends =
+    parse("a.csv", header + "S1,1,blue,A,\nS1,1,red,B,+3\nS1,1,rose,C,3\nS1,1,aqua,D,-9\n").ends
   expect ends[0].rolls == Map.of_pairs([(1, RecordedRoll { roll: Roll { shift: 3 }, line: 3 })])
+}
+
+test "a sheet's closure is the first name that it gives, on any or all of its rows" {
+  last = each("", "MH-7", "mh-7")
+  text = "sheath,tube,color,name, Closure\nS1,1,blue,A, \nS1,2,blue,B, MH-7\nS1,3,blue,C,{last}"
+  expect parse("a.csv", text).closure
+    == Closure { name: "MH-7", place: Place { sheet: "a.csv", line: 3 } }
+  expect parse("a.csv", header + "S1,1,blue,A,").closure is none
+}
+
+test "each row that differs from the first closure is refused, unless its cells are out of place" {
+  rows = """
+    sheath,tube,color,name,closure
+    S1,1,blue,Smith, J,MH-7
+    S1,2,blue,A,MH-7
+    S1,3,blue,B,MH-8
+    S1,4,blue,C,MH-8
+    S1,5,blue,D,MH-7
+    ,,,,MH-7
+    """
+
+  expect complaints(rows) == [
+    `"a.csv":2: a row has a different number of cells than the header`,
+    `"a.csv":4: this sheet names a different closure on line 3`,
+    `"a.csv":5: this sheet names a different closure on line 3`,
+    `"a.csv":7: the sheath is blank`,
+  ]
 }
 
 test "a header needs each of its columns once" {
@@ -62,9 +91,11 @@ test "a header needs each of its columns once" {
   expect complaints("\nsheath,tube,color\n") == [`"a.csv":2: there's no name column`]
   expect complaints("sheath,tube,color,name,roll,Roll\n")
     == [`"a.csv":1: there's more than one roll column`]
+  expect complaints("closure,sheath,tube,color,name,Closure\n")
+    == [`"a.csv":1: there's more than one closure column`]
   expect complaints("sheath;tube;name\n") == [`"a.csv":1: there's no color column`]
   expect complaints(`"pole";"height"`) == [`"a.csv":1: there's no sheath column`]
-  expect parse("a.csv", header).is_empty()
+  expect parse("a.csv", header).ends.is_empty()
 }
 
 test "marks in the cells don't get the wrong column blamed" {
@@ -181,7 +212,7 @@ test "a good sheet is read in any layout, and each fiber has the line that its r
   is_reversed: Bool,
 ) {
   (text, fibers) = written_sheet(good_headings, rows, is_reversed)
-  expect parse("a.csv", text).flat_map(end => end.fibers.values()) == fibers
+  expect parse("a.csv", text).ends.flat_map(end => end.fibers.values()) == fibers
 }
 
 test "a bad header is refused for what's wrong with it, in any layout" (

@@ -33,11 +33,13 @@ spec fn Columns.are_named_in(self, header: [Text]) -> Bool {
     and column_of(header, "color") == @color
     and column_of(header, "name") == @name
     and column_of(header, "roll") == @roll
+    and column_of(header, "closure") == @closure
     and header.size == @count
 }
 
 spec fn Columns.statement_in(self, cells: [Text]) -> Statement {
   statement_of(
+    cell_at(cells, @closure),
     cell_at(cells, @sheath),
     cell_at(cells, @tube),
     cell_at(cells, @color),
@@ -179,4 +181,34 @@ proof fn an_end_clashes_as_its_rows_do(end: End, row: Row, said: [Statement], ne
   prove holds_fiber(end.fibers.get(row.slot), fibers)
   prove holds_roll(end.rolls.get(row.slot.tube), tube_rolls)
   if fibers.size > 0 { prove said.has(fibers[0]) and are_at_odds(fibers[0], next) }
+}
+
+spec fn is_other_closure(held: Closure?, name: Str) -> Bool {
+  name != "" and held is some(first) and key_for(name) != unicode.name_key(first.name)
+}
+
+spec fn is_noted(after: Closure?, before: Closure?, sheet: Str, name: Str) -> Bool {
+  if name == "" or before is not none { return after == before }
+  after is some(closure) and closure.name == name and closure.place.sheet == sheet
+}
+
+proof fn closures_grow_by_one(held: Closure?, sheet: Str, said: [Statement], next: Statement) {
+  claim if names_one_closure(said + [next]) { names_one_closure(said) }
+  claim if is_closure_of(held, sheet, said) {
+    names_one_closure(said + [next]) == not is_other_closure(held, next.closure)
+  }
+}
+
+proof fn a_closure_is_noted(
+  after: Closure?,
+  before: Closure?,
+  sheet: Str,
+  said: [Statement],
+  next: Statement,
+) {
+  claim if is_closure_of(before, sheet, said)
+      and not is_other_closure(before, next.closure)
+      and is_noted(after, before, sheet, next.closure) {
+    is_closure_of(after, sheet, said + [next])
+  }
 }

@@ -58,15 +58,16 @@ test "a sheet that names no closure is a closure of its own" {
   expect check().is_clean()
 }
 
-// Spellings with the same number name one closure, and a blank cell has 0.
+// Spellings with the same number name one closure, and a blank cell has 0. A message quotes a name
+// that isn't ASCII.
 table Spelling | text: Str       | closure: Int | in_message: Str {
   empty        | ""              | 0            | ""
   spaces       | " \u{a0}"       | 0            | ""
   mh_7         | "MH-7"          | 1            | "MH-7"
   padded       | " mh-7\u{a0}"   | 1            | "mh-7"
   mh7          | "MH7"           | 2            | "MH7"
-  pole         | "Pôle-3"        | 3            | "Pôle-3"
-  decomposed   | "PO\u{302}LE-3" | 3            | "PO\u{302}LE-3"
+  pole         | "Pôle-3"        | 3            | "\"Pôle-3\""
+  decomposed   | "PO\u{302}LE-3" | 3            | "\"PO\u{302}LE-3\""
 }
 
 // In sorted order, which isn't the order of their depths or of their last parts.
