@@ -76,6 +76,13 @@ pub fn check_folder(folder: grants.Readable) -> Report fails CheckError uses fil
   // Sheets that name the same closure are never taken for the two ends of a sheath.
   claim if succeeds { are_different(closures_read()) }
 
+  // A report is never clean while there's a workbook that went unchecked.
+  claim if succeeds and result.is_clean() {
+    any grants.Readable.walk returned entries {
+      every entry in entries { not is_unchecked_workbook(entry, entries) }
+    }
+  }
+
   // A folder isn't refused without a reason.
   claim if fails {
     grants.Readable.walk failed

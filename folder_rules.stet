@@ -29,6 +29,34 @@ spec fn are_separate_files(entries: [io.Entry]) -> Bool {
   }
 }
 
+// A workbook holds records that go unchecked, unless one of the sheets is its export.
+spec fn is_unchecked_workbook(entry: io.Entry, entries: [io.Entry]) -> Bool {
+  is_workbook_file(entry)
+    and not any sheet in entries { counts(sheet) and are_namesakes(sheet, entry) }
+}
+
+spec fn is_workbook_file(entry: io.Entry) -> Bool {
+  path = entry.name.lower_ascii()
+  entry.stat.kind is not :folder
+    and not has_hidden_part(entry.name)
+    and not entry.name[name_start(entry)..].starts_with("~$")
+    and (path.ends_with(".xlsx")
+      or path.ends_with(".xlsm")
+      or path.ends_with(".xls")
+      or path.ends_with(".ods"))
+}
+
+// They're in one folder, and their names differ only in case and in their endings.
+spec fn are_namesakes(a: io.Entry, b: io.Entry) -> Bool {
+  a.name[..name_start(a)] == b.name[..name_start(b)]
+    and unicode.fold_full(a.name.cut_last('.').0) == unicode.fold_full(b.name.cut_last('.').0)
+}
+
+// Where the last part of the path begins.
+spec fn name_start(entry: io.Entry) -> Int {
+  if entry.name.find_last('/') is some(at) { at + 1 } else { 0 }
+}
+
 // The ends on all the sheets that have been read so far.
 spec fn ends_read() -> [End] { read_sheet.calls.flat_map(call => call.result?.ends else []) }
 
