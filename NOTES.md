@@ -6,7 +6,6 @@
 - **Which end records a roll, and which way does it count?** Either end may, counting from itself to the far end. If both do, one has to be the reverse of the other. Crews that write the same number at both ends will get a mismatch.
 - **Can a sheath pass through a closure uncut?** We take a sheath to be one span between two different closures, so each span needs its own name.
 - **Should a sheet with only a header be refused?** We accept it as a closure with no sheaths. So a folder of blank templates gets a clean report, with `paired` at 0.
-- **Should what looks like a record, and isn't read, fail the check?** We pass over files such as `.xlsx`, and columns such as "rolls", without a word. So a sheath with both ends in `.xlsx` files goes unchecked, and so does a roll under the wrong heading that was never made. Refusing them could refuse other papers in the folder, and other columns.
 - **If a tube's two rolls contradict each other, should its fibers be reported too?** We report only the rolls, since nothing says which one to pair the fibers by. A misnamed fiber in that tube shows up once the rolls are mended.
 
 ## Rules that must always hold
@@ -17,10 +16,12 @@
 5. A roll and then its reverse leave every position where it started, and a roll never moves a fiber to another tube.
 6. Nothing in my project folder is ever written to.
 7. Two sheets that name the same closure are never taken for the two ends of a sheath.
+8. A report is never clean while the folder has a workbook that wasn't exported, apart from hidden ones and lock files.
 
 ## Other rules
-- A sheet is any file whose name ends in `.csv`, in upper or lower case. Other files, and hidden files and folders, are passed over.
-- A symbolic link that isn't hidden fails the check, since it could make a sheet agree with itself or hide a folder of sheets. So do two sheets that are hard links to one file.
+- A sheet is any file whose name ends in `.csv`, in upper or lower case. Hidden files and folders are passed over, and so are files that are neither sheets nor workbooks.
+- A workbook's name and its export's are compared by Unicode's case alone, so spaces count, and so does how an accent was typed. Their folders have to be spelled alike. Nothing checks that an export is up to date.
+- A symbolic link that isn't hidden fails the check, even with a workbook's name, since it could make a sheet agree with itself or hide a folder of sheets. So do two sheets that are hard links to one file.
 - Cells may be separated by commas, semicolons, tabs or bars, and the header shows which. Blank rows are skipped, and every other row needs as many cells as the header.
 - A sheet is refused if a line ends in a lone CR, or a quote is misplaced, as in `12" duct` without quotes around the cell, or with a space outside them.
 - A sheet is refused if it lists a sheath, tube and color twice, or gives one tube two different rolls.

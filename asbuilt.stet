@@ -25,6 +25,8 @@ part folder_rules
 pub type Report = reports.Report
 pub type OneEnded = reports.OneEnded
 pub type Ambiguous = reports.Ambiguous
+pub type Unchecked = reports.Unchecked
+pub type UncheckedReason = reports.UncheckedReason
 pub type Mismatch = mismatches.Mismatch
 pub type Difference = mismatches.Difference
 pub type Listing = mismatches.Listing
@@ -40,7 +42,8 @@ pub type Tube = rolls.Tube
 pub type Slot = rolls.Slot
 pub type Roll = rolls.Roll
 
-// Checks the .csv sheets in the folder and its subfolders, apart from hidden ones.
+// Checks the .csv sheets in the folder and its subfolders, apart from hidden ones. Workbooks aren't
+// opened, and any that has no sheet as its export is listed as unchecked.
 //
 // If any sheet is bad, this fails with the problems of all of them. A report on the rest would
 // leave sheaths unchecked, and would list others as having one end when both are on file.
@@ -76,6 +79,13 @@ pub fn check_folder(folder: grants.Readable) -> Report fails CheckError uses fil
   // Sheets that name the same closure are never taken for the two ends of a sheath.
   claim if succeeds { are_different(closures_read()) }
 
+  // A report lists just the workbooks that went unchecked, each once.
+  claim if succeeds {
+    any grants.Readable.walk returned entries {
+      paths_listed(result.unchecked, :workbook) == workbook_paths(entries, entries)
+    }
+  }
+
   // A report is never clean while there's a workbook that went unchecked.
   claim if succeeds and result.is_clean() {
     any grants.Readable.walk returned entries {
@@ -101,10 +111,12 @@ pub fn check_folder(folder: grants.Readable) -> Report fails CheckError uses fil
     fail :unreadable_folder(e)
   }
 
+  exports = export_keys(entries)
   var paths = List<Text>(), all_ends = List<End>(), all_problems = List<Problem>()
-  var path_by_file = Map<FileId, Text>(), closures = List<Closure>()
+  var path_by_file = Map<FileId, Text>(), closures = List<Closure>(), unchecked = List<Unchecked>()
   for at, entry in entries {
     invariant paths == paths_that_count(entries[..at])
+    invariant paths_listed(unchecked, :workbook) == workbook_paths(entries[..at], entries)
     invariant if all_problems.is_empty() {
       every path in paths {
         any read_sheet(_, other) returned _ { other.name == path }
@@ -125,6 +137,10 @@ pub fn check_folder(folder: grants.Readable) -> Report fails CheckError uses fil
 
     invariant every i in 0..at {
       if counts(entries[i]) { path_by_file.has(file_id(entries[i])) }
+    }
+
+    if is_workbook(entry) and not exports.has(export_key(entry)) {
+      unchecked.push(Unchecked { path: entry.name, reason: :workbook })
     }
 
     if not needs_checking(entry) { continue }
@@ -153,7 +169,7 @@ pub fn check_folder(folder: grants.Readable) -> Report fails CheckError uses fil
 
   // Otherwise the wrong folder would get a clean report.
   if paths.is_empty() { fail :no_sheets }
-  Report { ..reports.report_on(all_ends), sheets: paths }
+  Report { ..reports.report_on(all_ends), sheets: paths, unchecked }
 }
 
 // A copy of a sheet would agree with the original, and so hide a far end that isn't on file.
@@ -191,6 +207,49 @@ fn needs_checking(entry: io.Entry) -> Bool {
 
   if is_hidden(entry.name) or entry.stat.kind is :folder { return false }
   entry.stat.kind is :link or entry.name.lower_ascii().ends_with(".csv")
+}
+
+const workbook_endings: List<Text> = [".xlsx", ".xlsm", ".xls", ".ods"]
+
+fn is_workbook(entry: io.Entry) -> Bool {
+  claim result == is_workbook_file(entry)
+
+  if is_hidden(entry.name) or entry.stat.kind is :folder { return false }
+
+  // A spreadsheet keeps a lock file beside each workbook that it has open.
+  if folder_and_name(entry.name).1.starts_with("~$") { return false }
+  path = entry.name.lower_ascii()
+  workbook_endings.any(ending => path.ends_with(ending))
+}
+
+// A workbook and its export have the same key. The folder is kept as it's spelled, since north/ and
+// North/ can both exist.
+type ExportKey = (Text, Text)
+
+fn export_key(entry: io.Entry) -> ExportKey {
+  claim result.0 == folder_of(entry) and result.1 == folded_stem(entry)
+
+  (folder_and_name(entry.name).0, unicode.fold_full(entry.name.cut_last('.').0))
+}
+
+fn export_keys(entries: [io.Entry]) -> Set<ExportKey> {
+  claim every key: ExportKey { result.has(key) == has_sheet_named(entries, key.0, key.1) }
+
+  var keys = Set<ExportKey>()
+  for at, entry in entries {
+    invariant every key: ExportKey {
+      keys.has(key) == has_sheet_named(entries[..at], key.0, key.1)
+    }
+
+    if needs_checking(entry) { keys.add(export_key(entry)) }
+  }
+
+  keys
+}
+
+fn folder_and_name(path: Str) -> (Str, Str) {
+  slash = path.find_last('/') else return ("", path)
+  (path[..slash + 1], path[slash + 1..])
 }
 
 fn is_hidden(path: Str) -> Bool {

@@ -29,10 +29,17 @@ spec fn are_separate_files(entries: [io.Entry]) -> Bool {
   }
 }
 
+spec fn paths_listed(unchecked: [Unchecked], reason: UncheckedReason) -> [Text] {
+  unchecked.filter(file => file.reason == reason).map(file => file.path)
+}
+
+spec fn workbook_paths(among: [io.Entry], entries: [io.Entry]) -> [Text] {
+  among.filter(entry => is_unchecked_workbook(entry, entries)).map(entry => entry.name)
+}
+
 // A workbook holds records that go unchecked, unless one of the sheets is its export.
 spec fn is_unchecked_workbook(entry: io.Entry, entries: [io.Entry]) -> Bool {
-  is_workbook_file(entry)
-    and not any sheet in entries { counts(sheet) and are_namesakes(sheet, entry) }
+  is_workbook_file(entry) and not has_sheet_named(entries, folder_of(entry), folded_stem(entry))
 }
 
 spec fn is_workbook_file(entry: io.Entry) -> Bool {
@@ -46,10 +53,23 @@ spec fn is_workbook_file(entry: io.Entry) -> Bool {
       or path.ends_with(".ods"))
 }
 
-// They're in one folder, and their names differ only in case and in their endings.
-spec fn are_namesakes(a: io.Entry, b: io.Entry) -> Bool {
-  a.name[..name_start(a)] == b.name[..name_start(b)]
-    and unicode.fold_full(a.name.cut_last('.').0) == unicode.fold_full(b.name.cut_last('.').0)
+spec fn has_sheet_named(entries: [io.Entry], folder: Str, stem: Str) -> Bool {
+  any sheet in entries {
+    counts(sheet) and folder_of(sheet) == folder and folded_stem(sheet) == stem
+  }
+}
+
+spec fn folder_of(entry: io.Entry) -> Str {
+  opaque
+
+  entry.name[..name_start(entry)]
+}
+
+// The path without its ending or its case.
+spec fn folded_stem(entry: io.Entry) -> Text {
+  opaque
+
+  unicode.fold_full(entry.name.cut_last('.').0)
 }
 
 // Where the last part of the path begins.

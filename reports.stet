@@ -7,13 +7,14 @@ import ./rolls { Slot }
 
 part report_rules
 
-// The findings are in order of the sheaths' names.
+// The findings are in order of the sheaths' names, and the unchecked files in order of path.
 pub data Report {
   sheets: List<Text> = [],  // the path of each sheet that was read
   paired: Size = 0,         // how many sheaths had their two ends compared
   mismatches: List<Mismatch> = [],
   one_ended: List<OneEnded> = [],
   ambiguous: List<Ambiguous> = [],
+  unchecked: List<Unchecked> = [],
 }
 
 // A sheath that's on only one sheet.
@@ -22,9 +23,17 @@ pub data OneEnded { sheath: Text, place: Place }
 // A sheath that's on three or more sheets. Nothing says which are its ends, so none are compared.
 pub data Ambiguous { sheath: Text, places: List<Place> }
 
-// Returns true if every sheath has two ends on file, and they agree.
+// A file that may stand for a closure, but that gave nothing to compare.
+pub data Unchecked { path: Text, reason: UncheckedReason }
+
+pub type UncheckedReason = workbook
+
+// Returns true if every sheath has two ends on file, they agree, and no file went unchecked.
 pub fn Report.is_clean(self) -> Bool {
-  @mismatches.is_empty() and @one_ended.is_empty() and @ambiguous.is_empty()
+  @mismatches.is_empty()
+    and @one_ended.is_empty()
+    and @ambiguous.is_empty()
+    and @unchecked.is_empty()
 }
 
 pub fn report_on(take ends: List<End>) -> Report {
@@ -117,5 +126,13 @@ OneEnded is Shown {
 Ambiguous is Shown {
   fn text(self) -> LogLine {
     "sheath {@sheath} has {@places.size} ends on file, at {@places}"
+  }
+}
+
+Unchecked is Shown {
+  fn text(self) -> LogLine {
+    match @reason {
+      :workbook => "{@path}: it's a workbook and wasn't checked, so save it as CSV UTF-8"
+    }
   }
 }

@@ -19,3 +19,8 @@ code=0
 stet run src/main.stet >output || code=$?
 sed -n 's/^    \(sheath .*\)/\1/p' "$package/README.md" | diff - output
 test "$code" = 1
+
+# The example prints unchecked files after the other findings.
+: >route/cabinet.xlsx
+echo "\"cabinet.xlsx\": it's a workbook and wasn't checked, so save it as CSV UTF-8" >>output
+stet run src/main.stet | diff output -

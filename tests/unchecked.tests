@@ -1,5 +1,6 @@
 // Checks that a folder isn't called clean when part of it went unchecked.
 import asbuilt
+import file_details
 import grants
 import system { FakeDisk }
 
@@ -16,10 +17,17 @@ fn save_good_pair() {
 
 fn check() -> asbuilt.Report { asbuilt.check_folder(grants.readable("route")) }
 
+fn workbook(path: Str) -> asbuilt.Unchecked { asbuilt.Unchecked { path, reason: :workbook } }
+
 test "sheets that were saved as workbooks keep a report from being clean" {
   save_good_pair()
   for path in ["c.xlsx", "north/a.ods", "north/d.XLS"] { save(path, [0xff]) }
   expect not check().is_clean()
+  expect check() == asbuilt.Report {
+    sheets: ["a.csv", "b.csv"],
+    paired: 1,
+    unchecked: [workbook("c.xlsx"), workbook("north/a.ods"), workbook("north/d.XLS")],
+  }
 }
 
 test "workbooks that were exported, lock files, hidden files and other papers are passed over" {
@@ -35,4 +43,108 @@ test "workbooks that were exported, lock files, hidden files and other papers ar
 test "a folder of workbooks alone has no sheets" {
   save("c.xlsx", [0xff])
   expect check() fails :no_sheets
+}
+
+test "a workbook is never opened, and its message says what to do" {
+  save_good_pair()
+  save("c.xlsx", [0xff])
+  file_details.chmod("route/c.xlsx", 0)
+  expect check().unchecked.map(file => "{file}")
+    == [`"c.xlsx": it's a workbook and wasn't checked, so save it as CSV UTF-8`]
+}
+
+test "a folder isn't a workbook or an export, whatever its name" {
+  save_good_pair()
+  for path in ["c.xlsx/lid.jpg", "d.csv/lid.jpg", "d.xlsx"] { save(path, [0xff]) }
+  expect check().unchecked == [workbook("d.xlsx")]
+}
+
+test "a link with a workbook's name still fails the check" {
+  save_good_pair()
+  file_details.make_symlink("../south", "route/{each("a.xlsx", "c.xlsx", "~$c.xlsx")}")
+  expect check() fails :bad_sheets([asbuilt.Problem { fault: :link, .. }])
+}
+
+// The parts of a drawn path. Their columns say what the ticket makes of them.
+table Folder  | text: Str     | is_hidden: Bool {
+  top         | ""            | false
+  north       | "north/"      | false
+  capital     | "North/"      | false
+  dotted      | "c.d/"        | false
+  like_a_lock | "~$c/"        | false
+  hidden      | "north/.old/" | true
+}
+
+// Stems with the same number differ only in case.
+table Stem         | text: Str | number: Int {
+  c                | "c"       | 1
+  capital          | "C"       | 1
+  spaced           | "c "      | 2
+  dotted           | "c.d"     | 3
+  accented         | "pôle-ß"  | 4
+  accented_capital | "PÔLE-SS" | 4
+  lock             | "~$c"     | 5
+  not_a_lock       | "c~$"     | 6
+  hidden           | ".c"      | 7
+}
+
+type Kind = sheet | workbook | other
+
+table Ending  | text: Str   | kind: Kind {
+  csv         | ".csv"      | :sheet
+  capital_csv | ".CSV"      | :sheet
+  xlsx        | ".xlsx"     | :workbook
+  xlsm        | ".XlsM"     | :workbook
+  xls         | ".xls"      | :workbook
+  ods         | ".ODS"      | :workbook
+  backup      | ".xlsx.bak" | :other
+  no_dot      | "xls"       | :other
+}
+
+data File { folder: Folder, stem: Stem, ending: Ending }
+
+fn path_of(file: File) -> Text { file.folder.text + file.stem.text + file.ending.text }
+
+// Saves the files beside the good pair, and expects what the ticket's rules list.
+fn expect_listing(drawn: [File]) {
+  save_good_pair()
+  var files = List<File>()
+  for file in drawn { files.push_unique(file) }
+  for at, file in files { save(path_of(file), header + ",S{at},blue,blue,\n") }
+
+  shown = files.filter(file => not file.folder.is_hidden and file.stem != :hidden)
+  sheets = shown.filter(file => file.ending.kind == :sheet)
+  var expected = List<asbuilt.Unchecked>()
+  for file in shown.sorted_by(path_of) {
+    is_exported =
+      sheets.any(sheet => sheet.folder == file.folder and sheet.stem.number == file.stem.number)
+    if file.ending.kind == :workbook and file.stem != :lock and not is_exported {
+      expected.push(workbook(path_of(file)))
+    }
+  }
+
+  report = check()
+  expect report.unchecked == expected
+  expect report.paired == 1 and report.one_ended.size == sheets.size
+  expect report.is_clean() == (expected.is_empty() and sheets.is_empty())
+}
+
+test "a drawn folder has just its unchecked files listed, in order of path" (files: List<File>) {
+  expect_listing(files)
+}
+
+// Drawn files seldom meet their namesakes.
+test "a workbook is only let off by a sheet with its own name, in its own folder" {
+  folders = each(
+    (Folder.top, Folder.top),
+    (:north, :north),
+    (:dotted, :dotted),
+    (:top, :north),
+    (:north, :top),
+    (:north, :capital),
+  )
+  expect_listing([
+    File { folder: folders.0, stem: each(Stem.all), ending: :xlsx },
+    File { folder: folders.1, stem: each(Stem.all), ending: :capital_csv },
+  ])
 }
