@@ -148,3 +148,9 @@ test "a workbook is only let off by a sheet with its own name, in its own folder
     File { folder: folders.1, stem: each(Stem.all), ending: :capital_csv },
   ])
 }
+
+test "blank templates keep a report from being clean" {
+  save("a.csv", header)
+  save("b.csv", header + ",,,,\n")
+  expect not check().is_clean()
+}
