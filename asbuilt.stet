@@ -93,6 +93,11 @@ pub fn check_folder(folder: grants.Readable) -> Report fails CheckError uses fil
     }
   }
 
+  // Nor while there's a sheet with no fibers.
+  claim if succeeds and result.is_clean() {
+    every read_sheet(_, _) returned sheet { not sheet.ends.is_empty() }
+  }
+
   // A folder isn't refused without a reason.
   claim if fails {
     grants.Readable.walk failed

@@ -67,6 +67,18 @@ pub spec fn is_reading_of(reading: Sheet, sheet: Str, text: Str) -> Bool {
     and are_the_ends(reading.ends, sheet, statements_in(text))
 }
 
+// So a sheet has no ends just when it has no rows under its header, apart from blank ones.
+pub proof fn only_a_blank_sheet_has_no_ends(reading: Sheet, sheet: Str, text: Str) {
+  require is_reading_of(reading, sheet, text)
+  claim reading.ends.is_empty() == (statements_in(text).size == 0)
+
+  spec said = statements_in(text)
+  if said.size > 0 { prove sheath_rows(said, key_of(said[0])).size > 0 }
+  if reading.ends.size > 0 {
+    prove holds_just(reading.ends[0], sheath_rows(said, unicode.name_key(reading.ends[0].sheath)))
+  }
+}
+
 // The closure is one that a row names, and no row names any other.
 spec fn is_closure_of(held: Closure?, sheet: Str, said: [Statement]) -> Bool {
   opaque
