@@ -5,7 +5,6 @@
 - **Does a roll shift the whole tube?** We take it that it does, and that it wraps from 12 to 1. Moving one fiber to a spare, or swapping two, can't be recorded as a roll, and is reported as a mismatch.
 - **Which end records a roll, and which way does it count?** Either end may, counting from itself to the far end. If both do, one has to be the reverse of the other. Crews that write the same number at both ends will get a mismatch.
 - **Can a sheath pass through a closure uncut?** We take a sheath to be one span between two different closures, so each span needs its own name.
-- **Should a sheet with only a header be refused?** We accept it as a closure with no sheaths. So a folder of blank templates gets a clean report, with `paired` at 0.
 - **If a tube's two rolls contradict each other, should its fibers be reported too?** We report only the rolls, since nothing says which one to pair the fibers by. A misnamed fiber in that tube shows up once the rolls are mended.
 
 ## Rules that must always hold
@@ -16,7 +15,7 @@
 5. A roll and then its reverse leave every position where it started, and a roll never moves a fiber to another tube.
 6. Nothing in my project folder is ever written to.
 7. Two sheets that name the same closure are never taken for the two ends of a sheath.
-8. A report is never clean while the folder has a workbook that wasn't exported, apart from hidden ones and lock files.
+8. A report is never clean while the folder has a sheet with no fibers, or a workbook that wasn't exported, apart from hidden ones and lock files.
 
 ## Other rules
 - A sheet is any file whose name ends in `.csv`, in upper or lower case. Hidden files and folders are passed over, and so are files that are neither sheets nor workbooks.

@@ -30,7 +30,7 @@ demo/main.stet is a small records tool to start from. Run it with `stet run demo
 | `mismatches` | Each has its `sheath` and `tube`, the `sheet` and `line` of its `first` and `second` ends, and the `difference`: two `:fibers` that should be the same, or two `:rolls` that contradict each other |
 | `one_ended` | The sheaths that are on only one sheet |
 | `ambiguous` | The sheaths that are on three or more sheets, and so weren't compared |
-| `unchecked` | The files that gave nothing to compare, in order of `path`. The `reason` is `:workbook`. A report with any of these isn't clean |
+| `unchecked` | The files that gave nothing to compare, in order of `path`. The `reason` is `:workbook` or `:no_fibers`. A report with any of these isn't clean |
 | `sheets`, `paired` | The sheets that were read, and how many sheaths were compared |
 
 `check_folder` never reports on just some of a folder's sheets. It fails with `:unreadable_folder`, with `:no_sheets`, or with `:bad_sheets`, which lists the problems of all the sheets that can't be read or that name another sheet's closure.
@@ -65,6 +65,8 @@ Columns may come in any order, and others are ignored. So are case, and spaces a
 ## Unchecked files
 A file whose name ends in .xlsx, .xlsm, .xls or .ods, in any case, is never opened. It's listed as a `:workbook`, with a message that says to save it as CSV UTF-8. It isn't listed if its own folder has a sheet of the same name, apart from the ending and the case, since that's its export. Nor is it if it's hidden, or if its name begins with `~$`, as a spreadsheet's lock file does.
 
+A sheet with a good header and no fiber rows is listed with `:no_fibers`. It still counts among the `sheets` that were read.
+
 Photos, drawings and other files are passed over. A folder with no .csv sheet fails with `:no_sheets`, even if it has workbooks.
 
 ## What's proved, and what's tested
@@ -77,7 +79,7 @@ Proved, for every input:
 - Once its separator is chosen, a sheet is accepted just when it's good, however long it is. It has to be valid CSV, with a header that names each column once, though `closure` and `roll` may be left out. No row may have a bad cell or the wrong number of cells, repeat a fiber, contradict its tube's roll, or name a second closure.
 - Every sheath that was read is accounted for, however many there are, and whichever sheet was read first. With one end it's listed once as one-ended, with three or more it's listed once with all of them, and with two they're compared.
 - Each disagreement between a sheath's two ends is reported exactly once, with both sheets and the lines that were noted for its rows, and nothing else is. Taking the ends in the other order finds the same disagreements. If the ends record rolls that contradict each other, that's reported in place of the tube's fibers.
-- A report lists just the workbooks in the folder's listing that the rules above call for, each once, and isn't clean if there are any.
+- A report's unchecked files are just the sheets with no fibers and the workbooks that the rules above list. If there are any, it isn't clean.
 - If a report is clean, every sheath has two ends. Every fiber at either end has its name in the same tube at the other, and on the same color unless that tube has a recorded roll.
 
 The rules behind these are in the files that end in `_rules.stet`. The compiler checks that `check_folder` only reads files, and the grant that it takes can't write.

@@ -43,7 +43,8 @@ pub type Slot = rolls.Slot
 pub type Roll = rolls.Roll
 
 // Checks the .csv sheets in the folder and its subfolders, apart from hidden ones. Workbooks aren't
-// opened, and any that has no sheet as its export is listed as unchecked.
+// opened, and any that has no sheet as its export is listed as unchecked. So is a sheet with no
+// fibers.
 //
 // If any sheet is bad, this fails with the problems of all of them. A report on the rest would
 // leave sheaths unchecked, and would list others as having one end when both are on file.
@@ -79,7 +80,11 @@ pub fn check_folder(folder: grants.Readable) -> Report fails CheckError uses fil
   // Sheets that name the same closure are never taken for the two ends of a sheath.
   claim if succeeds { are_different(closures_read()) }
 
-  // A report lists just the workbooks that went unchecked, each once.
+  // A report lists just the files that went unchecked.
+  claim if succeeds {
+    are_the_blank_sheets(paths_listed(result.unchecked, :no_fibers))
+  }
+
   claim if succeeds {
     any grants.Readable.walk returned entries {
       paths_listed(result.unchecked, :workbook) == workbook_paths(entries, entries)
@@ -129,6 +134,7 @@ pub fn check_folder(folder: grants.Readable) -> Report fails CheckError uses fil
     }
 
     invariant identical(all_ends, ends_read())
+    invariant are_the_blank_sheets(paths_listed(unchecked, :no_fibers))
     invariant if all_problems.is_empty() { closures == closures_read() }
     invariant if all_problems.is_empty() {
       read_sheet.calls.size == paths.size and read_sheet never failed
@@ -165,6 +171,10 @@ pub fn check_folder(folder: grants.Readable) -> Report fails CheckError uses fil
     }
 
     if sheet.closure is some(closure) { closures.push(closure) }
+    if sheet.ends.is_empty() {
+      unchecked.push(Unchecked { path: entry.name, reason: :no_fibers })
+    }
+
     all_ends.append(sheet.ends)
   }
 

@@ -80,6 +80,19 @@ spec fn name_start(entry: io.Entry) -> Int {
 // The ends on all the sheets that have been read so far.
 spec fn ends_read() -> [End] { read_sheet.calls.flat_map(call => call.result?.ends else []) }
 
+// These are the paths of just those sheets that have no fibers.
+spec fn are_the_blank_sheets(paths: [Text]) -> Bool {
+  none_is_lost = every read_sheet(_, entry) returned sheet {
+    if sheet.ends.is_empty() { paths.has(entry.name) }
+  }
+
+  none_is_added = every path in paths {
+    any read_sheet(_, entry) returned sheet { entry.name == path and sheet.ends.is_empty() }
+  }
+
+  none_is_lost and none_is_added
+}
+
 // The closures that those sheets name.
 spec fn closures_read() -> [Closure] {
   read_sheet.calls.flat_map(

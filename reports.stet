@@ -26,7 +26,7 @@ pub data Ambiguous { sheath: Text, places: List<Place> }
 // A file that may stand for a closure, but that gave nothing to compare.
 pub data Unchecked { path: Text, reason: UncheckedReason }
 
-pub type UncheckedReason = workbook
+pub type UncheckedReason = workbook | no_fibers
 
 // Returns true if every sheath has two ends on file, they agree, and no file went unchecked.
 pub fn Report.is_clean(self) -> Bool {
@@ -133,6 +133,7 @@ Unchecked is Shown {
   fn text(self) -> LogLine {
     match @reason {
       :workbook => "{@path}: it's a workbook and wasn't checked, so save it as CSV UTF-8"
+      :no_fibers => "{@path}: it has no fibers, so there was nothing to check"
     }
   }
 }

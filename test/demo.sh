@@ -23,11 +23,13 @@ END
 # Unchecked files come after the other findings.
 cp -R demo/route "$work/partial"
 : >"$work/partial/cabinet.xlsx"
+head -n 1 demo/route/hub.csv >"$work/partial/vault.csv"
 expect_check "$work/partial" 1 <<'END'
 sheath F-200, tube blue: "manhole-7.csv":8 has "High School" on green, but "pole-31.csv":4 has "Fire Station" on slate
 sheath D-310 has only one end on file, at "pole-31.csv":5
 "cabinet.xlsx": it's a workbook and wasn't checked, so save it as CSV UTF-8
-Compared 2 sheaths on 3 sheets.
+"vault.csv": it has no fibers, so there was nothing to check
+Compared 2 sheaths on 4 sheets.
 END
 
 # A hard link isn't the far end, on a real disk either.

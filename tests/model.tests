@@ -55,8 +55,12 @@ fn made_valid(rows: [Row]) -> List<Row> {
   kept
 }
 
-fn check_rows(rows: [Row], file_names: [Text]) -> asbuilt.Report {
-  for closure in Closure.all {
+fn has_rows(rows: [Row], closure: Closure) -> Bool { rows.any(row => row.closure == closure) }
+
+// Only the closures that are `on_file` get a sheet.
+fn check_rows(rows: [Row], on_file: [Closure], file_names: [Text]) -> asbuilt.Report {
+  Fs.files.clear()
+  for closure in on_file {
     var text = "sheath,tube,color,name,roll\n"
     for row in rows.filter(row => row.closure == closure) {
       roll = row.roll.map(shift => "{shift}") else ""
@@ -150,14 +154,24 @@ fn expect_what_the_model_finds(rows: [Row]) {
     }
   }
 
-  report = check_rows(rows, file_names)
-  expect report.sheets == paths
+  // A closure with no rows has a blank sheet or none. A folder needs one sheet to get a report.
+  has_blanks = each(true, false) or rows.is_empty()
+  on_file = Closure.all.filter(closure => has_blanks or has_rows(rows, closure))
+  blank = on_file.filter(closure => not has_rows(rows, closure))
+
+  report = check_rows(rows, on_file, file_names)
+  expect report.sheets == on_file.map(closure => file_names[Int(closure)]).sorted()
+  expect report.unchecked
+    == blank
+      .map(closure => file_names[Int(closure)])
+      .sorted()
+      .map(path => asbuilt.Unchecked { path, reason: :no_fibers })
   expect report.mismatches.map(finding_of).sorted() == expected.sorted()
   expect report.one_ended.map(found => (found.sheath, plain(found.place))) == one_ended
   expect report.ambiguous.map(found => (found.sheath, found.places.map(plain))) == ambiguous
   expect report.paired == paired
   expect report.is_clean()
-    == (expected.is_empty() and one_ended.is_empty() and ambiguous.is_empty())
+    == (expected.is_empty() and one_ended.is_empty() and ambiguous.is_empty() and blank.is_empty())
 }
 
 test "a report agrees with the model, whichever sheet is read first" (generated: List<Row>) {
@@ -190,7 +204,7 @@ test "a sound route is clean, and after a few slips its report agrees with the m
   slips: Slips,
 ) {
   var rows = sound_route(fibers, shifts)
-  expect check_rows(rows, paths).is_clean()
+  expect check_rows(rows, [:a, :b], paths).is_clean() == not fibers.is_empty()
   for (pick, slip) in slips {
     if rows.is_empty() { break }
     at = pick % rows.size

@@ -19,6 +19,8 @@ fn check() -> asbuilt.Report { asbuilt.check_folder(grants.readable("route")) }
 
 fn workbook(path: Str) -> asbuilt.Unchecked { asbuilt.Unchecked { path, reason: :workbook } }
 
+fn no_fibers(path: Str) -> asbuilt.Unchecked { asbuilt.Unchecked { path, reason: :no_fibers } }
+
 test "sheets that were saved as workbooks keep a report from being clean" {
   save_good_pair()
   for path in ["c.xlsx", "north/a.ods", "north/d.XLS"] { save(path, [0xff]) }
@@ -88,10 +90,11 @@ table Stem         | text: Str | number: Int {
   hidden           | ".c"      | 7
 }
 
-type Kind = sheet | workbook | other
+type Kind = sheet | blank | workbook | other
 
 table Ending  | text: Str   | kind: Kind {
   csv         | ".csv"      | :sheet
+  blank_csv   | ".Csv"      | :blank
   capital_csv | ".CSV"      | :sheet
   xlsx        | ".xlsx"     | :workbook
   xlsm        | ".XlsM"     | :workbook
@@ -110,10 +113,15 @@ fn expect_listing(drawn: [File]) {
   save_good_pair()
   var files = List<File>()
   for file in drawn { files.push_unique(file) }
-  for at, file in files { save(path_of(file), header + ",S{at},blue,blue,\n") }
+  for at, file in files {
+    save(
+      path_of(file),
+      if file.ending.kind == :blank { header } else { header + ",S{at},blue,blue,\n" },
+    )
+  }
 
   shown = files.filter(file => not file.folder.is_hidden and file.stem != :hidden)
-  sheets = shown.filter(file => file.ending.kind == :sheet)
+  sheets = shown.filter(file => file.ending.kind is :sheet | :blank)
   var expected = List<asbuilt.Unchecked>()
   for file in shown.sorted_by(path_of) {
     is_exported =
@@ -121,11 +129,14 @@ fn expect_listing(drawn: [File]) {
     if file.ending.kind == :workbook and file.stem != :lock and not is_exported {
       expected.push(workbook(path_of(file)))
     }
+
+    if file.ending.kind == :blank { expected.push(no_fibers(path_of(file))) }
   }
 
   report = check()
   expect report.unchecked == expected
-  expect report.paired == 1 and report.one_ended.size == sheets.size
+  expect report.paired == 1 and report.sheets.size == 2 + sheets.size
+  expect report.one_ended.size == sheets.count(file => file.ending.kind == :sheet)
   expect report.is_clean() == (expected.is_empty() and sheets.is_empty())
 }
 
@@ -153,4 +164,20 @@ test "blank templates keep a report from being clean" {
   save("a.csv", header)
   save("b.csv", header + ",,,,\n")
   expect not check().is_clean()
+  expect check() == asbuilt.Report {
+    sheets: ["a.csv", "b.csv"],
+    unchecked: [no_fibers("a.csv"), no_fibers("b.csv")],
+  }
+}
+
+test "workbooks and blank sheets share one list, and the other findings are still given" {
+  save("a.csv", header + "A,F-1,blue,blue,Bank\n")
+  save("b.csv", header + "B,F-1,blue,blue,Mill\n")
+  save("d.csv", header)
+  for path in ["c.xlsx", "d.xlsx", "e.xlsm"] { save(path, [0xff]) }
+
+  report = check()
+  expect report.mismatches.map(mismatch => "{mismatch}")
+    == [`sheath F-1, tube blue: "a.csv":2 has Bank on blue, but "b.csv":2 has Mill on blue`]
+  expect report.unchecked == [workbook("c.xlsx"), no_fibers("d.csv"), workbook("e.xlsm")]
 }
