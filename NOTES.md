@@ -1,11 +1,7 @@
 # Notes
 
 ## Open questions
-- **What does a sheet look like?** SPEC.md gives no format, and there were no real sheets to try. We read a CSV file for each closure, with a row for each fiber: its sheath, tube, color and name, and any roll.
-- **Does a roll shift the whole tube?** We take it that it does, and that it wraps from 12 to 1. Moving one fiber to a spare, or swapping two, can't be recorded as a roll, and is reported as a mismatch.
-- **Which end records a roll, and which way does it count?** Either end may, counting from itself to the far end. If both do, one has to be the reverse of the other. Crews that write the same number at both ends will get a mismatch.
-- **Can a sheath pass through a closure uncut?** We take a sheath to be one span between two different closures, so each span needs its own name.
-- **If a tube's two rolls contradict each other, should its fibers be reported too?** We report only the rolls, since nothing says which one to pair the fibers by. A misnamed fiber in that tube shows up once the rolls are mended.
+- **Should an export that's older than its workbook count?** Any sheet of the same name does, so a workbook that was edited after it was exported, or that has more tabs than the one exported, can still get a clean report.
 
 ## Rules that must always hold
 1. If the two ends of a sheath disagree about a fiber, and no recorded roll explains it, I'm told, with both sheets and lines. If they agree, I'm not.
@@ -19,9 +15,10 @@
 
 ## Other rules
 - A sheet is any file whose name ends in `.csv`, in upper or lower case. Hidden files and folders are passed over, and so are files that are neither sheets nor workbooks.
-- A workbook's name and its export's are compared by Unicode's case alone, so spaces count, and so does how an accent was typed. Their folders have to be spelled alike. Nothing checks that an export is up to date.
+- A workbook's name and its export's are compared by Unicode's case alone, so spaces count, and so does how an accent was typed. Their folders have to be spelled alike.
 - A symbolic link that isn't hidden fails the check, even with a workbook's name, since it could make a sheet agree with itself or hide a folder of sheets. So do two sheets that are hard links to one file.
 - Cells may be separated by commas, semicolons, tabs or bars, and the header shows which. Blank rows are skipped, and every other row needs as many cells as the header.
+- Any other column is ignored without a word, even one whose heading is a misspelling of `roll` or `closure`.
 - A sheet is refused if a line ends in a lone CR, or a quote is misplaced, as in `12" duct` without quotes around the cell, or with a space outside them.
 - A sheet is refused if it lists a sheath, tube and color twice, or gives one tube two different rolls.
 - A sheet's closure is the first name that it gives, even on a row that's bad in another way, unless that row has the wrong number of cells. So a sheet that's refused for something else still takes part in the check for two sheets of one closure. The problem spells the closure as its own sheet does.
@@ -29,7 +26,11 @@
 - A folder's problems are in order of path, and then of line.
 - Names of fibers, sheaths and closures are the same if they differ only in case, in spaces around them, or in how an accent was typed. Case follows Unicode, so ß is the same as ss. Every other character counts, so F-1-12, F-11-2 and F112 are three sheaths.
 - Only the twelve standard color names are accepted, so "gray" and "BL" are refused.
+- A sheath is one span between two different closures, so each span needs its own name, even if the cable passes through a closure uncut.
 - A fiber that only one end lists is a mismatch, even if it's a spare. The line given for the other end is where its sheet first mentions the sheath.
 - A mismatch is about one position, so two swapped fibers are two mismatches, and an unrecorded roll is up to twelve.
+- A roll shifts the whole tube, and wraps at 12. Moving one fiber to a spare, or swapping two, can't be recorded as a roll, and is reported as a mismatch.
+- Either end may record a roll, counting from itself to the far end. If both do, one has to be the reverse of the other.
+- Rolls that contradict each other are reported in place of that tube's fibers, so a misnamed fiber there shows up once the rolls are mended.
 - A roll of 0 says that the tube isn't rolled, and so contradicts a roll at the other end. A blank doesn't. Rolls that land in the same place, such as 3 and -9, count as the same.
 - A mismatch's first end is the one whose sheet's path sorts first, and that sheet gives the spelling of the sheath's name.

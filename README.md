@@ -84,13 +84,13 @@ Proved, for every input:
 
 The rules behind these are in the files that end in `_rules.stet`. The compiler checks that `check_folder` only reads files, and the grant that it takes can't write.
 
-The proofs rely on Stet's libraries to list the folder, to say which names are the same file, to split CSV into cells, to trim them, and to say which names differ only in case. They say nothing about a call that panics or runs out of memory. These are only tested:
+The proofs rely on Stet's libraries to list the folder, to say which names are the same file, to split a path at its last slash or dot, to split CSV into cells, to trim them, and to say which names differ only in case. They say nothing about a call that panics or runs out of memory. These are only tested:
 - That the listing really has every file, at any depth.
 - That names which differ in a hyphen, a digit or any other mark count as different, and those which differ only in case don't.
 - Choosing a sheet's separator, and counting its lines.
 - Which problems a bad folder is refused with.
-- The order of the findings, the count in `paired`, the wording of messages, and the demo.
+- The order of the findings and of the unchecked files, the count in `paired`, the wording of messages, and the demo.
 
-The tests include generated folders, which are compared with a plain model and read in both orders, generated sheets in many layouts, a failing disk, and a report of 259,200 mismatches from the built demo.
+The tests include generated folders, which are compared with a plain model and read in both orders, generated mixes of closure names and of workbooks, generated sheets in many layouts, a failing disk, and a report of 259,200 mismatches from the built demo.
 
 The whole project is held in memory. 5,000 closures on 864-fiber cable, or 8.6 million rows, took 4 seconds and 800 MB.
