@@ -194,6 +194,7 @@ fn repeated_closures(closures: [Closure]) -> List<Problem> {
 
   var sheet_by_key = Map<Text, Text>(), found = List<Problem>()
   for at, closure in closures {
+    // The map has every name so far, so a repeat is found as soon as it comes.
     invariant found.is_empty() == are_different(closures[..at])
     invariant every other: Text {
       sheet_by_key.has(other) == any i in 0..at { unicode.name_key(closures[i].name) == other }

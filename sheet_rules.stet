@@ -74,9 +74,6 @@ pub proof fn only_a_blank_sheet_has_no_ends(reading: Sheet, sheet: Str, text: St
 
   spec said = statements_in(text)
   if said.size > 0 { prove sheath_rows(said, key_of(said[0])).size > 0 }
-  if reading.ends.size > 0 {
-    prove holds_just(reading.ends[0], sheath_rows(said, unicode.name_key(reading.ends[0].sheath)))
-  }
 }
 
 // The closure is one that a row names, and no row names any other.

@@ -180,7 +180,6 @@ proof fn an_end_clashes_as_its_rows_do(end: End, row: Row, said: [Statement], ne
   spec tube_rolls = roll_rows(said, row.slot.tube)
   prove holds_fiber(end.fibers.get(row.slot), fibers)
   prove holds_roll(end.rolls.get(row.slot.tube), tube_rolls)
-  if fibers.size > 0 { prove said.has(fibers[0]) and are_at_odds(fibers[0], next) }
 }
 
 spec fn is_other_closure(held: Closure?, name: Str) -> Bool {
