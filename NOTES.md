@@ -1,10 +1,10 @@
 # Notes
 
 ## Open questions
-- **Should an export that's older than its workbook count?** Any sheet of the same name does, so a workbook that was edited after it was exported, or that has more tabs than the one exported, can still get a clean report.
+None.
 
 ## Rules that must always hold
-1. If the two ends of a sheath disagree about a fiber, and no recorded roll explains it, I'm told, with both sheets and lines. If they agree, I'm not.
+1. If the two ends of a span disagree about a fiber, and no recorded roll explains it, I'm told, with both sheets and lines. If they agree, I'm not.
 2. Each mismatch is reported once, whichever end is read first.
 3. No sheath goes unchecked without my being told: not one with a single end on file, nor one with too many, nor one on a sheet that can't be read.
 4. A color name turns into its position from 1 to 12 in the standard order, and back into the same name.
@@ -12,25 +12,35 @@
 6. Nothing in my project folder is ever written to.
 7. Two sheets that name the same closure are never taken for the two ends of a sheath.
 8. A report is never clean while the folder has a sheet with no fibers, or a workbook that wasn't exported, apart from hidden ones and lock files.
+9. Every end on file is accounted for exactly once, whichever sheet is read first: compared with one other end, one-ended, or ambiguous.
+10. An end that points toward a closure is never compared with an end at any other closure.
+11. A folder with no `toward` column has each sheath taken as one span: one end is one-ended, two are compared, and more are ambiguous.
 
 ## Other rules
 - A sheet is any file whose name ends in `.csv`, in upper or lower case. Hidden files and folders are passed over, and so are files that are neither sheets nor workbooks.
 - A workbook's name and its export's are compared by Unicode's case alone, so spaces count, and so does how an accent was typed. Their folders have to be spelled alike.
+- An export counts however old it is, since copying a folder changes its dates.
 - A symbolic link that isn't hidden fails the check, even with a workbook's name, since it could make a sheet agree with itself or hide a folder of sheets. So do two sheets that are hard links to one file.
 - Cells may be separated by commas, semicolons, tabs or bars, and the header shows which. Blank rows are skipped, and every other row needs as many cells as the header.
-- Any other column is ignored without a word, even one whose heading is a misspelling of `roll` or `closure`.
+- Any other column is ignored without a word, even one whose heading is a misspelling of `roll`, `closure` or `toward`.
 - A sheet is refused if a line ends in a lone CR, or a quote is misplaced, as in `12" duct` without quotes around the cell, or with a space outside them.
-- A sheet is refused if it lists a sheath, tube and color twice, or gives one tube two different rolls.
+- A sheet's rows with the same sheath and the same `toward` are one end, which is plain if `toward` is blank. Its first row gives its line, and the spelling of both names.
+- A sheet is refused if one end lists a tube and color twice, or gives one tube two different rolls.
+- A sheet is refused at each row that gives `toward` when its sheath's first row doesn't, or the reverse, and at each row that points toward the sheet's own closure. If it gives `toward` and names no closure, it's refused once, at the first row that gives it.
+- Those three rules count a row that's bad in another way, unless it has the wrong number of cells. The last two add their problem to any other that the row has.
+- A sheet that can't be read past a misplaced quote isn't said to name no closure, since it may name one further down.
 - A sheet's closure is the first name that it gives, even on a row that's bad in another way, unless that row has the wrong number of cells. So a sheet that's refused for something else still takes part in the check for two sheets of one closure. The problem spells the closure as its own sheet does.
 - A row that names a closure and nothing else isn't blank, and is refused for having no sheath.
 - A folder's problems are in order of path, and then of line.
 - Names of fibers, sheaths and closures are the same if they differ only in case, in spaces around them, or in how an accent was typed. Case follows Unicode, so ß is the same as ss. Every other character counts, so F-1-12, F-11-2 and F112 are three sheaths.
 - Only the twelve standard color names are accepted, so "gray" and "BL" are refused.
-- A sheath is one span between two different closures, so each span needs its own name, even if the cable passes through a closure uncut.
-- A fiber that only one end lists is a mismatch, even if it's a spare. The line given for the other end is where its sheet first mentions the sheath.
+- A sheath whose ends are all plain is one span. In any other, an end at A toward B is compared with the end at B toward A, and a plain end at B with the one end that points toward B. If several do, it and they are one ambiguous finding. Every other end is one-ended, so two plain ends of such a sheath are never compared.
+- A plain end that nothing points toward gets the same message as a sheath with one end, even if its sheath has other spans.
+- A fiber that only one end lists is a mismatch, even if it's a spare. The line given for the other end is that end's first row.
 - A mismatch is about one position, so two swapped fibers are two mismatches, and an unrecorded roll is up to twelve.
 - A roll shifts the whole tube, and wraps at 12. Moving one fiber to a spare, or swapping two, can't be recorded as a roll, and is reported as a mismatch.
 - Either end may record a roll, counting from itself to the far end. If both do, one has to be the reverse of the other.
 - Rolls that contradict each other are reported in place of that tube's fibers, so a misnamed fiber there shows up once the rolls are mended.
 - A roll of 0 says that the tube isn't rolled, and so contradicts a roll at the other end. A blank doesn't. Rolls that land in the same place, such as 3 and -9, count as the same.
-- A mismatch's first end is the one whose sheet's path sorts first, and that sheet gives the spelling of the sheath's name.
+- A mismatch's first end is the one whose sheet's path sorts first, and that end gives the spelling of the sheath's name. The same goes for an ambiguous finding, whose ends are in order of path.
+- Within a sheath, mismatches go span by span, by the first end's path and then the second's. One-ended findings go by path and then line, and so do ambiguous ones, by their first ends.
