@@ -18,9 +18,12 @@ pub data Fiber { name: Text, line: Size }
 // The roll counts from the end that records it to the far end.
 pub data RecordedRoll { roll: Roll, line: Size }
 
+// A sheath that passes through a closure has an end on each side of it.
 pub data End {
   sheath: Text,
-  place: Place,  // where the sheet first mentions the sheath
+  toward: Text? = none,   // the next closure along the sheath, or none for a plain end
+  closure: Text? = none,  // the closure that the end is at, if its sheet names one
+  place: Place,           // the end's first row
   fibers: Map<Slot, Fiber> = Map(),
   rolls: Map<Tube, RecordedRoll> = Map(),
 }

@@ -1,4 +1,4 @@
-// Compares the two ends of one sheath.
+// Compares the two ends of one span.
 
 import unicode
 import ./colors { Color }
@@ -7,8 +7,8 @@ import ./rolls { Roll, Slot, Tube }
 
 part mismatch_rules
 
-// One disagreement between the two ends of a sheath. If an end has no row for the fiber, its place
-// is where its sheet first mentions the sheath.
+// One disagreement between the two ends of a span. If an end has no row for the fiber, its place
+// is that of the end's first row.
 pub data Mismatch { sheath: Text, tube: Tube, first: Place, second: Place, difference: Difference }
 
 pub type Difference =

@@ -20,6 +20,7 @@ spec fn is_good_header(header: [Text]) -> Bool {
     and columns_named(header, "name") == 1
     and columns_named(header, "roll") <= 1
     and columns_named(header, "closure") <= 1
+    and columns_named(header, "toward") <= 1
 }
 
 spec fn columns_named(header: [Text], heading: Str) -> Int {
@@ -42,7 +43,7 @@ spec fn is_well_formed(row: Statement) -> Bool {
     and (not row.has_roll or (row.shift is some(shift) and -11 <= shift <= 11))
 }
 
-// Two rows list the same fiber, or give one tube different rolls.
+// Two rows of one end list the same fiber, or give one tube different rolls.
 spec fn are_at_odds(a: Statement, b: Statement) -> Bool {
   key_of(a) == key_of(b)
     and a.tube == b.tube
@@ -65,6 +66,7 @@ spec fn names_one_closure(said: [Statement]) -> Bool {
 pub spec fn is_reading_of(reading: Sheet, sheet: Str, text: Str) -> Bool {
   is_closure_of(reading.closure, sheet, statements_in(text))
     and are_the_ends(reading.ends, sheet, statements_in(text))
+    and every end in reading.ends { end.closure == reading.closure?.name }
 }
 
 // So a sheet has no ends just when it has no rows under its header, apart from blank ones.
@@ -73,7 +75,7 @@ pub proof fn only_a_blank_sheet_has_no_ends(reading: Sheet, sheet: Str, text: St
   claim reading.ends.is_empty() == (statements_in(text).size == 0)
 
   spec said = statements_in(text)
-  if said.size > 0 { prove sheath_rows(said, key_of(said[0])).size > 0 }
+  if said.size > 0 { prove end_rows(said, key_of(said[0])).size > 0 }
 }
 
 // The closure is one that a row names, and no row names any other.
@@ -89,24 +91,23 @@ spec fn is_closure_of(held: Closure?, sheet: Str, said: [Statement]) -> Bool {
     }
 }
 
-// Each sheath on the sheet has one end, which holds all that its rows say and nothing else.
+// The rows with the same sheath and `toward` are one end, which holds all that they say and nothing
+// else.
 spec fn are_the_ends(ends: [End], sheet: Str, said: [Statement]) -> Bool {
   opaque
 
-  none_is_lost = every key: Text {
-    if sheath_rows(said, key).size > 0 {
-      any end in ends { unicode.name_key(end.sheath) == key }
+  none_is_lost = every key: EndKey {
+    if end_rows(said, key).size > 0 {
+      any end in ends { key_of_end(end) == key }
     }
   }
 
   none_is_split = every j in 0..ends.size {
-    every i in 0..j {
-      unicode.name_key(ends[i].sheath) != unicode.name_key(ends[j].sheath)
-    }
+    every i in 0..j { key_of_end(ends[i]) != key_of_end(ends[j]) }
   }
 
   none_is_lost and none_is_split and every end in ends {
-    end.place.sheet == sheet and holds_just(end, sheath_rows(said, unicode.name_key(end.sheath)))
+    end.place.sheet == sheet and holds_just(end, end_rows(said, key_of_end(end)))
   }
 }
 
@@ -115,6 +116,7 @@ spec fn holds_just(end: End, said: [Statement]) -> Bool {
 
   said.size > 0
     and end.sheath == said[0].sheath
+    and end.toward == said[0].toward
     and (every slot: Slot { holds_fiber(end.fibers.get(slot), fiber_rows(said, slot)) })
     and (every tube: Tube { holds_roll(end.rolls.get(tube), roll_rows(said, tube)) })
 }
@@ -128,7 +130,7 @@ spec fn holds_roll(held: RecordedRoll?, rows: [Statement]) -> Bool {
   rows.size > 0 and every row in rows { ((row.shift else 0) - recorded.roll.shift) % 12 == 0 }
 }
 
-spec fn sheath_rows(said: [Statement], key: Text) -> [Statement] {
+spec fn end_rows(said: [Statement], key: EndKey) -> [Statement] {
   said.filter(row => key_of(row) == key)
 }
 
@@ -140,10 +142,11 @@ spec fn roll_rows(said: [Statement], tube: Tube) -> [Statement] {
   said.filter(row => row.tube == tube and row.shift is not none)
 }
 
-// What one row says. A number is none if its cell doesn't hold one.
+// What one row says. A number is none if its cell doesn't hold one, and `toward` if it's blank.
 spec data Statement {
   closure: Text,
   sheath: Text,
+  toward: Text?,
   tube: Int?,
   position: Int?,
   name: Text,
@@ -168,6 +171,7 @@ spec fn statement_under(header: [Text], cells: [Text]) -> Statement {
   statement_of(
     cell_at(cells, column_of(header, "closure")),
     cell_at(cells, column_of(header, "sheath")),
+    cell_at(cells, column_of(header, "toward")),
     cell_at(cells, column_of(header, "tube")),
     cell_at(cells, column_of(header, "color")),
     cell_at(cells, column_of(header, "name")),
@@ -180,6 +184,7 @@ spec fn statement_under(header: [Text], cells: [Text]) -> Statement {
 spec fn statement_of(
   closure: Str,
   sheath: Str,
+  toward: Str,
   tube: Str,
   color: Str,
   name: Str,
@@ -189,6 +194,7 @@ spec fn statement_of(
   Statement {
     closure,
     sheath,
+    toward: if toward == "" { none } else { toward },
     tube: if colors.position_of(tube.lower_ascii()) is some(number) {
       number
     } else {
@@ -243,7 +249,16 @@ spec fn key_for(name: Str) -> Text {
   if name.size <= Size.max_items() { unicode.name_key(name) } else { "" }
 }
 
-spec fn key_of(row: Statement) -> Text { key_for(row.sheath) }
+spec fn key_of(row: Statement) -> EndKey {
+  (key_for(row.sheath), if row.toward is some(name) { key_for(name) } else { none })
+}
+
+spec fn key_of_end(end: End) -> EndKey {
+  (
+    unicode.name_key(end.sheath),
+    if end.toward is some(name) { unicode.name_key(name) } else { none },
+  )
+}
 
 // csv describes a cell by its bytes.
 spec fn as_text(cell: [u8]) -> Text {

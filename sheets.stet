@@ -10,7 +10,8 @@ import ./rolls { Roll, Shift, Slot, Tube }
 
 part sheet_rules, proofs/sheet_steps
 
-// There's an end for each sheath on the sheet. The closure is none if no row names it.
+// There's an end for each sheath and `toward` on the sheet, in order of their first rows. The
+// closure is none if no row names it.
 pub data Sheet { closure: Closure?, ends: List<End> }
 
 // A bad sheet may still have named its closure, which no other sheet can then have.
@@ -23,7 +24,7 @@ pub fn parse(sheet: Str, text: Str) -> Sheet fails BadSheet {
 
   var reader = csv.reader(text, separator_of(text))
   spec is_csv = is_rest_csv(reader)
-  var closure: Closure? = none, ends = Map<Text, End>(), problems = List<Problem>()
+  var closure: Closure? = none, ends = Map<EndKey, End>(), problems = List<Problem>()
 
   // Nothing can be read past a bad header or a misplaced quote.
   {
@@ -44,7 +45,7 @@ pub fn parse(sheet: Str, text: Str) -> Sheet fails BadSheet {
       proof closures_grow_by_one(closure, sheet, before, next)
       {
         spec named = closure
-        note_closure(edit closure, columns.closure_in(reader.row), sheet, reader.line)
+        note_closure(edit closure, columns.name_in(reader.row, columns.closure), sheet, reader.line)
         proof a_closure_is_noted(closure, named, sheet, before, next)
         row = columns.parse_row(reader.row, reader.line)
         spec earlier = ends
@@ -65,7 +66,12 @@ pub fn parse(sheet: Str, text: Str) -> Sheet fails BadSheet {
   if not problems.is_empty() { fail BadSheet { problems, closure } }
   prove are_gathered(ends, sheet, statements_in(text))
   proof gathered_ends_are_a_reading(ends, sheet, statements_in(text))
-  Sheet { closure, ends: ends.values() }
+  Sheet { closure, ends: ends_at(closure, ends) }
+}
+
+// Any row may be the one that names the closure, so the ends are only given it once all are read.
+fn ends_at(closure: Closure?, ends: Map<EndKey, End>) -> List<End> {
+  ends.map((_, end) => End { ..end, closure: closure?.name })
 }
 
 const separators: [csv.Separator; 4] = [',', ';', '\t', '|']
@@ -133,6 +139,7 @@ data Columns {
   name: Size,
   roll: Size?,
   closure: Size?,
+  toward: Size?,
   count: Size,
 }
 
@@ -160,6 +167,7 @@ fn read_header(edit reader: csv.Reader) -> Columns {
     name: required_column(headings, "name"),
     roll: find_column(headings, "roll"),
     closure: find_column(headings, "closure"),
+    toward: find_column(headings, "toward"),
     count: headings.size,
   }
 }
@@ -176,8 +184,8 @@ fn required_column(headings: [Text], name: Str) -> Size {
 }
 
 // Returns an empty name if the row gives none, or if its cells may be under the wrong headings.
-fn Columns.closure_in(self, cells: [Text]) -> Str {
-  if @closure is some(column) and cells.size == @count { unicode.trim(cells[column]) } else { "" }
+fn Columns.name_in(self, cells: [Text], column: Size?) -> Str {
+  if column is some(at) and cells.size == @count { unicode.trim(cells[at]) } else { "" }
 }
 
 // Keeps the first name that the sheet gives its closure, and fails if a later one differs.
@@ -197,7 +205,7 @@ fn note_closure(edit closure: Closure?, name: Str, sheet: Str, line: Size) {
   }
 }
 
-data Row { sheath: Str, slot: Slot, name: Str, roll: Roll?, line: Size }
+data Row { sheath: Str, toward: Str?, slot: Slot, name: Str, roll: Roll?, line: Size }
 
 fn Columns.parse_row(self, cells: [Text], line: Size) -> Row {
   claim succeeds == is_well_formed(@statement_in(cells))
@@ -211,7 +219,13 @@ fn Columns.parse_row(self, cells: [Text], line: Size) -> Row {
   tube = parse_tube(unicode.trim(cells[@tube]))
   position = parse_color(unicode.trim(cells[@color]))
   roll = if @roll is some(column) { parse_roll(unicode.trim(cells[column])) } else { none }
-  Row { sheath, slot: Slot { tube, position }, name: unicode.trim(cells[@name]), roll, line }
+  name = unicode.trim(cells[@name])
+  Row { sheath, toward: @toward_in(cells), slot: Slot { tube, position }, name, roll, line }
+}
+
+fn Columns.toward_in(self, cells: [Text]) -> Str? {
+  toward = @name_in(cells, @toward)
+  if toward.is_empty() { none } else { toward }
 }
 
 fn parse_tube(cell: Str) -> Tube {
@@ -230,12 +244,19 @@ fn parse_roll(cell: Str) -> Roll? {
   Roll { shift: Shift.of(number) else fail Fault.bad_roll(cell) }
 }
 
-fn add_row(edit ends: Map<Text, End>, sheet: Str, row: Row) {
+// The `name_key` of a sheath, and of any closure that it points toward.
+type EndKey = (Text, Text?)
+
+fn Row.end_key(self) -> EndKey {
+  (unicode.name_key(@sheath), @toward.map(name => unicode.name_key(name)))
+}
+
+fn add_row(edit ends: Map<EndKey, End>, sheet: Str, row: Row) {
   claim fails == clashes(end_for(old ends, sheet, row), row)
   claim if succeeds { is_added(ends, old ends, sheet, row) }
 
-  edit end = ends.get_or_insert_by(unicode.name_key(row.sheath), () => {
-    End { sheath: row.sheath, place: Place { sheet, line: row.line } }
+  edit end = ends.get_or_insert_by(row.end_key(), () => {
+    End { sheath: row.sheath, toward: row.toward, place: Place { sheet, line: row.line } }
   })
 
   // If one row replaced another, the fiber on the first would never be checked.

@@ -86,6 +86,32 @@ test "each row that differs from the first closure is refused, unless its cells 
   ]
 }
 
+const mid_span = "closure,sheath,toward,tube,color,name,roll\n"
+
+test "rows with the same sheath and toward are one end, with fibers and rolls of its own" {
+  rows = """
+    ,S1,CO,1,blue,Bank,0
+    ,S1,MH-2,1,blue,Mill,2
+    MH-1,S2, ,1,blue,Farm,
+    ,s1, co ,1,red,Shop,
+    """
+
+  ends = parse("a.csv", mid_span + rows).ends
+  expect ends.map(end => (end.sheath, end.toward, end.place.line))
+    == [("S1", "CO", 2), ("S1", "MH-2", 3), ("S2", none, 4)]
+  expect ends.map(end => end.fibers.map((_, fiber) => fiber.line)) == [[2, 5], [3], [4]]
+  expect ends.map(end => end.rolls.get(1)?.roll.shift) == [0, 2, none]
+  expect ends.all(end => end.closure == "MH-1")
+}
+
+test "a fiber or a roll is only refused for clashing with its own end" {
+  rows = "A,S1,B,1,blue,,1\nA,S1,C,1,blue,,2\nA,S1,c,1,blue,,\nA,S1,b,1,red,,2"
+  expect complaints(mid_span + rows) == [
+    `"a.csv":4: this sheath, tube and color are already on line 3`,
+    `"a.csv":5: this tube has a different roll on line 2`,
+  ]
+}
+
 test "a header needs each of its columns once" {
   expect complaints("") == [`"a.csv":1: there's no sheath column`]
   expect complaints("\nsheath,tube,color\n") == [`"a.csv":2: there's no name column`]
@@ -93,6 +119,8 @@ test "a header needs each of its columns once" {
     == [`"a.csv":1: there's more than one roll column`]
   expect complaints("closure,sheath,tube,color,name,Closure\n")
     == [`"a.csv":1: there's more than one closure column`]
+  expect complaints("toward,sheath,tube,color,name, TOWARD\n")
+    == [`"a.csv":1: there's more than one toward column`]
   expect complaints("sheath;tube;name\n") == [`"a.csv":1: there's no color column`]
   expect complaints(`"pole";"height"`) == [`"a.csv":1: there's no sheath column`]
   expect parse("a.csv", header).ends.is_empty()

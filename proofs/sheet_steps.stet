@@ -34,6 +34,7 @@ spec fn Columns.are_named_in(self, header: [Text]) -> Bool {
     and column_of(header, "name") == @name
     and column_of(header, "roll") == @roll
     and column_of(header, "closure") == @closure
+    and column_of(header, "toward") == @toward
     and header.size == @count
 }
 
@@ -41,6 +42,7 @@ spec fn Columns.statement_in(self, cells: [Text]) -> Statement {
   statement_of(
     cell_at(cells, @closure),
     cell_at(cells, @sheath),
+    cell_at(cells, @toward),
     cell_at(cells, @tube),
     cell_at(cells, @color),
     cell_at(cells, @name),
@@ -51,6 +53,7 @@ spec fn Columns.statement_in(self, cells: [Text]) -> Statement {
 
 spec fn Row.says(self, said: Statement) -> Bool {
   @sheath == said.sheath
+    and @toward == said.toward
     and said.tube == @slot.tube
     and said.position == @slot.position
     and @name == said.name
@@ -58,16 +61,16 @@ spec fn Row.says(self, said: Statement) -> Bool {
 }
 
 // The end that a row belongs to, which starts out empty.
-spec fn end_for(ends: Map<Text, End>, sheet: Str, row: Row) -> End {
-  ends.get(unicode.name_key(row.sheath))
-    else End { sheath: row.sheath, place: Place { sheet, line: row.line } }
+spec fn end_for(ends: Map<EndKey, End>, sheet: Str, row: Row) -> End {
+  ends.get(row.end_key())
+    else End { sheath: row.sheath, toward: row.toward, place: Place { sheet, line: row.line } }
 }
 
-spec fn is_added(after: Map<Text, End>, before: Map<Text, End>, sheet: Str, row: Row) -> Bool {
-  key = unicode.name_key(row.sheath)
+spec fn is_added(after: Map<EndKey, End>, before: Map<EndKey, End>, sheet: Str, row: Row) -> Bool {
+  key = row.end_key()
   after.get(key) is some(end)
     and has_row_added(end, end_for(before, sheet, row), row)
-    and every other: Text {
+    and every other: EndKey {
       other == key or identical(after.get(other), before.get(other))
     }
 }
@@ -76,6 +79,7 @@ spec fn is_added(after: Map<Text, End>, before: Map<Text, End>, sheet: Str, row:
 spec fn has_row_added(after: End, before: End, row: Row) -> Bool {
   fiber = Fiber { name: row.name, line: row.line }
   after.sheath == before.sheath
+    and after.toward == before.toward
     and after.place == before.place
     and (every slot: Slot {
       after.fibers.get(slot) == if slot == row.slot { fiber } else { before.fibers.get(slot) }
@@ -90,17 +94,15 @@ spec fn has_row_added(after: End, before: End, row: Row) -> Bool {
 }
 
 // The ends that have been gathered so far hold just what these rows say.
-spec fn are_gathered(ends: Map<Text, End>, sheet: Str, said: [Statement]) -> Bool {
+spec fn are_gathered(ends: Map<EndKey, End>, sheet: Str, said: [Statement]) -> Bool {
   opaque
 
-  every key: Text {
-    is_gathered(ends.get(key), sheet, key, sheath_rows(said, key))
-  }
+  every key: EndKey { is_gathered(ends.get(key), sheet, key, end_rows(said, key)) }
 }
 
-spec fn is_gathered(held: End?, sheet: Str, key: Text, said: [Statement]) -> Bool {
+spec fn is_gathered(held: End?, sheet: Str, key: EndKey, said: [Statement]) -> Bool {
   end = held else return said.size == 0
-  end.place.sheet == sheet and unicode.name_key(end.sheath) == key and holds_just(end, said)
+  end.place.sheet == sheet and key_of_end(end) == key and holds_just(end, said)
 }
 
 proof fn a_row_joins_its_end(
@@ -114,14 +116,15 @@ proof fn a_row_joins_its_end(
   require holds_just(before, said)
     or (said.size == 0
       and before.sheath == row.sheath
+      and before.toward == row.toward
       and before.fibers.is_empty()
       and before.rolls.is_empty())
   claim holds_just(after, said + [next])
 }
 
 proof fn a_row_is_gathered(
-  after: Map<Text, End>,
-  before: Map<Text, End>,
+  after: Map<EndKey, End>,
+  before: Map<EndKey, End>,
   sheet: Str,
   row: Row,
   said: [Statement],
@@ -133,12 +136,12 @@ proof fn a_row_is_gathered(
   claim if are_gathered(before, sheet, said) { are_gathered(after, sheet, said + [next]) }
 
   if are_gathered(before, sheet, said) {
-    spec key = unicode.name_key(row.sheath)
-    a_row_joins_its_end(after[key], end_for(before, sheet, row), row, sheath_rows(said, key), next)
+    spec key = row.end_key()
+    a_row_joins_its_end(after[key], end_for(before, sheet, row), row, end_rows(said, key), next)
   }
 }
 
-proof fn gathered_ends_are_a_reading(ends: Map<Text, End>, sheet: Str, said: [Statement]) {
+proof fn gathered_ends_are_a_reading(ends: Map<EndKey, End>, sheet: Str, said: [Statement]) {
   require are_gathered(ends, sheet, said)
   claim are_the_ends(ends.entry_list().map(entry => entry.value), sheet, said)
 }
@@ -153,7 +156,7 @@ proof fn good_rows_grow_by_one(said: [Statement], next: Statement) {
 }
 
 proof fn a_clash_is_with_an_earlier_row(
-  ends: Map<Text, End>,
+  ends: Map<EndKey, End>,
   sheet: Str,
   row: Row,
   said: [Statement],
@@ -165,8 +168,8 @@ proof fn a_clash_is_with_an_earlier_row(
   }
 
   if are_gathered(ends, sheet, said) {
-    spec key = unicode.name_key(row.sheath)
-    spec ours = sheath_rows(said, key)
+    spec key = row.end_key()
+    spec ours = end_rows(said, key)
     if ends.get(key) is some(end) { an_end_clashes_as_its_rows_do(end, row, ours, next) }
   }
 }
