@@ -31,6 +31,10 @@ pub type Fault =
   | repeated_fiber(earlier_line: Size)
   | different_roll(earlier_line: Size)
   | different_closure(earlier_line: Size)
+  | missing_toward(earlier_line: Size)
+  | unexpected_toward(earlier_line: Size)
+  | toward_own_closure
+  | toward_without_closure
 
 Fault is Shown {
   fn text(self) -> LogLine {
@@ -56,6 +60,10 @@ Fault is Shown {
       :repeated_fiber(line) => "this sheath, tube and color are already on line {line}"
       :different_roll(line) => "this tube has a different roll on line {line}"
       :different_closure(line) => "this sheet names a different closure on line {line}"
+      :missing_toward(line) => "this row lacks the toward that its sheath has on line {line}"
+      :unexpected_toward(line) => "this row gives toward, which its sheath lacks on line {line}"
+      :toward_own_closure => "this row points toward the sheet's own closure"
+      :toward_without_closure => "this row gives toward, but the sheet names no closure"
     }
   }
 }

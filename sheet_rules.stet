@@ -11,6 +11,8 @@ pub spec fn is_good_sheet(text: Str) -> Bool {
     and is_good_header(rows[0])
     and are_good_rows(statements_in(text))
     and names_one_closure(statements_in(text))
+    and gives_toward_alike(statements_in(text))
+    and points_elsewhere(statements_in(text))
 }
 
 spec fn is_good_header(header: [Text]) -> Bool {
@@ -59,6 +61,30 @@ spec fn names_one_closure(said: [Statement]) -> Bool {
       said[i].closure == ""
         or said[j].closure == ""
         or key_for(said[i].closure) == key_for(said[j].closure)
+    }
+  }
+}
+
+// A sheath gives `toward` on all of its rows or on none.
+spec fn gives_toward_alike(said: [Statement]) -> Bool {
+  opaque
+
+  every a in said {
+    every b in said {
+      key_for(a.sheath) != key_for(b.sheath) or (a.toward is none) == (b.toward is none)
+    }
+  }
+}
+
+// If a row gives `toward`, the sheet names its closure, and the row points toward another.
+spec fn points_elsewhere(said: [Statement]) -> Bool {
+  opaque
+
+  every row in said {
+    if row.toward is some(name) {
+      any other in said {
+        other.closure != "" and key_for(other.closure) != key_for(name)
+      }
     }
   }
 }

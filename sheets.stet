@@ -4,6 +4,7 @@ import csv
 import system
 import unicode
 import ./colors { Position }
+import ./directions { Directions }
 import ./ends { Closure, End, Fiber, Place, RecordedRoll }
 import ./problems { Fault, Problem }
 import ./rolls { Roll, Shift, Slot, Tube }
@@ -25,6 +26,7 @@ pub fn parse(sheet: Str, text: Str) -> Sheet fails BadSheet {
   var reader = csv.reader(text, separator_of(text))
   spec is_csv = is_rest_csv(reader)
   var closure: Closure? = none, ends = Map<EndKey, End>(), problems = List<Problem>()
+  var directions = Directions {}
 
   // Nothing can be read past a bad header or a misplaced quote.
   {
@@ -43,11 +45,13 @@ pub fn parse(sheet: Str, text: Str) -> Sheet fails BadSheet {
       spec said = said + [next]
       proof good_rows_grow_by_one(before, next)
       proof closures_grow_by_one(closure, sheet, before, next)
+      break_with_first_row = columns.note_direction(edit directions, reader.row, reader.line)
       {
         spec named = closure
         note_closure(edit closure, columns.name_in(reader.row, columns.closure), sheet, reader.line)
         proof a_closure_is_noted(closure, named, sheet, before, next)
         row = columns.parse_row(reader.row, reader.line)
+        if break_with_first_row is some(fault) { fail fault }
         spec earlier = ends
         proof a_clash_is_with_an_earlier_row(ends, sheet, row, before, next)
         add_row(edit ends, sheet, row)
@@ -56,11 +60,22 @@ pub fn parse(sheet: Str, text: Str) -> Sheet fails BadSheet {
         problems.push(Problem { sheet, line: reader.line, fault })
       }
     }
+
+    // Only a sheet that was read to its end is known to name no closure.
+    if closure is none and directions.first_line() is some(line) {
+      problems.push(Problem { sheet, line, fault: :toward_without_closure })
+    }
   } catch e {
     problems.push(match e {
       Fault(fault) => Problem { sheet, line: reader.line, fault }
       csv.ParseError(error) => Problem { sheet, line: error.line, fault: :not_csv(error.kind) }
     })
+  }
+
+  // A row may point toward the closure before any row has named it.
+  if closure is some(own) {
+    lines = directions.lines_pointing_at(own.name)
+    problems.append(lines.map(line => Problem { sheet, line, fault: :toward_own_closure }))
   }
 
   if not problems.is_empty() { fail BadSheet { problems, closure } }
@@ -203,6 +218,12 @@ fn note_closure(edit closure: Closure?, name: Str, sheet: Str, line: Size) {
   if name != first.name and unicode.name_key(name) != unicode.name_key(first.name) {
     fail Fault.different_closure(first.place.line)
   }
+}
+
+// Even a row that's bad in another way is noted, so that its fault doesn't hide or cause others.
+fn Columns.note_direction(self, edit directions: Directions, cells: [Text], line: Size) -> Fault? {
+  if @toward is none { return none }
+  directions.note(@name_in(cells, @sheath), @toward_in(cells), line)
 }
 
 data Row { sheath: Str, toward: Str?, slot: Slot, name: Str, roll: Roll?, line: Size }
