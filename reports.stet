@@ -4,23 +4,24 @@ import unicode
 import ./ends { End, Place }
 import ./mismatches { Mismatch }
 import ./rolls { Slot }
+import ./spans
 
 part report_rules
 
 // The findings are in order of the sheaths' names, and the unchecked files in order of path.
 pub data Report {
   sheets: List<Text> = [],  // the path of each sheet that was read
-  paired: Size = 0,         // how many sheaths had their two ends compared
+  paired: Size = 0,         // how many spans had their two ends compared
   mismatches: List<Mismatch> = [],
   one_ended: List<OneEnded> = [],
   ambiguous: List<Ambiguous> = [],
   unchecked: List<Unchecked> = [],
 }
 
-// A sheath that's on only one sheet.
+// An end with no other end to compare it with.
 pub data OneEnded { sheath: Text, place: Place }
 
-// A sheath that's on three or more sheets. Nothing says which are its ends, so none are compared.
+// Three or more ends of a sheath, where nothing says which two are a span. So none are compared.
 pub data Ambiguous { sheath: Text, places: List<Place> }
 
 // A file that may stand for a closure, but that gave nothing to compare.
@@ -28,7 +29,7 @@ pub data Unchecked { path: Text, reason: UncheckedReason }
 
 pub type UncheckedReason = workbook | no_fibers
 
-// Returns true if every sheath has two ends on file, they agree, and no file went unchecked.
+// Returns true if every span has two ends on file, they agree, and no file went unchecked.
 pub fn Report.is_clean(self) -> Bool {
   @mismatches.is_empty()
     and @one_ended.is_empty()
@@ -42,7 +43,7 @@ pub fn report_on(take ends: List<End>) -> Report {
   // With the ends in order of their sheets, it makes no difference which was read first.
   ends.sort_by(end => end.place.sheet[..])
   spec sorted = ends
-  report = report_on_groups(group_by_sheath(ends))
+  report = report_on_sheaths(group_by_sheath(ends))
   prove every key: Text { accounts_for(report, key, ends_of(old ends, key)) } by {
     the_order_of_reading_is_ignored(report, key, sorted, old ends)
   }
@@ -75,7 +76,7 @@ fn group_by_sheath(take ends: List<End>) -> Map<Text, List<End>> {
   by_sheath
 }
 
-fn report_on_groups(by_sheath: Map<Text, List<End>>) -> Report {
+fn report_on_sheaths(take by_sheath: Map<Text, List<End>>) -> Report {
   proved require every key, group in by_sheath { is_group(key, group) }
   claim every key: Text { accounts_for(result, key, by_sheath.get(key) else []) }
 
@@ -92,7 +93,7 @@ fn report_on_groups(by_sheath: Map<Text, List<End>>) -> Report {
     prove accounts_for(report, key, [])
     prove unicode.name_key(by_sheath[key][0].sheath) == key
     prove is_group(key, by_sheath[key])
-    report.add_sheath(by_sheath[key])
+    report.add_sheath(replace(edit by_sheath[key], []))
     prove accounts_for(report, key, by_sheath[key])
     prove every other: Text { other == key or has_same_findings(report, before, other) }
   }
@@ -100,14 +101,18 @@ fn report_on_groups(by_sheath: Map<Text, List<End>>) -> Report {
   report
 }
 
-fn Report.add_sheath(edit self, ends: [End]) {
+fn Report.add_sheath(edit self, take ends: List<End>) {
   proved require ends.size > 0 and are_in_order(ends)
-  spec key = unicode.name_key(ends[0].sheath)
-  claim if accounts_for(old self, key, []) { accounts_for(self, key, ends) }
+  spec key = unicode.name_key((old ends)[0].sheath)
+  claim if accounts_for(old self, key, []) { accounts_for(self, key, old ends) }
   claim every other: Text { other == key or has_same_findings(self, old self, other) }
 
+  for group in spans.groups_of(ends) { @add_group(group) }
+}
+
+fn Report.add_group(edit self, ends: [End]) {
   match ends {
-    [] => panic("a sheath is only known from one of its ends")
+    [] => panic("a group is only known from one of its ends")
     [only] => @one_ended.push(OneEnded { sheath: only.sheath, place: only.place })
     [first, second] => {
       @paired += 1

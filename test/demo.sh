@@ -17,7 +17,7 @@ expect_check() {
 expect_check demo/route 1 <<'END'
 sheath F-200, tube blue: "manhole-7.csv":8 has "High School" on green, but "pole-31.csv":4 has "Fire Station" on slate
 sheath D-310 has only one end on file, at "pole-31.csv":5
-Compared 2 sheaths on 3 sheets.
+Compared 2 spans on 3 sheets.
 END
 
 # Unchecked files come after the other findings.
@@ -29,7 +29,7 @@ sheath F-200, tube blue: "manhole-7.csv":8 has "High School" on green, but "pole
 sheath D-310 has only one end on file, at "pole-31.csv":5
 "cabinet.xlsx": it's a workbook and wasn't checked, so save it as CSV UTF-8
 "vault.csv": it has no fibers, so there was nothing to check
-Compared 2 sheaths on 4 sheets.
+Compared 2 spans on 4 sheets.
 END
 
 # A hard link isn't the far end, on a real disk either.
@@ -57,13 +57,13 @@ awk -v folder="$work/ring" -v closures=500 'BEGIN {
 }'
 
 expect_check "$work/ring" 0 <<END
-Compared 500 sheaths on 500 sheets.
+Compared 500 spans on 500 sheets.
 END
 
 echo "S7,73,blue,Extra," >>"$work/ring/7.csv"
 expect_check "$work/ring" 1 <<END
 sheath S7, tube 73: "6.csv":3 doesn't list blue, but "7.csv":1730 has Extra on blue
-Compared 500 sheaths on 500 sheets.
+Compared 500 spans on 500 sheets.
 END
 
 echo "S7,73,teal,Extra," >>"$work/ring/7.csv"
@@ -105,7 +105,7 @@ awk -v folder="$work/wrong" -v spans=300 'BEGIN {
     printf "sheath R-%d has 4 ends on file, ", span
     print "at [\"a/" row ", \"b/b/" row ", \"c/c/c/" row ", \"d/d/d/d/" row "]"
   }
-  print "Compared " spans " sheaths on 1,200 sheets."
+  print "Compared " spans " spans on 1,200 sheets."
 }' >"$work/expected"
 
 expect_check "$work/wrong" 1 <"$work/expected"

@@ -1,0 +1,114 @@
+// Checks, through whole folders, sheaths that run through several closures under one name.
+import asbuilt
+import grants
+import system { FakeDisk }
+
+with Fs, Disk, FileInfo, FileControl = FakeDisk.new()
+
+// The first row is on line 2.
+fn save(path: Str, rows: [Str]) {
+  Fs.write_file("route/{path}", "closure,sheath,toward,tube,color,name,roll\n" + rows.join("\n"))
+}
+
+fn save_route() {
+  save("co.csv", ["CO,F-1,MH-1,blue,blue,Bank,"])
+  save("mh1.csv", ["MH-1,F-1,CO,blue,blue,Bank,", "MH-1,F-1,MH-2,blue,blue,Mill,"])
+  save("mh2.csv", ["MH-2,F-1,MH-1,blue,blue,Mill,"])
+}
+
+fn check() -> asbuilt.Report { asbuilt.check_folder(grants.readable("route")) }
+
+fn at(sheet: Str, line: Size) -> asbuilt.Place { asbuilt.Place { sheet, line } }
+
+fn mismatches() -> List<Text> { check().mismatches.map(mismatch => "{mismatch}") }
+
+fn expect_clean(spans: Int) { expect check().is_clean() and check().paired == spans }
+
+test "a sheath that's opened mid-span is compared span by span" {
+  save_route()
+  expect_clean(2)
+  save("mh2.csv", ["MH-2,F-1, mh-1 ,blue,blue,Mill,"])
+  expect_clean(2)
+}
+
+test "a plain end is compared with the one end that points toward it" {
+  save_route()
+  save("co.csv", ["CO,F-1,,blue,blue,Bank,"])
+  save("mh2.csv", ["MH-2,F-1,,blue,blue,Mill,"])
+  expect_clean(2)
+}
+
+test "a roll applies to its own span alone" {
+  save_route()
+  save("mh1.csv", ["MH-1,F-1,CO,blue,blue,Bank,0", "MH-1,F-1,MH-2,blue,blue,Mill,+2"])
+  save("mh2.csv", ["MH-2,F-1,MH-1,blue,green,Mill,"])
+  expect_clean(2)
+
+  save("mh2.csv", ["MH-2,F-1,MH-1,blue,green,Mill,+2"])
+  expect mismatches() == [
+    `sheath F-1, tube blue: "mh1.csv":3 records a roll of 2, but "mh2.csv":2 records 2, which isn't its reverse`,
+  ]
+}
+
+test "an end that doesn't list a fiber is cited at its own first row" {
+  save_route()
+  save("co.csv", ["CO,F-1,MH-1,blue,blue,Shop,"])
+  save("mh2.csv", ["MH-2,F-1,MH-1,blue,blue,Mill,", "MH-2,F-1,MH-1,blue,orange,Farm,"])
+  expect mismatches() == [
+    `sheath F-1, tube blue: "co.csv":2 has Shop on blue, but "mh1.csv":2 has Bank on blue`,
+    `sheath F-1, tube blue: "mh1.csv":3 doesn't list orange, but "mh2.csv":3 has Farm on orange`,
+  ]
+}
+
+test "mismatches go span by span, in order of path and not of line or of closure" {
+  save("a.csv", ["M,F-1,A,1,blue,Bank,", "M,F-1,Z,2,blue,Mill,"])
+  save("b.csv", ["Z,F-1,M,2,blue,,"])
+  save("c.csv", ["A,F-1,M,1,blue,,"])
+  expect check().mismatches.map(found => (found.first, found.second))
+    == [(at("a.csv", 3), at("b.csv", 2)), (at("a.csv", 2), at("c.csv", 2))]
+}
+
+test "an end is one-ended if its closure has no sheet, or no end that points back" {
+  save_route()
+  _ = Fs.files.swap_remove("route/mh2.csv")
+  expect check().paired == 1
+  expect check().one_ended.map(found => found.place) == [at("mh1.csv", 3)]
+
+  save("mh2.csv", ["MH-2,F-1,MH-3,blue,blue,Mill,"])
+  expect check().paired == 1
+  expect check().one_ended.map(found => found.place) == [at("mh1.csv", 3), at("mh2.csv", 2)]
+}
+
+test "a plain end that several point toward is ambiguous, and other spans are still compared" {
+  save_route()
+  save("mh1.csv", ["MH-1,F-1,,blue,blue,Bank,"])
+  save("mh2.csv", ["MH-2,F-1,MH-1,blue,blue,Mill,", "MH-2,F-1,MH-3,blue,blue,Mill,"])
+  save("mh3.csv", ["MH-3,F-1,MH-2,blue,blue,Farm,"])
+
+  report = check()
+  expect report.ambiguous.map(found => found.places)
+    == [[at("co.csv", 2), at("mh1.csv", 2), at("mh2.csv", 2)]]
+  expect report.paired == 1 and report.one_ended.is_empty()
+  expect mismatches()
+    == [`sheath F-1, tube blue: "mh2.csv":3 has Mill on blue, but "mh3.csv":2 has Farm on blue`]
+}
+
+test "a closure never goes by its file's name" {
+  save_route()
+  save("co.csv", [",F-1,,blue,blue,Bank,"])
+  save("mh2.csv", [",F-1,,blue,blue,Mill,"])
+  expect check().paired == 0
+  expect check().one_ended.map(found => found.place)
+    == [at("co.csv", 2), at("mh1.csv", 2), at("mh1.csv", 3), at("mh2.csv", 2)]
+}
+
+test "a ring may have one name all the way around" {
+  save("a.csv", ["A,F-1,B,blue,blue,Bank,", "A,F-1,C,blue,blue,Bank,"])
+  save("b.csv", ["B,F-1,A,blue,blue,Bank,", "B,F-1,C,blue,blue,Bank,"])
+  save("c.csv", ["C,F-1,A,blue,blue,Bank,", "C,F-1,B,blue,blue,Bank,"])
+  expect_clean(3)
+
+  save("d.csv", ["D,F-1,A,blue,blue,Bank,"])
+  expect check().paired == 3
+  expect check().one_ended.map(found => found.place) == [at("d.csv", 2)]
+}
