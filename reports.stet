@@ -19,7 +19,12 @@ pub data Report {
 }
 
 // An end with no other end to compare it with.
-pub data OneEnded { sheath: Text, place: Place }
+pub data OneEnded {
+  sheath: Text,
+  place: Place,
+  toward: Text? = none,        // the closure that it points toward, if any
+  toward_sheet: Text? = none,  // the path of the sheet that names that closure, if there is one
+}
 
 // Three or more ends of a sheath, where nothing says which two are a span. So none are compared.
 pub data Ambiguous { sheath: Text, places: List<Place> }
@@ -43,12 +48,23 @@ pub fn report_on(take ends: List<End>) -> Report {
   // With the ends in order of their sheets, it makes no difference which was read first.
   ends.sort_by(end => end.place.sheet[..])
   spec sorted = ends
-  report = report_on_sheaths(group_by_sheath(ends))
+  sheet_by_closure = sheets_by_closure(ends)
+  report = report_on_sheaths(group_by_sheath(ends), sheet_by_closure)
   prove every key: Text { accounts_for(report, key, ends_of(old ends, key)) } by {
     the_order_of_reading_is_ignored(report, key, sorted, old ends)
   }
 
   report
+}
+
+// Goes by `name_key`. A sheet that names its closure has a row, and so has an end.
+fn sheets_by_closure(ends: [End]) -> Map<Text, Text> {
+  var sheets = Map<Text, Text>()
+  for end in ends {
+    if end.closure is some(name) { sheets[unicode.name_key(name)] = end.place.sheet }
+  }
+
+  sheets
 }
 
 // This moves the ends, where `group_by` would copy each one's fibers.
@@ -76,7 +92,10 @@ fn group_by_sheath(take ends: List<End>) -> Map<Text, List<End>> {
   by_sheath
 }
 
-fn report_on_sheaths(take by_sheath: Map<Text, List<End>>) -> Report {
+fn report_on_sheaths(
+  take by_sheath: Map<Text, List<End>>,
+  sheet_by_closure: Map<Text, Text>,
+) -> Report {
   proved require every key, group in by_sheath { is_group(key, group) }
   claim every key: Text { accounts_for(result, key, by_sheath.get(key) else []) }
 
@@ -93,7 +112,7 @@ fn report_on_sheaths(take by_sheath: Map<Text, List<End>>) -> Report {
     prove accounts_for(report, key, [])
     prove unicode.name_key(by_sheath[key][0].sheath) == key
     prove is_group(key, by_sheath[key])
-    report.add_sheath(replace(edit by_sheath[key], []))
+    report.add_sheath(replace(edit by_sheath[key], []), sheet_by_closure)
     prove accounts_for(report, key, by_sheath[key])
     prove every other: Text { other == key or has_same_findings(report, before, other) }
   }
@@ -101,19 +120,28 @@ fn report_on_sheaths(take by_sheath: Map<Text, List<End>>) -> Report {
   report
 }
 
-fn Report.add_sheath(edit self, take ends: List<End>) {
+fn Report.add_sheath(edit self, take ends: List<End>, sheet_by_closure: Map<Text, Text>) {
   proved require ends.size > 0 and are_in_order(ends)
   spec key = unicode.name_key((old ends)[0].sheath)
   claim if accounts_for(old self, key, []) { accounts_for(self, key, old ends) }
   claim every other: Text { other == key or has_same_findings(self, old self, other) }
 
-  for group in spans.groups_of(ends) { @add_group(group) }
+  for group in spans.groups_of(ends) { @add_group(group, sheet_by_closure) }
 }
 
-fn Report.add_group(edit self, ends: [End]) {
+fn Report.add_group(edit self, ends: [End], sheet_by_closure: Map<Text, Text>) {
   match ends {
     [] => panic("a group is only known from one of its ends")
-    [only] => @one_ended.push(OneEnded { sheath: only.sheath, place: only.place })
+    [only] => @one_ended.push(OneEnded {
+      sheath: only.sheath,
+      place: only.place,
+      toward: only.toward,
+      toward_sheet: if only.toward is some(name) {
+        sheet_by_closure.get(unicode.name_key(name))
+      } else {
+        none
+      },
+    })
     [first, second] => {
       @paired += 1
       @mismatches.append(mismatches.compare(first, second))
@@ -125,12 +153,22 @@ fn Report.add_group(edit self, ends: [End]) {
 }
 
 OneEnded is Shown {
-  fn text(self) -> LogLine { "sheath {@sheath} has only one end on file, at {@place}" }
+  fn text(self) -> LogLine {
+    closure = @toward else return "sheath {@sheath} has only one end on file, at {@place}"
+    reason: LogLine = if @toward_sheet is some(sheet) {
+      path: LogLine = "{sheet}"  // On its own it's always quoted, as paths are elsewhere.
+      "that closure's sheet, {path}, lacks the matching end"
+    } else {
+      "that closure's sheet is missing, or doesn't name it"
+    }
+
+    "sheath {@sheath} toward {closure} has only one end on file, at {@place}: {reason}"
+  }
 }
 
 Ambiguous is Shown {
   fn text(self) -> LogLine {
-    "sheath {@sheath} has {@places.size} ends on file, at {@places}"
+    "sheath {@sheath} has {@places.size} ends on file, at {@places}, so fill in toward to pair them"
   }
 }
 

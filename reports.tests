@@ -40,7 +40,7 @@ test "sheaths with one end are listed once each, by name" {
 test "a sheath with three ends isn't passed, even if they agree" {
   report = report_of([("c", "S1,1,blue,X"), ("a", "S1,1,blue,X"), ("b", "S1,1,blue,X")])
   expect report.ambiguous.map(sheath => "{sheath}")
-    == [`sheath S1 has 3 ends on file, at ["a":2, "b":2, "c":2]`]
+    == [`sheath S1 has 3 ends on file, at ["a":2, "b":2, "c":2], so fill in toward to pair them`]
   expect report.paired == 0 and report.one_ended.is_empty() and not report.is_clean()
 }
 

@@ -103,7 +103,7 @@ awk -v folder="$work/wrong" -v spans=300 'BEGIN {
   for (span = 1000; span < 1000 + spans; span++) {
     row = span ".csv\":2"
     printf "sheath R-%d has 4 ends on file, ", span
-    print "at [\"a/" row ", \"b/b/" row ", \"c/c/c/" row ", \"d/d/d/d/" row "]"
+    print "at [\"a/" row ", \"b/b/" row ", \"c/c/c/" row ", \"d/d/d/d/" row "], so fill in toward to pair them"
   }
   print "Compared " spans " spans on 1,200 sheets."
 }' >"$work/expected"

@@ -22,6 +22,10 @@ fn at(sheet: Str, line: Size) -> asbuilt.Place { asbuilt.Place { sheet, line } }
 
 fn mismatches() -> List<Text> { check().mismatches.map(mismatch => "{mismatch}") }
 
+fn one_ended(place: asbuilt.Place, toward: Text? = none, sheet: Text? = none) -> asbuilt.OneEnded {
+  asbuilt.OneEnded { sheath: "F-1", place, toward, toward_sheet: sheet }
+}
+
 fn expect_clean(spans: Int) { expect check().is_clean() and check().paired == spans }
 
 test "a sheath that's opened mid-span is compared span by span" {
@@ -72,11 +76,22 @@ test "an end is one-ended if its closure has no sheet, or no end that points bac
   save_route()
   _ = Fs.files.swap_remove("route/mh2.csv")
   expect check().paired == 1
-  expect check().one_ended.map(found => found.place) == [at("mh1.csv", 3)]
+  expect check().one_ended == [one_ended(at("mh1.csv", 3), "MH-2")]
 
   save("mh2.csv", ["MH-2,F-1,MH-3,blue,blue,Mill,"])
   expect check().paired == 1
-  expect check().one_ended.map(found => found.place) == [at("mh1.csv", 3), at("mh2.csv", 2)]
+  expect check().one_ended
+    == [one_ended(at("mh1.csv", 3), "MH-2", "mh2.csv"), one_ended(at("mh2.csv", 2), "MH-3")]
+  expect check().one_ended.map(found => "{found}") == [
+    `sheath F-1 toward MH-2 has only one end on file, at "mh1.csv":3: that closure's sheet, "mh2.csv", lacks the matching end`,
+    `sheath F-1 toward MH-3 has only one end on file, at "mh2.csv":2: that closure's sheet is missing, or doesn't name it`,
+  ]
+}
+
+test "a closure's sheet is found even if it doesn't have the sheath" {
+  save("a.csv", ["A,F-1,mh-2,blue,blue,Bank,"])
+  save("b.csv", [",F-2,,blue,blue,,", "MH-2,F-2,,blue,red,,"])
+  expect check().one_ended[0] == one_ended(at("a.csv", 2), "mh-2", "b.csv")
 }
 
 test "a plain end that several point toward is ambiguous, and other spans are still compared" {
@@ -98,8 +113,12 @@ test "a closure never goes by its file's name" {
   save("co.csv", [",F-1,,blue,blue,Bank,"])
   save("mh2.csv", [",F-1,,blue,blue,Mill,"])
   expect check().paired == 0
-  expect check().one_ended.map(found => found.place)
-    == [at("co.csv", 2), at("mh1.csv", 2), at("mh1.csv", 3), at("mh2.csv", 2)]
+  expect check().one_ended == [
+    one_ended(at("co.csv", 2)),
+    one_ended(at("mh1.csv", 2), "CO"),
+    one_ended(at("mh1.csv", 3), "MH-2"),
+    one_ended(at("mh2.csv", 2)),
+  ]
 }
 
 test "a ring may have one name all the way around" {
@@ -110,5 +129,5 @@ test "a ring may have one name all the way around" {
 
   save("d.csv", ["D,F-1,A,blue,blue,Bank,"])
   expect check().paired == 3
-  expect check().one_ended.map(found => found.place) == [at("d.csv", 2)]
+  expect check().one_ended == [one_ended(at("d.csv", 2), "A", "a.csv")]
 }
