@@ -71,6 +71,30 @@ expect_check "$work/ring" 2 <<'END'
 "7.csv":1731: the color teal isn't a standard color
 END
 
+# One 144-fiber sheath runs through 2,000 closures under one name. The two sides of each closure have
+# their rows mingled and their fibers named differently, and one name is wrong.
+mkdir "$work/mid-span"
+awk -v folder="$work/mid-span" 'BEGIN {
+  split("blue orange green brown slate white red black yellow violet rose aqua", colors, " ")
+  for (closure = 1000; closure < 3000; closure++) {
+    sheet = folder "/" closure ".csv"
+    print "closure,sheath,toward,tube,color,name" > sheet
+    for (fiber = 0; fiber < 144; fiber++) {
+      slot = int(fiber / 12) + 1 "," colors[fiber % 12 + 1]
+      name = closure == 2000 && fiber == 13 ? "Wrong" : "C" closure "-" fiber
+      if (closure > 1000) print "MH-" closure ",F-1,MH-" closure - 1 "," slot "," name > sheet
+      print "MH-" closure ",F-1,MH-" closure + 1 "," slot ",C" closure + 1 "-" fiber > sheet
+    }
+    close(sheet)
+  }
+}'
+
+expect_check "$work/mid-span" 1 <<'END'
+sheath F-1, tube orange: "1999.csv":29 has C2000-13 on orange, but "2000.csv":28 has Wrong on orange
+sheath F-1 toward MH-3000 has only one end on file, at "2999.csv":3: that closure's sheet is missing, or doesn't name it
+Compared 1,999 spans on 2,000 sheets.
+END
+
 # Everything is wrong here, many times over, and nothing may be left out of the report. Each of the
 # sheaths P has every fiber misnamed at its far end, each Q has one end, and each R has four.
 awk -v folder="$work/wrong" -v spans=300 'BEGIN {

@@ -36,16 +36,30 @@ table Name | text: Str {
 type Shift = Int where -11 <= it <= 11
 type Index = Int where 0 <= it < 12
 
-data Row { closure: Closure, sheath: Sheath, tube: Tube, color: Index, name: Name, roll: Shift? }
-
-fn in_one_tube(a: Row, b: Row) -> Bool {
-  a.closure == b.closure and a.sheath == b.sheath and a.tube == b.tube
+data Row {
+  closure: Closure,
+  sheath: Sheath,
+  toward: Closure? = none,
+  tube: Tube,
+  color: Index,
+  name: Name,
+  roll: Shift?,
 }
 
-// Drops a repeated fiber or a second roll, which could get a sheet refused. sheets.tests has those.
+fn in_one_end(a: Row, b: Row) -> Bool {
+  a.closure == b.closure and a.sheath == b.sheath and a.toward == b.toward
+}
+
+fn in_one_tube(a: Row, b: Row) -> Bool { in_one_end(a, b) and a.tube == b.tube }
+
+// Drops a repeated fiber, a second roll or a misused `toward`, which could get a sheet refused.
+// sheets.tests and toward.tests have those.
 fn made_valid(rows: [Row]) -> List<Row> {
   var kept = List<Row>()
   for row in rows {
+    first = kept.first_where(other => other.closure == row.closure and other.sheath == row.sheath)
+    if row.toward == row.closure { continue }
+    if first is some(other) and (other.toward is none) != (row.toward is none) { continue }
     tube = kept.filter(other => in_one_tube(row, other))
     if tube.any(other => other.color == row.color) { continue }
     has_roll = tube.any(other => other.roll is not none)
@@ -57,12 +71,24 @@ fn made_valid(rows: [Row]) -> List<Row> {
 
 fn has_rows(rows: [Row], closure: Closure) -> Bool { rows.any(row => row.closure == closure) }
 
+// If a folder uses `toward`, its sheets name their closures, apart from e's when it needn't.
+fn is_named(rows: [Row], closure: Closure) -> Bool {
+  rows.any(row => row.toward is not none and (closure != :e or row.closure == :e))
+    and has_rows(rows, closure)
+}
+
 // Only the closures that are `on_file` get a sheet.
 fn check_rows(rows: [Row], on_file: [Closure], file_names: [Text]) -> asbuilt.Report {
   Fs.files.clear()
   for closure in on_file {
+    has_name = is_named(rows, closure)
     var text = "sheath,tube,color,name,roll\n"
+    if has_name { text.insert(0, "closure,toward,") }
     for row in rows.filter(row => row.closure == closure) {
+      if has_name {
+        text.add("{closure.name.upper_ascii()},{row.toward?.name else ""},")
+      }
+
       roll = row.roll.map(shift => "{shift}") else ""
       color = color_names[row.color]
       text.add("{row.sheath.text},{row.tube.text},{color},{row.name.text},{roll}\n")
@@ -135,22 +161,62 @@ fn finding_of(mismatch: asbuilt.Mismatch) -> Finding {
   Finding { sheath: mismatch.sheath, tube: mismatch.tube, places }
 }
 
+// An end goes by its first row. Returns it and the ends that it's compared or listed with.
+fn group_of(rows: [Row], ends: [Row], end: Row) -> List<Row> {
+  if ends.all(other => other.toward is none) { return ends }
+  toward = end.toward else return ends.filter(
+    other => other == end or (other.toward == end.closure and is_named(rows, end.closure))
+  )
+
+  there = ends.filter(other => other.closure == toward and is_named(rows, toward))
+  if there.first_where(other => other.toward is none) is some(plain_end) {
+    return group_of(rows, ends, plain_end)
+  }
+
+  ends.filter(other => other == end or (there.has(other) and other.toward == end.closure))
+}
+
+fn one_ended_finding(rows: [Row], end: Row, file_names: [Text]) -> asbuilt.OneEnded {
+  (sheet, line) = place_of(rows, end, file_names)
+  var found = asbuilt.OneEnded { sheath: end.sheath.text, place: asbuilt.Place { sheet, line } }
+  if end.toward is some(toward) {
+    found.toward = toward.name
+    if is_named(rows, toward) { found.toward_sheet = file_names[Int(toward)] }
+  }
+
+  found
+}
+
+fn span_of(found: Finding) -> (Text, Text, Text) {
+  (found.sheath, found.places[0].0, found.places[1].0)
+}
+
 fn expect_what_the_model_finds(rows: [Row]) {
   file_names = each(paths, paths.reversed())
   var expected = List<Finding>(), paired = 0
-  var one_ended = List<(Text, Place)>(), ambiguous = List<(Text, List<Place>)>()
+  var one_ended = List<asbuilt.OneEnded>(), ambiguous = List<(Text, List<Place>)>()
   for sheath in Sheath.all {
-    ends = Closure.all
-      .map(closure => rows.filter(row => row.closure == closure and row.sheath == sheath))
-      .filter(end => not end.is_empty())
+    ends = rows
+      .filter(
+        row => row.sheath == sheath and rows.first_where(other => in_one_end(row, other)) == row
+      )
+      .sorted_by(end => place_of(rows, end, file_names))
 
-    places = ends.map(end => place_of(rows, end[0], file_names)).sorted()
-    if ends.size == 1 { one_ended.push((sheath.text, places[0])) }
-    if ends.size > 2 { ambiguous.push((sheath.text, places)) }
-    if ends.size != 2 { continue }
-    paired += 1
-    for tube in Tube.all {
-      expected.append(expected_in_tube(rows, ends[0], ends[1], tube, file_names))
+    for end in ends {
+      group = group_of(rows, ends, end)
+      if end != group[0] { continue }
+      if group.size == 1 { one_ended.push(one_ended_finding(rows, end, file_names)) }
+      if group.size > 2 {
+        ambiguous.push((sheath.text, group.map(other => place_of(rows, other, file_names))))
+      }
+
+      if group.size != 2 { continue }
+      paired += 1
+      near = rows.filter(row => in_one_end(row, group[0]))
+      far = rows.filter(row => in_one_end(row, group[1]))
+      for tube in Tube.all {
+        expected.append(expected_in_tube(rows, near, far, tube, file_names))
+      }
     }
   }
 
@@ -166,8 +232,8 @@ fn expect_what_the_model_finds(rows: [Row]) {
       .map(closure => file_names[Int(closure)])
       .sorted()
       .map(path => asbuilt.Unchecked { path, reason: :no_fibers })
-  expect report.mismatches.map(finding_of).sorted() == expected.sorted()
-  expect report.one_ended.map(found => (found.sheath, plain(found.place))) == one_ended
+  expect report.mismatches.map(finding_of) == expected.sorted_by(span_of)
+  expect report.one_ended == one_ended
   expect report.ambiguous.map(found => (found.sheath, found.places.map(plain))) == ambiguous
   expect report.paired == paired
   expect report.is_clean()
@@ -177,8 +243,42 @@ fn expect_what_the_model_finds(rows: [Row]) {
 test "a report agrees with the model, whichever sheet is read first" (generated: List<Row>) {
   // Among few closures a sheath mostly has two ends, and among many it has more.
   closures = each(3, 5)
-  rows = generated.map(row => Row { ..row, closure: Closure.all[Int(row.closure) % closures] })
+  rows = generated.map(row => Row { ..row, closure: among(closures, row.closure), toward: none })
   expect_what_the_model_finds(made_valid(rows))
+}
+
+fn among(count: Int, closure: Closure) -> Closure { Closure.all[Int(closure) % count] }
+
+test "a report agrees with the model when ends point toward closures" (generated: List<Row>) {
+  closures = each(3, 5)
+  rows = generated.map(row => Row {
+    ..row,
+    closure: among(closures, row.closure),
+    toward: row.toward.map(toward => among(closures, toward)),
+  })
+
+  expect_what_the_model_finds(made_valid(rows))
+}
+
+// Each closure lists a different fiber, so that every span has mismatches to be put in order.
+test "a report agrees with the model for every way that three closures can list a sheath" {
+  var rows = List<Row>()
+  for (closure, one, other) in [(Closure.a, Closure.e, Closure.b), (:b, :a, :e), (:e, :b, :a)] {
+    towards = each<List<Closure?>>([], [none], [one], [other], [one, other])
+    for toward in towards {
+      rows.push(Row {
+        closure,
+        sheath: :s1,
+        toward,
+        tube: :blue,
+        color: Int(closure),
+        name: :bank,
+        roll: none,
+      })
+    }
+  }
+
+  expect_what_the_model_finds(rows)
 }
 
 // What a crew can get wrong on a row.
