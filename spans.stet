@@ -14,8 +14,11 @@ pub fn groups_of(take ends: List<End>) -> List<List<End>> {
   var by_key = Map<GroupKey, List<End>>()
   for end in take ends { by_key.get_or_insert(group_key(end, plain_at), []).push(end) }
 
+  // One sheath may hold a whole route's fibers, and `values` would copy them.
+  var groups = List<List<End>>()
+  for _, group in take by_key { groups.push(group) }
+
   // Spans go by both of their paths. The sort is stable, so other groups stay in order of line.
-  var groups = by_key.values()
   groups.sort_by(group => {
     (group[0].place.sheet[..], if group.size == 2 { group[1].place.sheet[..] } else { "" })
   })
