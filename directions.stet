@@ -25,6 +25,8 @@ pub fn Directions.note(edit self, sheath: Str, toward: Str?, line: Size) -> Faul
 
 // Returns the line of the first row that gives `toward`.
 pub fn Directions.first_line(self) -> Size? {
+  claim (result is none) == @lines_toward.is_empty()
+
   for _, lines in @lines_toward { return lines[0] }
   none
 }

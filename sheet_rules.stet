@@ -280,10 +280,7 @@ spec fn key_of(row: Statement) -> EndKey {
 }
 
 spec fn key_of_end(end: End) -> EndKey {
-  (
-    unicode.name_key(end.sheath),
-    if end.toward is some(name) { unicode.name_key(name) } else { none },
-  )
+  (key_for(end.sheath), if end.toward is some(name) { key_for(name) } else { none })
 }
 
 // csv describes a cell by its bytes.

@@ -36,30 +36,71 @@ pub fn parse(sheet: Str, text: Str) -> Sheet fails BadSheet {
     while next_row(edit reader) {
       invariant statements_in(text) == said + statements_under(header, rows_left(reader))
       invariant is_ready(reader) and is_rest_csv(reader) == is_csv
-      invariant problems.is_empty() == (are_good_rows(said) and names_one_closure(said))
+      invariant problems.is_empty()
+        == (are_good_rows(said) and names_one_closure(said) and gives_toward_alike(said))
       invariant if problems.is_empty() { is_closure_of(closure, sheet, said) }
       invariant if problems.is_empty() { are_gathered(ends, sheet, said) }
+      invariant if problems.is_empty() { are_directions_of(directions, columns, said) }
 
       spec before = said
       spec next = statement_under(header, reader.row)
       spec said = said + [next]
+      prove identical(columns.statement_in(reader.row), next)
       proof good_rows_grow_by_one(before, next)
       proof closures_grow_by_one(closure, sheet, before, next)
+      proof directions_grow_by_one(directions, columns, before, next)
+      spec noted = directions
       break_with_first_row = columns.note_direction(edit directions, reader.row, reader.line)
+      prove if next.fits_header {
+        (break_with_first_row is not none) == breaks_with_first_row(noted, columns, next)
+      }
+
+      prove if next.fits_header { is_direction_noted(directions, noted, columns, next) }
+      proof a_direction_is_noted(directions, noted, columns, before, next)
+      prove if not problems.is_empty() {
+        not (are_good_rows(said) and names_one_closure(said) and gives_toward_alike(said))
+      }
+
       {
         spec named = closure
+        prove columns.name_in(reader.row, columns.closure)
+          == if next.fits_header { next.closure } else { "" }
+        prove next.fits_header or not are_good_rows(said)
+        prove if problems.is_empty() {
+          names_one_closure(said) == not is_other_closure(closure, next.closure)
+        }
+
+        prove if problems.is_empty() {
+          gives_toward_alike(said) == not breaks_with_first_row(noted, columns, next)
+        }
+
         note_closure(edit closure, columns.name_in(reader.row, columns.closure), sheet, reader.line)
+        prove if next.fits_header { columns.name_in(reader.row, columns.closure) == next.closure }
         proof a_closure_is_noted(closure, named, sheet, before, next)
         row = columns.parse_row(reader.row, reader.line)
         if break_with_first_row is some(fault) { fail fault }
+        prove next.fits_header and not breaks_with_first_row(noted, columns, next)
+        prove if problems.is_empty() { are_directions_of(noted, columns, before) }
+        prove is_direction_noted(directions, noted, columns, next)
+        prove if problems.is_empty() { gives_toward_alike(before + [next]) }
+        prove if problems.is_empty() { names_one_closure(said) }
+        prove if problems.is_empty() {
+          gives_toward_alike(said) and are_directions_of(directions, columns, said)
+        }
+
         spec earlier = ends
         proof a_clash_is_with_an_earlier_row(ends, sheet, row, before, next)
         add_row(edit ends, sheet, row)
         proof a_row_is_gathered(ends, earlier, sheet, row, before, next)
+        prove if problems.is_empty() { are_good_rows(said) }
       } catch fault {
+        prove not (are_good_rows(said) and names_one_closure(said) and gives_toward_alike(said))
         problems.push(Problem { sheet, line: reader.line, fault })
       }
     }
+
+    prove said == statements_in(text)
+    proof directions_are_checked(directions, columns, closure, sheet, said)
 
     // Only a sheet that was read to its end is known to name no closure.
     if closure is none and directions.first_line() is some(line) {
@@ -80,12 +121,18 @@ pub fn parse(sheet: Str, text: Str) -> Sheet fails BadSheet {
 
   if not problems.is_empty() { fail BadSheet { problems, closure } }
   prove are_gathered(ends, sheet, statements_in(text))
-  proof gathered_ends_are_a_reading(ends, sheet, statements_in(text))
-  Sheet { closure, ends: ends_at(closure, ends) }
+  all_ends = ends_at(closure, ends)
+  proof gathered_ends_are_a_reading(all_ends, ends, closure?.name, sheet, statements_in(text))
+  Sheet { closure, ends: all_ends }
 }
 
 // Any row may be the one that names the closure, so the ends are only given it once all are read.
 fn ends_at(closure: Closure?, ends: Map<EndKey, End>) -> List<End> {
+  claim result.size == ends.size
+  claim every at, entry in ends.entry_list() {
+    identical(result[at], End { ..entry.value, closure: closure?.name })
+  }
+
   ends.map((_, end) => End { ..end, closure: closure?.name })
 }
 
@@ -200,6 +247,8 @@ fn required_column(headings: [Text], name: Str) -> Size {
 
 // Returns an empty name if the row gives none, or if its cells may be under the wrong headings.
 fn Columns.name_in(self, cells: [Text], column: Size?) -> Str {
+  claim result == if cells.size == @count { cell_at(cells, column) } else { "" }
+
   if column is some(at) and cells.size == @count { unicode.trim(cells[at]) } else { "" }
 }
 
@@ -222,6 +271,13 @@ fn note_closure(edit closure: Closure?, name: Str, sheet: Str, line: Size) {
 
 // Even a row that's bad in another way is noted, so that its fault doesn't hide or cause others.
 fn Columns.note_direction(self, edit directions: Directions, cells: [Text], line: Size) -> Fault? {
+  spec next = @statement_in(cells)
+  claim if next.fits_header {
+    (result is not none) == breaks_with_first_row(old directions, self, next)
+  }
+
+  claim if next.fits_header { is_direction_noted(directions, old directions, self, next) }
+
   if @toward is none { return none }
   directions.note(@name_in(cells, @sheath), @toward_in(cells), line)
 }
@@ -269,6 +325,8 @@ fn parse_roll(cell: Str) -> Roll? {
 type EndKey = (Text, Text?)
 
 fn Row.end_key(self) -> EndKey {
+  claim result == key_of_row(self)
+
   (unicode.name_key(@sheath), @toward.map(name => unicode.name_key(name)))
 }
 

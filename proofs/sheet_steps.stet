@@ -60,14 +60,18 @@ spec fn Row.says(self, said: Statement) -> Bool {
     and if @roll is some(roll) { said.shift == roll.shift } else { said.shift is none }
 }
 
+spec fn key_of_row(row: Row) -> EndKey {
+  (key_for(row.sheath), if row.toward is some(name) { key_for(name) } else { none })
+}
+
 // The end that a row belongs to, which starts out empty.
 spec fn end_for(ends: Map<EndKey, End>, sheet: Str, row: Row) -> End {
-  ends.get(row.end_key())
+  ends.get(key_of_row(row))
     else End { sheath: row.sheath, toward: row.toward, place: Place { sheet, line: row.line } }
 }
 
 spec fn is_added(after: Map<EndKey, End>, before: Map<EndKey, End>, sheet: Str, row: Row) -> Bool {
-  key = row.end_key()
+  key = key_of_row(row)
   after.get(key) is some(end)
     and has_row_added(end, end_for(before, sheet, row), row)
     and every other: EndKey {
@@ -136,14 +140,28 @@ proof fn a_row_is_gathered(
   claim if are_gathered(before, sheet, said) { are_gathered(after, sheet, said + [next]) }
 
   if are_gathered(before, sheet, said) {
-    spec key = row.end_key()
+    spec key = key_of_row(row)
     a_row_joins_its_end(after[key], end_for(before, sheet, row), row, end_rows(said, key), next)
   }
 }
 
-proof fn gathered_ends_are_a_reading(ends: Map<EndKey, End>, sheet: Str, said: [Statement]) {
-  require are_gathered(ends, sheet, said)
-  claim are_the_ends(ends.entry_list().map(entry => entry.value), sheet, said)
+proof fn gathered_ends_are_a_reading(
+  reading: [End],
+  ends: Map<EndKey, End>,
+  closure: Text?,
+  sheet: Str,
+  said: [Statement],
+) {
+  require are_gathered(ends, sheet, said), reading.size == ends.size
+  require every at, entry in ends.entry_list() {
+    identical(reading[at], End { ..entry.value, closure })
+  }
+
+  claim are_the_ends(reading, sheet, said)
+
+  prove every at, entry in ends.entry_list() {
+    key_of_end(reading[at]) == entry.key and holds_just(reading[at], end_rows(said, entry.key))
+  }
 }
 
 spec fn is_at_odds_with(said: [Statement], next: Statement) -> Bool {
@@ -168,7 +186,7 @@ proof fn a_clash_is_with_an_earlier_row(
   }
 
   if are_gathered(ends, sheet, said) {
-    spec key = row.end_key()
+    spec key = key_of_row(row)
     spec ours = end_rows(said, key)
     if ends.get(key) is some(end) { an_end_clashes_as_its_rows_do(end, row, ours, next) }
   }
@@ -212,5 +230,115 @@ proof fn a_closure_is_noted(
       and not is_other_closure(before, next.closure)
       and is_noted(after, before, sheet, next.closure) {
     is_closure_of(after, sheet, said + [next])
+  }
+}
+
+// The directions hold just what these rows say, and are left empty if there's no `toward` column.
+spec fn are_directions_of(directions: Directions, columns: Columns, said: [Statement]) -> Bool {
+  opaque
+
+  if columns.toward is none {
+    return directions.lines_toward.is_empty() and every row in said { row.toward is none }
+  }
+
+  (every row in said {
+    directions.first_rows.get(key_for(row.sheath))?.gives_toward == (row.toward is not none)
+  })
+    and (every key, _ in directions.first_rows {
+      any row in said { key_for(row.sheath) == key }
+    })
+    and (every key: Text { directions.lines_toward.get(key)?.size != 0 })
+    and every key: Text {
+      directions.lines_toward.has(key) == any row in said { points_toward(row, key) }
+    }
+}
+
+spec fn points_toward(row: Statement, key: Text) -> Bool {
+  row.toward is some(name) and key_for(name) == key
+}
+
+spec fn breaks_with_first_row(directions: Directions, columns: Columns, next: Statement) -> Bool {
+  opaque
+
+  columns.toward is not none
+    and directions.first_rows.get(key_for(next.sheath)) is some(first)
+    and first.gives_toward != (next.toward is not none)
+}
+
+spec fn is_direction_noted(
+  after: Directions,
+  before: Directions,
+  columns: Columns,
+  next: Statement,
+) -> Bool {
+  opaque
+
+  if columns.toward is none { return identical(after, before) }
+
+  (every key: Text {
+    after.first_rows.get(key)?.gives_toward
+      == if key == key_for(next.sheath) and not before.first_rows.has(key) {
+        next.toward is not none
+      } else {
+        before.first_rows.get(key)?.gives_toward
+      }
+  })
+    and every key: Text {
+      if points_toward(next, key) {
+        after.lines_toward.get(key) is some(lines) and lines.size > 0
+      } else {
+        after.lines_toward.get(key) == before.lines_toward.get(key)
+      }
+    }
+}
+
+proof fn directions_grow_by_one(
+  directions: Directions,
+  columns: Columns,
+  said: [Statement],
+  next: Statement,
+) {
+  require columns.toward is not none or next.toward is none
+  claim if gives_toward_alike(said + [next]) { gives_toward_alike(said) }
+  claim if are_directions_of(directions, columns, said) {
+    gives_toward_alike(said + [next]) == not breaks_with_first_row(directions, columns, next)
+  }
+}
+
+proof fn a_direction_is_noted(
+  after: Directions,
+  before: Directions,
+  columns: Columns,
+  said: [Statement],
+  next: Statement,
+) {
+  require columns.toward is not none or next.toward is none
+  claim if are_directions_of(before, columns, said)
+      and not breaks_with_first_row(before, columns, next)
+      and is_direction_noted(after, before, columns, next) {
+    are_directions_of(after, columns, said + [next])
+  }
+}
+
+proof fn directions_are_checked(
+  directions: Directions,
+  columns: Columns,
+  held: Closure?,
+  sheet: Str,
+  said: [Statement],
+) {
+  claim if are_directions_of(directions, columns, said) and is_closure_of(held, sheet, said) {
+    points_elsewhere(said)
+      == if held is some(own) {
+        (directions.lines_toward.get(unicode.name_key(own.name)) else []).size == 0
+      } else {
+        directions.lines_toward.is_empty()
+      }
+  }
+
+  if are_directions_of(directions, columns, said) {
+    prove every row in said {
+      if row.toward is some(name) { directions.lines_toward.has(key_for(name)) }
+    }
   }
 }
