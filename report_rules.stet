@@ -53,12 +53,6 @@ spec fn has_same_findings(a: Report, b: Report, key: Text) -> Bool {
     and identical(ambiguous_of(a, key), ambiguous_of(b, key))
 }
 
-spec fn are_in_order(ends: [End]) -> Bool {
-  every j in 0..ends.size {
-    every i in 0..j { ends[i].place.sheet <= ends[j].place.sheet }
-  }
-}
-
 spec fn is_group(key: Text, ends: [End]) -> Bool {
   ends.size > 0 and unicode.name_key(ends[0].sheath) == key and are_in_order(ends)
 }

@@ -4,7 +4,7 @@ import unicode
 import ./ends { End, Place }
 import ./mismatches { Mismatch }
 import ./rolls { Slot }
-import ./spans
+import ./spans { are_in_order }
 
 part report_rules
 
@@ -125,6 +125,11 @@ fn Report.add_sheath(edit self, take ends: List<End>, sheet_by_closure: Map<Text
   spec key = unicode.name_key((old ends)[0].sheath)
   claim if accounts_for(old self, key, []) { accounts_for(self, key, old ends) }
   claim every other: Text { other == key or has_same_findings(self, old self, other) }
+
+  if ends.all(end => end.toward is none) {
+    @add_group(ends, sheet_by_closure)
+    return
+  }
 
   for group in spans.groups_of(ends) { @add_group(group, sheet_by_closure) }
 }

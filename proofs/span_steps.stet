@@ -1,0 +1,108 @@
+// The steps by which `groups_of` is proved to follow span_rules.stet.
+
+part of spans
+
+proof fn fellows_are_sound(ends: [End], end: End) {
+  require are_sound(ends)
+  claim are_sound(fellows(ends, end))
+}
+
+pub proof fn sound_ends_may_be_reordered(a: [End], b: [End]) {
+  require are_sound(a), is_permutation(b, a)
+  claim are_sound(b)
+
+  permutation_all(b, a, end => points_away(end))
+  permutation_all_pairs(a, b, (one, other) => not overlap(one, other))
+}
+
+spec fn are_the_plain_closures(plain_at: Set<Text>, ends: [End]) -> Bool {
+  every key: Text {
+    plain_at.has(key) == any end in ends {
+      end.toward is none and end.closure is some(name) and unicode.name_key(name) == key
+    }
+  }
+}
+
+spec fn key_of(end: End, plain_at: Set<Text>) -> GroupKey {
+  opaque
+
+  closure = end.closure else return :unnamed(end.place.sheet)
+  here = unicode.name_key(closure)
+  toward = end.toward else return :plain_end(here)
+  there = unicode.name_key(toward)
+  if plain_at.has(there) { return :plain_end(there) }
+  if here < there { :between(here, there) } else { :between(there, here) }
+}
+
+spec fn ends_with_key(ends: [End], plain_at: Set<Text>, key: GroupKey) -> [End] {
+  ends.filter(end => key_of(end, plain_at) == key)
+}
+
+proof fn a_key_is_shared_by_fellows(
+  ends: [End],
+  sheath: Text,
+  plain_at: Set<Text>,
+  i: Int,
+  j: Int,
+) {
+  require are_sound(ends), are_of_sheath(ends, sheath), are_the_plain_closures(plain_at, ends)
+  require 0 <= i < ends.size, 0 <= j < ends.size
+  claim (key_of(ends[i], plain_at) == key_of(ends[j], plain_at))
+    == belong_together(ends, ends[i], ends[j])
+
+  prove points_away(ends[i]) and points_away(ends[j])
+  prove every k in 0..ends.size { k == i or not overlap(ends[k], ends[i]) }
+  prove every k in 0..ends.size { k == j or not overlap(ends[k], ends[j]) }
+}
+
+spec fn is_group_in(ends: [End], group: [End]) -> Bool {
+  opaque
+
+  group.size > 0 and identical(group, fellows(ends, group[0])) and are_in_order(group)
+}
+
+proof fn a_key_gathers_a_group(ends: [End], sheath: Text, plain_at: Set<Text>, key: GroupKey) {
+  require are_sound(ends), are_of_sheath(ends, sheath), are_the_plain_closures(plain_at, ends)
+  require are_in_order(ends), ends_with_key(ends, plain_at, key).size > 0
+  claim is_group_in(ends, ends_with_key(ends, plain_at, key))
+
+  spec group = ends_with_key(ends, plain_at, key)
+  prove key_of(group[0], plain_at) == key
+  prove any i in 0..ends.size { identical(ends[i], group[0]) }
+  prove every i in 0..ends.size {
+    every j in 0..ends.size {
+      (key_of(ends[i], plain_at) == key_of(ends[j], plain_at))
+        == belong_together(ends, ends[i], ends[j])
+    }
+  } by {
+    a_key_is_shared_by_fellows(ends, sheath, plain_at, i, j)
+  }
+
+  filter_same(
+    ends,
+    end => key_of(end, plain_at) == key,
+    end => belong_together(ends, group[0], end),
+  )
+  prove are_in_order(group)
+}
+
+// The groups are the same whichever end is read first.
+pub proof fn groups_ignore_the_order(groups: [List<End>], a: [End], b: [End]) {
+  require is_permutation(a, b), are_the_groups(groups, a)
+  claim are_the_groups(groups, b)
+
+  prove every end: End { a.count_of(end) == b.count_of(end) } by { permutation_count_of(a, b, end) }
+  prove every group in groups { is_permutation(group, fellows(b, group[0])) } by {
+    fellows_ignore_the_order(a, b, group[0])
+    permutation_transitive(group, fellows(a, group[0]), fellows(b, group[0]))
+  }
+}
+
+proof fn fellows_ignore_the_order(a: [End], b: [End], end: End) {
+  require is_permutation(a, b)
+  claim is_permutation(fellows(a, end), fellows(b, end))
+
+  permutation_has_same_items(a, b)
+  permutation_filter(a, b, other => belong_together(a, end, other))
+  filter_same(b, other => belong_together(a, end, other), other => belong_together(b, end, other))
+}
