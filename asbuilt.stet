@@ -19,6 +19,7 @@ import ./problems
 import ./reports
 import ./rolls
 import ./sheets
+import ./spans
 
 part folder_rules
 
@@ -71,6 +72,9 @@ pub fn check_folder(folder: grants.Readable) -> Report fails CheckError uses fil
       reports.accounts_for(result, key, reports.ends_of(ends_read(), key))
     }
   }
+
+  // Those ends meet the condition under which a span is proved to join the right closures.
+  claim if succeeds { spans.are_sound(ends_read()) }
 
   // No file is taken for two closures, whatever names it has.
   claim if succeeds {
@@ -134,6 +138,10 @@ pub fn check_folder(folder: grants.Readable) -> Report fails CheckError uses fil
     }
 
     invariant identical(all_ends, ends_read())
+    invariant if all_problems.is_empty() and are_different(closures) {
+      are_sound_at(all_ends, closures)
+    }
+
     invariant are_the_blank_sheets(paths_listed(unchecked, :no_fibers))
     invariant if all_problems.is_empty() { closures == closures_read() }
     invariant if all_problems.is_empty() {
@@ -170,6 +178,7 @@ pub fn check_folder(folder: grants.Readable) -> Report fails CheckError uses fil
       continue
     }
 
+    proof a_sheet_keeps_the_ends_sound(all_ends, closures, sheet)
     if sheet.closure is some(closure) { closures.push(closure) }
     if sheet.ends.is_empty() {
       unchecked.push(Unchecked { path: entry.name, reason: :no_fibers })
@@ -289,6 +298,11 @@ fn read_sheet(folder: grants.Readable, entry: io.Entry) -> sheets.Sheet fails sh
     }
   }
 
+  claim if succeeds {
+    spans.are_sound(result.ends)
+      and every end in result.ends { end.closure == result.closure?.name }
+  }
+
   // A good sheet is read, whatever its size.
   claim before grants.Readable.read(_, _, max_bytes) { max_bytes == system.no_limit }
   claim if fails {
@@ -303,7 +317,9 @@ fn read_sheet(folder: grants.Readable, entry: io.Entry) -> sheets.Sheet fails sh
   if entry.stat.kind is :link { fail bad_file(entry.name, :link) }
   bytes = folder.read(entry.name) catch e { fail bad_file(entry.name, :unreadable(e)) }
   text = bytes.utf8() else fail bad_file(entry.name, :not_utf8)
-  sheets.parse(entry.name, text)
+  sheet = sheets.parse(entry.name, text)
+  proof sheets.a_good_sheets_ends_are_sound(sheet, entry.name, text)
+  sheet
 }
 
 fn bad_file(sheet: Str, take fault: Fault) -> sheets.BadSheet {

@@ -111,3 +111,31 @@ spec fn are_different(closures: [Closure]) -> Bool {
     }
   }
 }
+
+// The ends are fit to be paired, and none is at a closure other than these.
+spec fn are_sound_at(ends: [End], closures: [Closure]) -> Bool {
+  opaque
+
+  spans.are_sound(ends) and every end in ends {
+    end.closure is none or any closure in closures { end.closure == closure.name }
+  }
+}
+
+proof fn a_sheet_keeps_the_ends_sound(ends: [End], closures: [Closure], sheet: sheets.Sheet) {
+  require spans.are_sound(sheet.ends),
+    every end in sheet.ends { end.closure == sheet.closure?.name }
+
+  spec all = if sheet.closure is some(closure) { closures + [closure] } else { closures }
+  claim if are_different(all) { are_different(closures) }
+  claim if are_different(all) and are_sound_at(ends, closures) {
+    are_sound_at(ends + sheet.ends, all)
+  }
+
+  if are_different(all) and are_sound_at(ends, closures) {
+    prove every a in ends {
+      every b in sheet.ends { not spans.overlap(a, b) }
+    }
+
+    prove spans.are_sound(ends + sheet.ends)
+  }
+}

@@ -108,6 +108,8 @@ pub proof fn no_mismatch_means_no_move(found: [Mismatch], a: End, b: End, slot: 
 }
 
 pub spec fn is_at_far_end(from: End, to: End, slot: Slot) -> Bool {
+  opaque
+
   if from.rolls.has(slot.tube) or to.rolls.has(slot.tube) {
     any other: Slot {
       other.tube == slot.tube and name_in(to, other) == name_in(from, slot)

@@ -4,9 +4,9 @@ import unicode
 import ./ends { End, Place }
 import ./mismatches { Mismatch }
 import ./rolls { Slot }
-import ./spans { are_in_order }
+import ./spans { are_in_order, are_of_sheath, are_sound }
 
-part report_rules
+part report_rules, proofs/report_steps
 
 // The findings are in order of the sheaths' names, and the unchecked files in order of path.
 pub data Report {
@@ -43,11 +43,13 @@ pub fn Report.is_clean(self) -> Bool {
 }
 
 pub fn report_on(take ends: List<End>) -> Report {
+  proved require are_sound(ends)
   claim every key: Text { accounts_for(result, key, ends_of(old ends, key)) }
 
   // With the ends in order of their sheets, it makes no difference which was read first.
   ends.sort_by(end => end.place.sheet[..])
   spec sorted = ends
+  proof spans.sound_ends_may_be_reordered(old ends, sorted)
   sheet_by_closure = sheets_by_closure(ends)
   report = report_on_sheaths(group_by_sheath(ends), sheet_by_closure)
   prove every key: Text { accounts_for(report, key, ends_of(old ends, key)) } by {
@@ -70,8 +72,8 @@ fn sheets_by_closure(ends: [End]) -> Map<Text, Text> {
 // This moves the ends, where `group_by` would copy each one's fibers.
 fn group_by_sheath(take ends: List<End>) -> Map<Text, List<End>> {
   claim every key: Text { identical(result.get(key) else [], ends_of(old ends, key)) }
-  claim every key, group in result { is_group(key, group) }
-  proved require are_in_order(ends)
+  claim every key, group in result { is_sheath(key, group) }
+  proved require are_in_order(ends) and are_sound(ends)
 
   var by_sheath = Map<Text, List<End>>()
   for at, end in take ends {
@@ -84,9 +86,10 @@ fn group_by_sheath(take ends: List<End>) -> Map<Text, List<End>> {
     by_sheath.get_or_insert(unicode.name_key(end.sheath), []).push(end)
   }
 
-  prove every key, group in by_sheath { is_group(key, group) } by {
+  prove every key, group in by_sheath { is_sheath(key, group) } by {
     prove identical(group, ends_of(old ends, key))
     a_sheaths_ends_stay_in_order(old ends, key)
+    a_sheaths_ends_are_sound(old ends, key)
   }
 
   by_sheath
@@ -96,24 +99,30 @@ fn report_on_sheaths(
   take by_sheath: Map<Text, List<End>>,
   sheet_by_closure: Map<Text, Text>,
 ) -> Report {
-  proved require every key, group in by_sheath { is_group(key, group) }
-  claim every key: Text { accounts_for(result, key, by_sheath.get(key) else []) }
+  proved require every key, group in by_sheath { is_sheath(key, group) }
+  claim every key: Text { accounts_for(result, key, (old by_sheath).get(key) else []) }
 
+  spec given = by_sheath
   keys = by_sheath.keys().sorted()
   prove every i in 0..keys.size { not keys[..i].has(keys[i]) }
   prove every key: Text { keys.has(key) == by_sheath.has(key) }
   var report = Report {}
   for at, key in keys {
     invariant every other: Text {
-      accounts_for(report, other, if keys[..at].has(other) { by_sheath[other] } else { [] })
+      if keys[..at].has(other) {
+        accounts_for(report, other, given[other])
+      } else {
+        has_no_findings(report, other) and identical(by_sheath.get(other), given.get(other))
+      }
     }
 
     spec before = report
-    prove accounts_for(report, key, [])
-    prove unicode.name_key(by_sheath[key][0].sheath) == key
-    prove is_group(key, by_sheath[key])
+    prove has_no_findings(report, key)
+    prove identical(by_sheath[key], given[key])
+    prove is_sheath(key, given[key])
+    prove unicode.name_key(given[key][0].sheath) == key
     report.add_sheath(replace(edit by_sheath[key], []), sheet_by_closure)
-    prove accounts_for(report, key, by_sheath[key])
+    prove accounts_for(report, key, given[key])
     prove every other: Text { other == key or has_same_findings(report, before, other) }
   }
 
@@ -121,20 +130,50 @@ fn report_on_sheaths(
 }
 
 fn Report.add_sheath(edit self, take ends: List<End>, sheet_by_closure: Map<Text, Text>) {
-  proved require ends.size > 0 and are_in_order(ends)
+  proved require ends.size > 0 and is_sheath(unicode.name_key(ends[0].sheath), ends)
   spec key = unicode.name_key((old ends)[0].sheath)
-  claim if accounts_for(old self, key, []) { accounts_for(self, key, old ends) }
+  claim if has_no_findings(old self, key) { accounts_for(self, key, old ends) }
   claim every other: Text { other == key or has_same_findings(self, old self, other) }
 
   if ends.all(end => end.toward is none) {
     @add_group(ends, sheet_by_closure)
+    prove if has_no_findings(old self, key) {
+      identical(findings_of(self, key), added(self, old self))
+    }
+
     return
   }
 
-  for group in spans.groups_of(ends) { @add_group(group, sheet_by_closure) }
+  groups = spans.groups_of(ends)
+  spec var done: [ReportedGroup] = []
+  for at, group in groups {
+    invariant identical(done.map(reported => reported.ends), groups[..at])
+    invariant every reported in done { is_report_on_group(reported.findings, reported.ends) }
+    invariant has_added(self, old self, key, findings_in(done))
+    invariant every other: Text { other == key or has_same_findings(self, old self, other) }
+
+    prove spans.is_group(key, group)
+    prove unicode.name_key(group[0].sheath) == key
+    spec before = self
+    @add_group(group, sheet_by_closure)
+    spec next = ReportedGroup { ends: group, findings: added(self, before) }
+    proof findings_grow_by_one(done, next)
+    prove has_added(self, before, key, next.findings)
+    spec done = done + [next]
+  }
+
+  prove if has_no_findings(old self, key) {
+    is_report_by_span(findings_of(self, key), done, old ends)
+  }
 }
 
 fn Report.add_group(edit self, ends: [End], sheet_by_closure: Map<Text, Text>) {
+  proved require ends.size > 0 and are_in_order(ends)
+  spec key = unicode.name_key(ends[0].sheath)
+  claim is_report_on_group(added(self, old self), ends)
+  claim has_added(self, old self, key, added(self, old self))
+  claim every other: Text { other == key or has_same_findings(self, old self, other) }
+
   match ends {
     [] => panic("a group is only known from one of its ends")
     [only] => @one_ended.push(OneEnded {

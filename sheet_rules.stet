@@ -104,6 +104,25 @@ pub proof fn only_a_blank_sheet_has_no_ends(reading: Sheet, sheet: Str, text: St
   if said.size > 0 { prove end_rows(said, key_of(said[0])).size > 0 }
 }
 
+// So a good sheet's ends are fit to be paired.
+pub proof fn a_good_sheets_ends_are_sound(reading: Sheet, sheet: Str, text: Str) {
+  require is_good_sheet(text), is_reading_of(reading, sheet, text)
+  claim spans.are_sound(reading.ends)
+
+  spec said = statements_in(text)
+  spec ends = reading.ends
+  prove every end in ends {
+    any row in said { row.sheath == end.sheath and row.toward == end.toward }
+  } by {
+    prove holds_just(end, end_rows(said, key_of_end(end)))
+  }
+
+  prove every end in ends { spans.points_away(end) }
+  prove every j in 0..ends.size {
+    every i in 0..j { not spans.overlap(ends[i], ends[j]) }
+  }
+}
+
 // The closure is one that a row names, and no row names any other.
 spec fn is_closure_of(held: Closure?, sheet: Str, said: [Statement]) -> Bool {
   opaque

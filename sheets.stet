@@ -8,6 +8,7 @@ import ./directions { Directions }
 import ./ends { Closure, End, Fiber, Place, RecordedRoll }
 import ./problems { Fault, Problem }
 import ./rolls { Roll, Shift, Slot, Tube }
+import ./spans
 
 part sheet_rules, proofs/sheet_steps
 

@@ -62,6 +62,11 @@ pub spec fn overlap(a: End, b: End) -> Bool {
     and (a.toward is none or b.toward is none or is_same_name(a.toward, b.toward))
 }
 
+// The ends are in order of path, and the first spells this sheath's name.
+pub spec fn is_group(key: Text, ends: [End]) -> Bool {
+  ends.size > 0 and unicode.name_key(ends[0].sheath) == key and are_in_order(ends)
+}
+
 pub spec fn are_of_sheath(ends: [End], key: Text) -> Bool {
   every end in ends { unicode.name_key(end.sheath) == key }
 }
@@ -78,6 +83,7 @@ pub proof fn a_span_joins_the_right_closures(groups: [List<End>], ends: [End], k
   require are_sound(ends), are_of_sheath(ends, key), are_the_groups(groups, ends)
   require 0 <= at < groups.size, groups[at].size == 2
   claim may_be_compared(groups[at][0], groups[at][1])
+  claim may_be_compared(groups[at][1], groups[at][0])
 
   spec group = groups[at]
   spec others = fellows(ends, group[0])
@@ -95,6 +101,8 @@ pub proof fn a_span_joins_the_right_closures(groups: [List<End>], ends: [End], k
 }
 
 pub spec fn may_be_compared(a: End, b: End) -> Bool {
+  opaque
+
   (a.toward is none or points_at(a, b))
     and (b.toward is none or points_at(b, a))
     and not is_same_name(a.closure, b.closure)

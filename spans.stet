@@ -15,9 +15,7 @@ pub fn groups_of(take ends: List<End>) -> List<List<End>> {
   proved require ends.size > 0 and are_of_sheath(ends, unicode.name_key(ends[0].sheath))
   proved require are_sound(ends) and are_in_order(ends)
   claim are_the_groups(result, old ends)
-  claim every group in result {
-    group.size > 0 and are_of_sheath(group, sheath) and are_in_order(group)
-  }
+  claim every group in result { is_group(sheath, group) }
 
   plain_at = closures_with_plain_ends(ends)
   var by_key = Map<GroupKey, List<End>>()

@@ -106,3 +106,19 @@ proof fn fellows_ignore_the_order(a: [End], b: [End], end: End) {
   permutation_filter(a, b, other => belong_together(a, end, other))
   filter_same(b, other => belong_together(a, end, other), other => belong_together(b, end, other))
 }
+
+pub proof fn every_end_is_grouped(groups: [List<End>], ends: [End], end: End) {
+  require are_the_groups(groups, ends), ends.count_of(end) > 0
+  claim any group in groups { group.count_of(end) > 0 }
+
+  prove groups.sum(group => group.count_of(end)) > 0
+}
+
+pub proof fn a_group_is_of_its_ends(groups: [List<End>], ends: [End], at: Int) {
+  require are_the_groups(groups, ends), 0 <= at < groups.size
+  claim every end in groups[at] {
+    any other in ends { identical(other, end) }
+  }
+
+  permutation_has_same_items(groups[at], fellows(ends, groups[at][0]))
+}
