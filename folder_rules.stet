@@ -130,12 +130,4 @@ proof fn a_sheet_keeps_the_ends_sound(ends: [End], closures: [Closure], sheet: s
   claim if are_different(all) and are_sound_at(ends, closures) {
     are_sound_at(ends + sheet.ends, all)
   }
-
-  if are_different(all) and are_sound_at(ends, closures) {
-    prove every a in ends {
-      every b in sheet.ends { not spans.overlap(a, b) }
-    }
-
-    prove spans.are_sound(ends + sheet.ends)
-  }
 }

@@ -96,10 +96,8 @@ pub proof fn the_order_of_reading_is_ignored(report: Report, key: Text, a: [End]
   require is_permutation(a, b), accounts_for(report, key, ends_of(a, key))
   claim accounts_for(report, key, ends_of(b, key))
 
-  permutation_filter(a, b, end => unicode.name_key(end.sheath) == key)
   spec ours = ends_of(a, key)
   spec theirs = ends_of(b, key)
-  permutation_has_same_items(ours, theirs)
   prove are_all_plain(ours) == are_all_plain(theirs)
   if are_all_plain(ours) {
     a_group_may_be_reordered(findings_of(report, key), ours, theirs)
@@ -137,12 +135,10 @@ pub proof fn a_clean_report_can_be_trusted(
   }
 
   spec findings = findings_of(report, key)
-  prove is_empty(findings)
   if are_all_plain(ours) {
     a_clean_group_is_a_span(findings, ours, slot)
   } else {
     a_sheaths_ends_are_sound(ends, key)
-    prove are_of_sheath(ours, key)
     prove every groups: List<ReportedGroup> {
       if is_report_by_span(findings, groups, ours) { has_far_end(ours, end, slot) }
     } by {

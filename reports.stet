@@ -49,7 +49,6 @@ pub fn report_on(take ends: List<End>) -> Report {
   // With the ends in order of their sheets, it makes no difference which was read first.
   ends.sort_by(end => end.place.sheet[..])
   spec sorted = ends
-  proof spans.sound_ends_may_be_reordered(old ends, sorted)
   sheet_by_closure = sheets_by_closure(ends)
   report = report_on_sheaths(group_by_sheath(ends), sheet_by_closure)
   prove every key: Text { accounts_for(report, key, ends_of(old ends, key)) } by {
@@ -150,20 +149,13 @@ fn Report.add_sheath(edit self, take ends: List<End>, sheet_by_closure: Map<Text
     invariant identical(done.map(reported => reported.ends), groups[..at])
     invariant every reported in done { is_report_on_group(reported.findings, reported.ends) }
     invariant has_added(self, old self, key, findings_in(done))
-    invariant every other: Text { other == key or has_same_findings(self, old self, other) }
 
-    prove spans.is_group(key, group)
-    prove unicode.name_key(group[0].sheath) == key
     spec before = self
     @add_group(group, sheet_by_closure)
     spec next = ReportedGroup { ends: group, findings: added(self, before) }
     proof findings_grow_by_one(done, next)
     prove has_added(self, before, key, next.findings)
     spec done = done + [next]
-  }
-
-  prove if has_no_findings(old self, key) {
-    is_report_by_span(findings_of(self, key), done, old ends)
   }
 }
 

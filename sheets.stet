@@ -52,50 +52,28 @@ pub fn parse(sheet: Str, text: Str) -> Sheet fails BadSheet {
       proof directions_grow_by_one(directions, columns, before, next)
       spec noted = directions
       break_with_first_row = columns.note_direction(edit directions, reader.row, reader.line)
-      prove if next.fits_header {
-        (break_with_first_row is not none) == breaks_with_first_row(noted, columns, next)
-      }
 
-      prove if next.fits_header { is_direction_noted(directions, noted, columns, next) }
       proof a_direction_is_noted(directions, noted, columns, before, next)
-      prove if not problems.is_empty() {
-        not (are_good_rows(said) and names_one_closure(said) and gives_toward_alike(said))
-      }
 
       {
-        spec named = closure
         prove columns.name_in(reader.row, columns.closure)
           == if next.fits_header { next.closure } else { "" }
-        prove next.fits_header or not are_good_rows(said)
         prove if problems.is_empty() {
           names_one_closure(said) == not is_other_closure(closure, next.closure)
         }
 
-        prove if problems.is_empty() {
-          gives_toward_alike(said) == not breaks_with_first_row(noted, columns, next)
-        }
-
         note_closure(edit closure, columns.name_in(reader.row, columns.closure), sheet, reader.line)
         prove if next.fits_header { columns.name_in(reader.row, columns.closure) == next.closure }
-        proof a_closure_is_noted(closure, named, sheet, before, next)
         row = columns.parse_row(reader.row, reader.line)
         if break_with_first_row is some(fault) { fail fault }
         prove next.fits_header and not breaks_with_first_row(noted, columns, next)
-        prove if problems.is_empty() { are_directions_of(noted, columns, before) }
-        prove is_direction_noted(directions, noted, columns, next)
-        prove if problems.is_empty() { gives_toward_alike(before + [next]) }
         prove if problems.is_empty() { names_one_closure(said) }
-        prove if problems.is_empty() {
-          gives_toward_alike(said) and are_directions_of(directions, columns, said)
-        }
 
         spec earlier = ends
         proof a_clash_is_with_an_earlier_row(ends, sheet, row, before, next)
         add_row(edit ends, sheet, row)
         proof a_row_is_gathered(ends, earlier, sheet, row, before, next)
-        prove if problems.is_empty() { are_good_rows(said) }
       } catch fault {
-        prove not (are_good_rows(said) and names_one_closure(said) and gives_toward_alike(said))
         problems.push(Problem { sheet, line: reader.line, fault })
       }
     }

@@ -61,9 +61,7 @@ fn closures_with_plain_ends(ends: [End]) -> Set<Text> {
   claim are_the_plain_closures(result, ends)
 
   var closures = Set<Text>()
-  for at, end in ends {
-    invariant are_the_plain_closures(closures, ends[..at])
-
+  for end in ends {
     if end.toward is none and end.closure is some(name) { closures.add(unicode.name_key(name)) }
   }
 

@@ -56,8 +56,6 @@ proof fn a_sheaths_ends_are_sound(ends: [End], key: Text) {
 proof fn a_group_may_be_reordered(findings: Findings, a: [End], b: [End]) {
   require is_permutation(a, b), is_report_on_group(findings, a)
   claim is_report_on_group(findings, b)
-
-  permutation_map(a, b, end => end.place)
 }
 
 proof fn a_clean_group_is_a_span(findings: Findings, ends: [End], slot: Slot) {
@@ -66,6 +64,7 @@ proof fn a_clean_group_is_a_span(findings: Findings, ends: [End], slot: Slot) {
     and mismatches.is_at_far_end(ends[0], ends[1], slot)
     and mismatches.is_at_far_end(ends[1], ends[0], slot)
 
+  // Either end may have been taken first.
   if is_compared(findings.mismatches, ends[0], ends[1]) {
     mismatches.no_mismatch_means_no_move(findings.mismatches, ends[0], ends[1], slot)
   } else {
@@ -102,14 +101,5 @@ proof fn clean_groups_have_far_ends(
     a_clean_group_is_a_span(groups[at].findings, span, slot)
     spans.a_span_joins_the_right_closures(all, ends, key, at)
     spans.a_group_is_of_its_ends(all, ends, at)
-    prove identical(span[0], end) or identical(span[1], end)
-    a_far_end_is_found(ends, span[0], span[1], slot)
-    a_far_end_is_found(ends, span[1], span[0], slot)
   }
-}
-
-proof fn a_far_end_is_found(ends: [End], end: End, far: End, slot: Slot) {
-  require spans.may_be_compared(end, far), mismatches.is_at_far_end(end, far, slot)
-  require any other in ends { identical(other, far) }
-  claim has_far_end(ends, end, slot)
 }

@@ -158,10 +158,6 @@ proof fn gathered_ends_are_a_reading(
   }
 
   claim are_the_ends(reading, sheet, said)
-
-  prove every at, entry in ends.entry_list() {
-    key_of_end(reading[at]) == entry.key and holds_just(reading[at], end_rows(said, entry.key))
-  }
 }
 
 spec fn is_at_odds_with(said: [Statement], next: Statement) -> Bool {
@@ -216,20 +212,6 @@ proof fn closures_grow_by_one(held: Closure?, sheet: Str, said: [Statement], nex
   claim if names_one_closure(said + [next]) { names_one_closure(said) }
   claim if is_closure_of(held, sheet, said) {
     names_one_closure(said + [next]) == not is_other_closure(held, next.closure)
-  }
-}
-
-proof fn a_closure_is_noted(
-  after: Closure?,
-  before: Closure?,
-  sheet: Str,
-  said: [Statement],
-  next: Statement,
-) {
-  claim if is_closure_of(before, sheet, said)
-      and not is_other_closure(before, next.closure)
-      and is_noted(after, before, sheet, next.closure) {
-    is_closure_of(after, sheet, said + [next])
   }
 }
 

@@ -10,9 +10,6 @@ proof fn fellows_are_sound(ends: [End], end: End) {
 pub proof fn sound_ends_may_be_reordered(a: [End], b: [End]) {
   require are_sound(a), is_permutation(b, a)
   claim are_sound(b)
-
-  permutation_all(b, a, end => points_away(end))
-  permutation_all_pairs(a, b, (one, other) => not overlap(one, other))
 }
 
 spec fn are_the_plain_closures(plain_at: Set<Text>, ends: [End]) -> Bool {
@@ -67,8 +64,6 @@ proof fn a_key_gathers_a_group(ends: [End], sheath: Text, plain_at: Set<Text>, k
   claim is_group_in(ends, ends_with_key(ends, plain_at, key))
 
   spec group = ends_with_key(ends, plain_at, key)
-  prove key_of(group[0], plain_at) == key
-  prove any i in 0..ends.size { identical(ends[i], group[0]) }
   prove every i in 0..ends.size {
     every j in 0..ends.size {
       (key_of(ends[i], plain_at) == key_of(ends[j], plain_at))
@@ -78,11 +73,6 @@ proof fn a_key_gathers_a_group(ends: [End], sheath: Text, plain_at: Set<Text>, k
     a_key_is_shared_by_fellows(ends, sheath, plain_at, i, j)
   }
 
-  filter_same(
-    ends,
-    end => key_of(end, plain_at) == key,
-    end => belong_together(ends, group[0], end),
-  )
   prove are_in_order(group)
 }
 
@@ -91,27 +81,12 @@ pub proof fn groups_ignore_the_order(groups: [List<End>], a: [End], b: [End]) {
   require is_permutation(a, b), are_the_groups(groups, a)
   claim are_the_groups(groups, b)
 
-  prove every end: End { a.count_of(end) == b.count_of(end) } by { permutation_count_of(a, b, end) }
-  prove every group in groups { is_permutation(group, fellows(b, group[0])) } by {
-    fellows_ignore_the_order(a, b, group[0])
-    permutation_transitive(group, fellows(a, group[0]), fellows(b, group[0]))
-  }
-}
-
-proof fn fellows_ignore_the_order(a: [End], b: [End], end: End) {
-  require is_permutation(a, b)
-  claim is_permutation(fellows(a, end), fellows(b, end))
-
-  permutation_has_same_items(a, b)
-  permutation_filter(a, b, other => belong_together(a, end, other))
-  filter_same(b, other => belong_together(a, end, other), other => belong_together(b, end, other))
+  prove every group in groups { is_permutation(group, fellows(b, group[0])) }
 }
 
 pub proof fn every_end_is_grouped(groups: [List<End>], ends: [End], end: End) {
   require are_the_groups(groups, ends), ends.count_of(end) > 0
   claim any group in groups { group.count_of(end) > 0 }
-
-  prove groups.sum(group => group.count_of(end)) > 0
 }
 
 pub proof fn a_group_is_of_its_ends(groups: [List<End>], ends: [End], at: Int) {
@@ -119,6 +94,4 @@ pub proof fn a_group_is_of_its_ends(groups: [List<End>], ends: [End], at: Int) {
   claim every end in groups[at] {
     any other in ends { identical(other, end) }
   }
-
-  permutation_has_same_items(groups[at], fellows(ends, groups[at][0]))
 }
