@@ -1,5 +1,5 @@
 # asbuilt
-Checks a project folder of closure splice sheets. It pairs the two ends of every sheath, and checks that they name the same fibers in the same positions, unless a roll is recorded. It returns each mismatch with both sheets and lines, and lists the sheaths that have only one end on file.
+Checks a project folder of closure splice sheets. It pairs the two ends of every sheath, span by span where it runs through several closures, and checks that they name the same fibers in the same positions, unless a roll is recorded. It returns each mismatch with both sheets and lines, and lists the ends that have no far end on file.
 
 ## Using it
 Add the package with `stet add DIR acme/asbuilt`, where DIR is this folder. In your package.stet, put `may use files.read` under its entry, and `may read route` in your program's limits.
@@ -28,10 +28,10 @@ demo/main.stet is a small records tool to start from. Run it with `stet run demo
 | A report's field | What it holds |
 |-|-|
 | `mismatches` | Each has its `sheath` and `tube`, the `sheet` and `line` of its `first` and `second` ends, and the `difference`: two `:fibers` that should be the same, or two `:rolls` that contradict each other |
-| `one_ended` | The sheaths that are on only one sheet |
-| `ambiguous` | The sheaths that are on three or more sheets, and so weren't compared |
+| `one_ended` | The ends with nothing to compare them with. Each has its `sheath` and `place`, the closure that it points `toward`, if any, and `toward_sheet`, the path of that closure's sheet, if there is one |
+| `ambiguous` | Each has the `places` of three or more ends of a `sheath`, which weren't compared since nothing says which two are a span |
 | `unchecked` | The files that gave nothing to compare, in order of `path`. The `reason` is `:workbook` or `:no_fibers`. A report with any of these isn't clean |
-| `sheets`, `paired` | The sheets that were read, and how many sheaths were compared |
+| `sheets`, `paired` | The sheets that were read, and how many spans were compared |
 
 `check_folder` never reports on just some of a folder's sheets. It fails with `:unreadable_folder`, with `:no_sheets`, or with `:bad_sheets`, which lists the problems of all the sheets that can't be read or that name another sheet's closure.
 
@@ -49,6 +49,7 @@ Each closure has one CSV file in UTF-8, in the folder or a subfolder, with a row
 |-|-|
 | `closure` | The name of the sheet's own closure, on any or all of its rows. A blank cell says nothing, and a row that differs from the first name is refused. The column is optional |
 | `sheath` | The sheath's name, which is the same at both ends |
+| `toward` | The next closure along the sheath, for one that's opened mid-span. The column is optional |
 | `tube` | The tube's color, or its number from 1 up, for cables with more than 12 |
 | `color` | The fiber's color: blue, orange, green, brown, slate, white, red, black, yellow, violet, rose or aqua, which are positions 1 to 12 |
 | `name` | The circuit or customer on the fiber. It's blank for a spare |
@@ -62,8 +63,37 @@ If sheets name the same closure, the folder is refused, whether or not their row
 
 Columns may come in any order, and others are ignored. So are case, and spaces around a cell's text.
 
+## Sheaths that run through several closures
+Where a sheath passes through a closure under one name, list each side with the closure that it runs `toward`:
+
+    closure,sheath,toward,tube,color,name,roll
+    MH-1,F-1,CO,blue,blue,First Bank,
+    MH-1,F-1,MH-2,blue,blue,Grain Mill,+2
+    MH-1,D-310,,blue,blue,First Bank,
+
+A sheet's rows with the same sheath and the same `toward` are one end, and may be mingled with other rows. An end whose `toward` is blank is *plain*. Repeated fibers and rolls are judged within an end, so the roll above only applies between MH-1 and MH-2.
+
+A sheath whose ends are all plain is one span. Two such ends are compared, one is one-ended, and more are ambiguous. For any other sheath:
+- An end at A toward B is compared with the end at B toward A.
+- A plain end at B is compared with the end that points toward B, if there's just one. If there are several, it and they are listed together as ambiguous, and the other spans are still compared.
+- Every other end is one-ended. Closures go by the `closure` column alone, and never by a file's name.
+
+Within a sheath, mismatches go span by span, by the first end's path and then the second's. The other findings go by path and then line.
+
+| A sheet is refused at | With the fault |
+|-|-|
+| Each row that lacks `toward` when its sheath's first row has it, or the reverse | `:missing_toward` or `:unexpected_toward`, with the first row's line |
+| Each row that points toward the sheet's own closure | `:toward_own_closure` |
+| The first row that gives `toward`, if the sheet names no closure | `:toward_without_closure` |
+
+There are two limits:
+- **The two sides of one closure aren't compared with each other,** since a fiber may be cut there.
+- **Two spans between the same two closures still need different sheath names.**
+
 ## Unchecked files
 A file whose name ends in .xlsx, .xlsm, .xls or .ods, in any case, is never opened. It's listed as a `:workbook`, with a message that says to save it as CSV UTF-8. It isn't listed if its own folder has a sheet of the same name, apart from the ending and the case, since that's its export. Nor is it if it's hidden, or if its name begins with `~$`, as a spreadsheet's lock file does.
+
+**An export counts however old it is,** since copying a folder changes its dates. So a workbook that was edited after it was exported, or that has other tabs, can still get a clean report.
 
 A sheet with a good header and no fiber rows is listed with `:no_fibers`. It still counts among the `sheets` that were read.
 
@@ -75,12 +105,13 @@ Proved, for every input:
 - A roll and then its reverse leave every position where it started, and a roll never moves a fiber to another tube.
 - A report covers every sheet in the folder's listing, which is asked to enter every subfolder that isn't hidden. If a listed sheet is bad or can't be read, or is a symbolic link, or is the same file as another sheet, or names the same closure as another, there's no report.
 - A folder is only refused for one of those reasons, or because it can't be listed or has no sheets.
-- A sheet that's accepted is read as it's written. Every row under the header that isn't blank puts its fiber's name, tube, color and any roll under its own sheath, and nothing is added. If any row names a closure, that's the sheet's closure.
-- Once its separator is chosen, a sheet is accepted just when it's good, however long it is. It has to be valid CSV, with a header that names each column once, though `closure` and `roll` may be left out. No row may have a bad cell or the wrong number of cells, repeat a fiber, contradict its tube's roll, or name a second closure.
-- Every sheath that was read is accounted for, however many there are, and whichever sheet was read first. With one end it's listed once as one-ended, with three or more it's listed once with all of them, and with two they're compared.
-- Each disagreement between a sheath's two ends is reported exactly once, with both sheets and the lines that were noted for its rows, and nothing else is. Taking the ends in the other order finds the same disagreements. If the ends record rolls that contradict each other, that's reported in place of the tube's fibers.
+- A sheet that's accepted is read as it's written. Every row under the header that isn't blank puts its fiber's name, tube, color and any roll under the one end for its sheath and `toward`, and nothing is added. If any row names a closure, that's the closure of the sheet and of all its ends.
+- Once its separator is chosen, a sheet is accepted just when it's good, however long it is. It has to be valid CSV, with a header that names each column once, though `closure`, `toward` and `roll` may be left out. No row may have a bad cell or the wrong number of cells, repeat a fiber of its end, contradict its tube's roll there, or name a second closure. A sheath has to give `toward` on all its rows or on none, and a row may only give it if the sheet names its closure and the row points toward another.
+- Every end that was read is accounted for exactly once, however many there are, and whichever sheet was read first. It's compared with one other end, listed as one-ended with the closure that it points toward, or listed as ambiguous with the rest of its group, just as the rules above say. So a sheath with no `toward` is always taken as one span.
+- An end that points toward a closure is never compared with an end at any other closure, and the two sides of one closure are never compared.
+- Each disagreement between a span's two ends is reported exactly once, with both sheets and the lines that were noted for its rows, and nothing else is. Taking the ends in the other order finds the same disagreements. If the ends record rolls that contradict each other, that's reported in place of the tube's fibers.
 - A report's unchecked files are just the sheets with no fibers and the workbooks that the rules above list. If there are any, it isn't clean.
-- If a report is clean, every sheath has two ends. Every fiber at either end has its name in the same tube at the other, and on the same color unless that tube has a recorded roll.
+- If a report is clean, every end is in a span with two ends. Every fiber at either end has its name in the same tube at the other, and on the same color unless that tube has a recorded roll.
 
 The rules behind these are in the files that end in `_rules.stet`. The compiler checks that `check_folder` only reads files, and the grant that it takes can't write.
 
@@ -89,8 +120,9 @@ The proofs rely on Stet's libraries to list the folder, to say which names are t
 - That names which differ in a hyphen, a digit or any other mark count as different, and those which differ only in case don't.
 - Choosing a sheet's separator, and counting its lines.
 - Which problems a bad folder is refused with.
+- That a one-ended finding's `toward_sheet` is that closure's sheet.
 - The order of the findings and of the unchecked files, the count in `paired`, the wording of messages, and the demo.
 
-The tests include generated folders, which are compared with a plain model and read in both orders, generated mixes of closure names and of workbooks, generated sheets in many layouts, a failing disk, and a report of 259,200 mismatches from the built demo.
+The tests include generated folders with and without `toward`, which are compared with a plain model and read in both orders, generated mixes of closure names, of misused `toward` and of workbooks, generated sheets in many layouts, a failing disk, a sheath through 2,000 closures, and a report of 259,200 mismatches from the built demo.
 
-The whole project is held in memory. 5,000 closures on 864-fiber cable, or 8.6 million rows, took 4 seconds and 800 MB.
+The whole project is held in memory. 5,000 closures on 864-fiber cable, or 8.6 million rows, took 2 seconds and 800 MB. As one sheath with `toward` on every row, they took 3.5 seconds and the same memory.

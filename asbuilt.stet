@@ -1,5 +1,5 @@
 // Checks that the splice sheets at the two ends of every sheath name the same fibers in the same
-// positions, unless a roll is recorded.
+// positions, unless a roll is recorded. One that runs through several closures goes span by span.
 //
 //     report = asbuilt.check_folder(grants.readable("route-7"))
 //     for mismatch in report.mismatches { Console.print("{mismatch}") }
