@@ -108,6 +108,18 @@ test "a plain end that several point toward is ambiguous, and other spans are st
     == [`sheath F-1, tube blue: "mh2.csv":3 has Mill on blue, but "mh3.csv":2 has Farm on blue`]
 }
 
+test "ambiguous findings go by their first ends, which may be on one sheet" {
+  save("a.csv", ["A,F-1,D,blue,blue,,", "A,F-1,C,blue,blue,,"])
+  save("b.csv", ["B,F-1,C,blue,blue,,"])
+  save("c.csv", ["C,F-1,,blue,blue,,"])
+  save("d.csv", ["D,F-1,,blue,blue,,"])
+  save("e.csv", ["E,F-1,D,blue,blue,,"])
+  expect check().ambiguous.map(found => found.places) == [
+    [at("a.csv", 2), at("d.csv", 2), at("e.csv", 2)],
+    [at("a.csv", 3), at("b.csv", 2), at("c.csv", 2)],
+  ]
+}
+
 test "a closure never goes by its file's name" {
   save_route()
   save("co.csv", [",F-1,,blue,blue,Bank,"])
