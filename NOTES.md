@@ -1,7 +1,9 @@
 # Notes
 
 ## Open questions
-None.
+- **Should a sheet with a title above its header be passed over?** By its first row it isn't a sheet, but passing it over would break rule 3. So a file with a later row that names all of `sheath`, `tube` and `color` is still refused.
+- **Should a report list the files that were passed over?** A sheet with no header, or with all three of those headings worded differently, can't be told from another list, and is passed over without a word. Such a list would close that gap in rule 3. The ticket asks for none, so there's none.
+- **Should materials.csv count as the export of materials.xlsx, if it's passed over?** For now it doesn't, and the workbook is listed as unchecked. An export holds just one tab, and the splices may be on another.
 
 ## Rules that must always hold
 1. If the two ends of a span disagree about a fiber, and no recorded roll explains it, I'm told, with both sheets and lines. If they agree, I'm not.
@@ -15,9 +17,13 @@ None.
 9. Every end on file is accounted for exactly once, whichever sheet is read first: compared with one other end, one-ended, or ambiguous.
 10. An end that points toward a closure is never compared with an end at any other closure.
 11. A folder with no `toward` column has each sheath taken as one span: one end is one-ended, two are compared, and more are ambiguous.
+12. A file whose header names `sheath`, `tube` or `color` is never passed over. It's read as a sheet, or refused.
+13. Putting another list in the folder, such as materials or crew contacts, changes none of its mismatches, one-ended findings or ambiguous findings.
 
 ## Other rules
-- A sheet is any file whose name ends in `.csv`, in upper or lower case. Hidden files and folders are passed over, and so are files that are neither sheets nor workbooks.
+- A sheet is any file whose name ends in `.csv`, in upper or lower case, unless it's another list. Hidden files and folders are passed over, and so are files that are neither sheets nor workbooks.
+- Another list is a .csv file whose header, the first row that isn't blank, names none of `sheath`, `tube` and `color`, whichever separator splits it. It gets no problem, isn't among the sheets that were read, is no closure's sheet and no workbook's export, and may be a hard link to another list. A folder with only such lists has no sheets.
+- A file has to have a header that can be read to be passed over. So it's refused if it's empty, has only separators and spaces, isn't UTF-8, or has a misplaced quote or a lone CR in its header.
 - A workbook's name and its export's are compared by Unicode's case alone, so spaces count, and so does how an accent was typed. Their folders have to be spelled alike.
 - An export counts however old it is, since copying a folder changes its dates.
 - A symbolic link that isn't hidden fails the check, even with a workbook's name, since it could make a sheet agree with itself or hide a folder of sheets. So do two sheets that are hard links to one file.
