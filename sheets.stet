@@ -135,12 +135,40 @@ fn separator_of(text: Str) -> csv.Separator {
 const required_headings: List<Text> = ["sheath", "tube", "color", "name"]
 
 fn required_headings_found(text: Str, separator: csv.Separator) -> Int {
+  headings = first_headings(text, separator)
+  required_headings.count(heading => headings.has(heading))
+}
+
+// Returns the headings in the first row that isn't blank, or none of them if it can't be read.
+fn first_headings(text: Str, separator: csv.Separator) -> List<Text> {
   var reader = csv.reader(text, separator)
 
   // Quotes look misplaced when it's the wrong separator.
-  if not (next_row(edit reader) catch _ { false }) { return 0 }
-  headings = headings_in(reader.row)
-  required_headings.count(heading => headings.has(heading))
+  if not (next_row(edit reader) catch _ { false }) { return [] }
+  headings_in(reader.row)
+}
+
+// Other lists have a `name` or a `closure` too, so those don't make a file a sheet.
+const telling_headings: List<Text> = ["sheath", "tube", "color"]
+
+// Returns true for a CSV file that isn't a splice sheet, such as a materials list. One whose header
+// can't be read may be a sheet, and is left for `parse` to refuse.
+pub fn is_other_list(text: Str) -> Bool {
+  var has_header = false
+  for separator in separators {
+    headings = first_headings(text, separator)
+    if telling_headings.any(heading => headings.has(heading)) { return false }
+    if headings.any(has_words) { has_header = true }
+  }
+
+  has_header
+}
+
+const separator_marks = ascii_set(",;\t|")
+
+// Under the wrong separator, a blank row such as `,,,` looks like one heading.
+fn has_words(heading: Text) -> Bool {
+  heading.split_in(separator_marks).any(piece => not unicode.trim(piece).is_empty())
 }
 
 // Moves to the next row that isn't blank, or returns false if there's none.

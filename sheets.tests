@@ -256,3 +256,43 @@ test "a bad header is refused for what's wrong with it, in any layout" (
   (text, _) = written_sheet(good_headings.map(cell => cell.replace(from, to)), rows, is_reversed)
   expect complaints(text) == ["\"a.csv\":1: {complaint}"]
 }
+
+test "a file is another list if its header names none of sheath, tube and color" {
+  expect is_other_list(
+    each(
+      "item",
+      "closure,toward,name,roll\nA,B,Bank,2\n",
+      "\u{feff}\r\n;;\r\n\"Name\";\"Phone\"\r\n",
+      "sheath length\ttubes\tcolour\n",
+      "item,\"sheath, tube, color\"\n",
+      "item;\"size, color, weight\"\n",
+      "item,qty\nsheath,300\nTube,4\ncolor\n",
+      "item,qty\n2\" conduit,300\r\"Splice tray,4,spare\n",
+    )
+  )
+}
+
+test "one of those headings makes a file a sheet, whatever its separator" {
+  heading = each("sheath", " TUBE\u{a0}", "\"Color\"")
+  mark = each(Separator.all).text
+  above = each<Text>("", "\u{feff}", "\n \n", "{mark}{mark}\r\n")
+  cells = each<Text>(heading, "item{mark}{heading}", "{heading}{mark}size, weight; cost")
+  expect not is_other_list(above + cells + each("", "\n2\" conduit,300\n"))
+}
+
+test "a file with no header that can be read isn't taken for another list" {
+  above = each("", "\u{feff}", "\n \n", ",,,\n", ";\u{a0};\r\n", "\t|\n", "\"\",\"\"\n")
+  header_row = each("", "item,2\" duct\n", "\"item,qty\n", "\"item\" ,qty\n", "item,qty\rtray,4\r")
+  expect not is_other_list(above + header_row)
+}
+
+// Saves a header and its rows in every layout. The rows are left unquoted, and may be ragged.
+test "only the header decides whether a file is another list" (
+  cells: List<List<Piece>>,
+  rows: List<Piece>,
+) {
+  separator = each(Separator.all).text
+  heading = each("closure", "name", "sheath", "tube", "color")
+  header_row = csv_row(cells.map(cell => spelled(cell)) + [Text(heading)], separator)
+  expect is_other_list(header_row + "\n" + spelled(rows)) == (heading is "closure" | "name")
+}
