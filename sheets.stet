@@ -161,7 +161,7 @@ pub fn is_other_list(text: Str) -> Bool {
     if headings.any(has_words) { has_header = true }
   }
 
-  has_header
+  has_header and not separators.any(separator => has_buried_header(text, separator))
 }
 
 const separator_marks = ascii_set(",;\t|")
@@ -169,6 +169,20 @@ const separator_marks = ascii_set(",;\t|")
 // Under the wrong separator, a blank row such as `,,,` looks like one heading.
 fn has_words(heading: Text) -> Bool {
   heading.split_in(separator_marks).any(piece => not unicode.trim(piece).is_empty())
+}
+
+// A sheet with a title above its header starts as a list does, and its sheaths would go unchecked
+// without a word. It takes all three headings in one row, since a list may have an item `tube`.
+fn has_buried_header(text: Str, separator: csv.Separator) -> Bool {
+  leniency = csv.Leniency { quotes: :allow_stray, trim_around_quotes: true, allow_lone_cr: true }
+  repaired = csv.repair(text, separator, leniency)
+  var reader = csv.reader(repaired, separator)
+  while reader.next() catch _ { false } {
+    headings = headings_in(reader.row)
+    if telling_headings.all(heading => headings.has(heading)) { return true }
+  }
+
+  false
 }
 
 // Moves to the next row that isn't blank, or returns false if there's none.

@@ -286,8 +286,34 @@ test "a file with no header that can be read isn't taken for another list" {
   expect not is_other_list(above + header_row)
 }
 
-// Saves a header and its rows in every layout. The rows are left unquoted, and may be ragged.
-test "only the header decides whether a file is another list" (
+test "a sheet with a title above its header isn't taken for another list" {
+  title = each("MH-7\n", "Closure,MH-7,,\n\nCrew;Night\n", "MH-7\n48\" vault\n", ";;;\n")
+  row = each(
+    "sheath,tube,color,name",
+    "\"Color\", \"Sheath\" , TUBE",
+    "sheath,tube,color,name,2\" duct",
+    "\"loss\n(dB)\",sheath,tube,color,name",
+  )
+
+  expect not is_other_list(title + row.replace(",", each(Separator.all).text) + "\nS1,1,blue,A\n")
+}
+
+test "a sheet's header isn't hidden by a quote that only fits another separator" {
+  expect not is_other_list("sheath,tube,color,name,note;\"old\"\nS1,1,blue,A,\n")
+}
+
+test "a list's rows may mention a sheet's columns" {
+  expect is_other_list(
+    "date,note\n" + each(
+      "sheath,tube\ntube,color\ncolor,sheath\n",
+      "May 1,\"Fill in closure, sheath, tube, color, name\"\n",
+      "May 1,\"Use this header:\nsheath,tube,color,name\n\"\n",
+    )
+  )
+}
+
+// The rows are left unquoted, so they may be ragged or have stray quotes.
+test "a drawn file is told by its header, in any layout and whatever marks its rows have" (
   cells: List<List<Piece>>,
   rows: List<Piece>,
 ) {
