@@ -91,14 +91,17 @@ pub fn check_folder(folder: grants.Readable) -> Report fails CheckError uses fil
 
   claim if succeeds {
     any grants.Readable.walk returned entries {
-      paths_listed(result.unchecked, :workbook) == workbook_paths(entries, entries)
+      paths_listed(result.unchecked, :workbook)
+        == not_exported(workbook_paths(entries), result.sheets)
     }
   }
 
   // A report is never clean while there's a workbook that went unchecked.
   claim if succeeds and result.is_clean() {
     any grants.Readable.walk returned entries {
-      every entry in entries { not is_unchecked_workbook(entry, entries) }
+      every entry in entries {
+        not is_workbook_file(entry) or is_exported(entry.name, result.sheets)
+      }
     }
   }
 
@@ -125,12 +128,11 @@ pub fn check_folder(folder: grants.Readable) -> Report fails CheckError uses fil
     fail :unreadable_folder(e)
   }
 
-  exports = export_keys(entries)
   var paths = List<Text>(), all_ends = List<End>(), all_problems = List<Problem>()
   var path_by_file = Map<FileId, Text>(), closures = List<Closure>(), unchecked = List<Unchecked>()
   for at, entry in entries {
     invariant paths == paths_that_count(entries[..at])
-    invariant paths_listed(unchecked, :workbook) == workbook_paths(entries[..at], entries)
+    invariant paths_listed(unchecked, :workbook) == workbook_paths(entries[..at])
     invariant if all_problems.is_empty() {
       every path in paths {
         any read_sheet(_, other) returned _ { other.name == path }
@@ -158,7 +160,7 @@ pub fn check_folder(folder: grants.Readable) -> Report fails CheckError uses fil
       if counts(entries[i]) { path_by_file.has(file_id(entries[i])) }
     }
 
-    if is_workbook(entry) and not exports.has(export_key(entry)) {
+    if is_workbook(entry) {
       unchecked.push(Unchecked { path: entry.name, reason: :workbook })
     }
 
@@ -193,6 +195,7 @@ pub fn check_folder(folder: grants.Readable) -> Report fails CheckError uses fil
 
   // Otherwise the wrong folder would get a clean report.
   if paths.is_empty() { fail :no_sheets }
+  unchecked = without_exported(unchecked, paths)
   Report { ..reports.report_on(all_ends), sheets: paths, unchecked }
 }
 
@@ -251,25 +254,36 @@ fn is_workbook(entry: io.Entry) -> Bool {
 // North/ can both exist.
 type ExportKey = (Text, Text)
 
-fn export_key(entry: io.Entry) -> ExportKey {
-  claim result.0 == folder_of(entry) and result.1 == folded_stem(entry)
+fn export_key(path: Str) -> ExportKey {
+  claim result.0 == folder_of(path) and result.1 == folded_stem(path)
 
-  (folder_and_name(entry.name).0, unicode.fold_full(entry.name.cut_last('.').0))
+  (folder_and_name(path).0, unicode.fold_full(path.cut_last('.').0))
 }
 
-fn export_keys(entries: [io.Entry]) -> Set<ExportKey> {
-  claim every key: ExportKey { result.has(key) == has_sheet_named(entries, key.0, key.1) }
+fn export_keys(sheet_paths: [Text]) -> Set<ExportKey> {
+  claim every key: ExportKey {
+    result.has(key) == has_sheet_named(sheet_paths, key.0, key.1)
+  }
 
   var keys = Set<ExportKey>()
-  for at, entry in entries {
+  for at, path in sheet_paths {
     invariant every key: ExportKey {
-      keys.has(key) == has_sheet_named(entries[..at], key.0, key.1)
+      keys.has(key) == has_sheet_named(sheet_paths[..at], key.0, key.1)
     }
 
-    if needs_checking(entry) { keys.add(export_key(entry)) }
+    keys.add(export_key(path))
   }
 
   keys
+}
+
+// Leaves out each workbook that has one of these sheets as its export.
+fn without_exported(files: [Unchecked], sheet_paths: [Text]) -> List<Unchecked> {
+  claim paths_listed(result, :no_fibers) == paths_listed(files, :no_fibers)
+  claim paths_listed(result, :workbook) == not_exported(paths_listed(files, :workbook), sheet_paths)
+
+  exports = export_keys(sheet_paths)
+  files.filter(file => file.reason is not :workbook or not exports.has(export_key(file.path)))
 }
 
 fn folder_and_name(path: Str) -> (Str, Str) {

@@ -33,48 +33,50 @@ spec fn paths_listed(unchecked: [Unchecked], reason: UncheckedReason) -> [Text] 
   unchecked.filter(file => file.reason == reason).map(file => file.path)
 }
 
-spec fn workbook_paths(among: [io.Entry], entries: [io.Entry]) -> [Text] {
-  among.filter(entry => is_unchecked_workbook(entry, entries)).map(entry => entry.name)
+spec fn workbook_paths(entries: [io.Entry]) -> [Text] {
+  entries.filter(entry => is_workbook_file(entry)).map(entry => entry.name)
 }
 
 // A workbook holds records that go unchecked, unless one of the sheets is its export.
-spec fn is_unchecked_workbook(entry: io.Entry, entries: [io.Entry]) -> Bool {
-  is_workbook_file(entry) and not has_sheet_named(entries, folder_of(entry), folded_stem(entry))
+spec fn not_exported(workbooks: [Text], sheet_paths: [Text]) -> [Text] {
+  workbooks.filter(path => not is_exported(path, sheet_paths))
+}
+
+spec fn is_exported(workbook: Str, sheet_paths: [Text]) -> Bool {
+  has_sheet_named(sheet_paths, folder_of(workbook), folded_stem(workbook))
 }
 
 spec fn is_workbook_file(entry: io.Entry) -> Bool {
   path = entry.name.lower_ascii()
   entry.stat.kind is not :folder
     and not has_hidden_part(entry.name)
-    and not entry.name[name_start(entry)..].starts_with("~$")
+    and not entry.name[name_start(entry.name)..].starts_with("~$")
     and (path.ends_with(".xlsx")
       or path.ends_with(".xlsm")
       or path.ends_with(".xls")
       or path.ends_with(".ods"))
 }
 
-spec fn has_sheet_named(entries: [io.Entry], folder: Str, stem: Str) -> Bool {
-  any sheet in entries {
-    counts(sheet) and folder_of(sheet) == folder and folded_stem(sheet) == stem
-  }
+spec fn has_sheet_named(sheet_paths: [Text], folder: Str, stem: Str) -> Bool {
+  any path in sheet_paths { folder_of(path) == folder and folded_stem(path) == stem }
 }
 
-spec fn folder_of(entry: io.Entry) -> Str {
+spec fn folder_of(path: Str) -> Str {
   opaque
 
-  entry.name[..name_start(entry)]
+  path[..name_start(path)]
 }
 
 // The path without its ending or its case.
-spec fn folded_stem(entry: io.Entry) -> Text {
+spec fn folded_stem(path: Str) -> Text {
   opaque
 
-  unicode.fold_full(entry.name.cut_last('.').0)
+  unicode.fold_full(path.cut_last('.').0)
 }
 
 // Where the last part of the path begins.
-spec fn name_start(entry: io.Entry) -> Int {
-  if entry.name.find_last('/') is some(at) { at + 1 } else { 0 }
+spec fn name_start(path: Str) -> Int {
+  if path.find_last('/') is some(at) { at + 1 } else { 0 }
 }
 
 // The ends on all the sheets that have been read so far.
