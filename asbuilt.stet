@@ -43,28 +43,24 @@ pub type Tube = rolls.Tube
 pub type Slot = rolls.Slot
 pub type Roll = rolls.Roll
 
-// Checks the .csv sheets in the folder and its subfolders, apart from hidden ones. Workbooks aren't
-// opened, and any that has no sheet as its export is listed as unchecked. So is a sheet with no
-// fibers.
+// Checks the .csv sheets in the folder and its subfolders, apart from hidden ones. Other .csv
+// files, such as a materials list, are passed over. Workbooks aren't opened, and any that has no
+// sheet as its export is listed as unchecked. So is a sheet with no fibers.
 //
 // If any sheet is bad, this fails with the problems of all of them. A report on the rest would
 // leave sheaths unchecked, and would list others as having one end when both are on file.
 pub fn check_folder(folder: grants.Readable) -> Report fails CheckError uses files.read {
   claim never uses files except [files.read]
 
-  // A report covers every sheet that the walk found, each read once, and all of their ends.
+  // Each .csv file that the walk found is read once. A report covers all those that are sheets, and
+  // all of their ends.
   claim if succeeds {
+    any grants.Readable.walk returned entries { are_all_read(paths_that_count(entries)) }
+  }
+
+  claim if succeeds { are_the_sheets(result.sheets) and result.sheets.size > 0 }
+  claim if succeeds and read_sheet never returned none {
     any grants.Readable.walk returned entries { result.sheets == paths_that_count(entries) }
-  }
-
-  claim if succeeds {
-    read_sheet.calls.size == result.sheets.size and read_sheet never failed
-  }
-
-  claim if succeeds {
-    every path in result.sheets {
-      any read_sheet(_, entry) returned _ { entry.name == path }
-    }
   }
 
   claim if succeeds {
@@ -77,8 +73,10 @@ pub fn check_folder(folder: grants.Readable) -> Report fails CheckError uses fil
   claim if succeeds { spans.are_sound(ends_read()) }
 
   // No file is taken for two closures, whatever names it has.
-  claim if succeeds {
-    any grants.Readable.walk returned entries { are_separate_files(entries) }
+  claim before read_sheet(_, entry) {
+    every read_sheet(_, earlier) returned found {
+      found is none or not earlier.stat.is_same_file(entry.stat)
+    }
   }
 
   // Sheets that name the same closure are never taken for the two ends of a sheath.
@@ -107,7 +105,7 @@ pub fn check_folder(folder: grants.Readable) -> Report fails CheckError uses fil
 
   // Nor while there's a sheet with no fibers.
   claim if succeeds and result.is_clean() {
-    every read_sheet(_, _) returned sheet { not sheet.ends.is_empty() }
+    every read_sheet(_, _) returned found { not is_blank_sheet(found) }
   }
 
   // A folder isn't refused without a reason.
@@ -116,7 +114,7 @@ pub fn check_folder(folder: grants.Readable) -> Report fails CheckError uses fil
       or read_sheet failed
       or not are_different(closures_read())
       or any grants.Readable.walk returned entries {
-        paths_that_count(entries).size == 0 or not are_separate_files(entries)
+        (are_all_read(paths_that_count(entries)) and are_the_sheets([])) or has_second_name(entries)
       }
   }
 
@@ -131,12 +129,11 @@ pub fn check_folder(folder: grants.Readable) -> Report fails CheckError uses fil
   var paths = List<Text>(), all_ends = List<End>(), all_problems = List<Problem>()
   var path_by_file = Map<FileId, Text>(), closures = List<Closure>(), unchecked = List<Unchecked>()
   for at, entry in entries {
-    invariant paths == paths_that_count(entries[..at])
     invariant paths_listed(unchecked, :workbook) == workbook_paths(entries[..at])
-    invariant if all_problems.is_empty() {
-      every path in paths {
-        any read_sheet(_, other) returned _ { other.name == path }
-      }
+    invariant if all_problems.is_empty() { are_all_read(paths_that_count(entries[..at])) }
+    invariant are_the_sheets(paths)
+    invariant if all_problems.is_empty() and read_sheet never returned none {
+      paths == paths_that_count(entries[..at])
     }
 
     invariant identical(all_ends, ends_read())
@@ -146,18 +143,13 @@ pub fn check_folder(folder: grants.Readable) -> Report fails CheckError uses fil
 
     invariant are_the_blank_sheets(paths_listed(unchecked, :no_fibers))
     invariant if all_problems.is_empty() { closures == closures_read() }
-    invariant if all_problems.is_empty() {
-      read_sheet.calls.size == paths.size and read_sheet never failed
+    invariant all_problems.is_empty() or read_sheet failed or has_second_name(entries)
+    invariant every read_sheet(_, other) returned sheet {
+      sheet is none or path_by_file.has(file_id(other))
     }
 
-    invariant if all_problems.is_empty() { are_separate_files(entries[..at]) }
-    invariant all_problems.is_empty() or read_sheet failed or not are_separate_files(entries)
-    invariant every id, _ in path_by_file {
-      any i in 0..at { counts(entries[i]) and file_id(entries[i]) == id }
-    }
-
-    invariant every i in 0..at {
-      if counts(entries[i]) { path_by_file.has(file_id(entries[i])) }
+    invariant read_sheet failed or every id, _ in path_by_file {
+      any i in 0..at { is_read_as_sheet(entries[i]) and file_id(entries[i]) == id }
     }
 
     if is_workbook(entry) {
@@ -165,7 +157,6 @@ pub fn check_folder(folder: grants.Readable) -> Report fails CheckError uses fil
     }
 
     if not needs_checking(entry) { continue }
-    paths.push(entry.name)
 
     // A second name for a sheet, such as a hard link, would have its ends agree with themselves.
     if path_by_file.get(file_id(entry)) is some(earlier) {
@@ -173,13 +164,16 @@ pub fn check_folder(folder: grants.Readable) -> Report fails CheckError uses fil
       continue
     }
 
-    path_by_file[file_id(entry)] = entry.name
-    sheet = read_sheet(folder, entry) catch e {
+    found = read_sheet(folder, entry) catch e {
+      path_by_file[file_id(entry)] = entry.name
       all_problems.append(e.problems)
       if e.closure is some(closure) { closures.push(closure) }
       continue
     }
 
+    sheet = found else continue
+    path_by_file[file_id(entry)] = entry.name
+    paths.push(entry.name)
     proof a_sheet_keeps_the_ends_sound(all_ends, closures, sheet)
     if sheet.closure is some(closure) { closures.push(closure) }
     if sheet.ends.is_empty() {
@@ -301,20 +295,23 @@ fn is_hidden(path: Str) -> Bool {
   path.starts_with(".") or path.contains("/.")
 }
 
-fn read_sheet(folder: grants.Readable, entry: io.Entry) -> sheets.Sheet fails sheets.BadSheet {
+// Returns none if the file is another list, and not a sheet.
+fn read_sheet(folder: grants.Readable, entry: io.Entry) -> sheets.Sheet? fails sheets.BadSheet {
   claim if entry.stat.kind is :link { fails }
   claim if succeeds {
     any grants.Readable.read(_, name, _) returned bytes {
       name == entry.name
         and bytes.utf8() is some(text)
-        and sheets.is_good_sheet(text)
-        and sheets.is_reading_of(result, name, text)
+        and if result is some(sheet) {
+          sheets.is_good_sheet(text) and sheets.is_reading_of(sheet, name, text)
+        } else {
+          sheets.is_other_list(text)
+        }
     }
   }
 
-  claim if succeeds {
-    spans.are_sound(result.ends)
-      and every end in result.ends { end.closure == result.closure?.name }
+  claim if succeeds and result is some(sheet) {
+    spans.are_sound(sheet.ends) and every end in sheet.ends { end.closure == sheet.closure?.name }
   }
 
   // A good sheet is read, whatever its size.
@@ -323,7 +320,9 @@ fn read_sheet(folder: grants.Readable, entry: io.Entry) -> sheets.Sheet fails sh
     entry.stat.kind is :link
       or grants.Readable.read(_, entry.name, _) failed
       or any grants.Readable.read(_, name, _) returned bytes {
-        name == entry.name and not (bytes.utf8() is some(text) and sheets.is_good_sheet(text))
+        name == entry.name
+          and not (bytes.utf8() is some(text)
+            and (sheets.is_good_sheet(text) or sheets.is_other_list(text)))
       }
   }
 
@@ -331,6 +330,7 @@ fn read_sheet(folder: grants.Readable, entry: io.Entry) -> sheets.Sheet fails sh
   if entry.stat.kind is :link { fail bad_file(entry.name, :link) }
   bytes = folder.read(entry.name) catch e { fail bad_file(entry.name, :unreadable(e)) }
   text = bytes.utf8() else fail bad_file(entry.name, :not_utf8)
+  if sheets.is_other_list(text) { return none }
   sheet = sheets.parse(entry.name, text)
   proof sheets.a_good_sheets_ends_are_sound(sheet, entry.name, text)
   sheet

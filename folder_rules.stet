@@ -6,7 +6,7 @@ spec fn has_hidden_part(path: Str) -> Bool {
   any at in 0..path.size { path[at] == '.' and (at == 0 or path[at - 1] == '/') }
 }
 
-// Each of these has to be read as a sheet, or else fail the check.
+// Each of these has to be read, as a sheet or as another list, or else fail the check.
 spec fn counts(entry: io.Entry) -> Bool {
   not has_hidden_part(entry.name) and match entry.stat.kind {
     :folder => false
@@ -19,12 +19,37 @@ spec fn paths_that_count(entries: [io.Entry]) -> [Text] {
   entries.filter(entry => counts(entry)).map(entry => entry.name)
 }
 
-spec fn are_separate_files(entries: [io.Entry]) -> Bool {
-  every j in 0..entries.size {
-    every i in 0..j {
-      not (counts(entries[i])
-        and counts(entries[j])
-        and entries[i].stat.is_same_file(entries[j].stat))
+// Each of these files has been read once, as a sheet or as another list, and no other file has.
+spec fn are_all_read(paths: [Text]) -> Bool {
+  read_sheet.calls.size == paths.size and read_sheet never failed and every path in paths {
+    any read_sheet(_, entry) returned _ { entry.name == path }
+  }
+}
+
+// These are the paths of just those files that turned out to be sheets.
+spec fn are_the_sheets(paths: [Text]) -> Bool {
+  none_is_lost = every read_sheet(_, entry) returned found {
+    found is none or paths.has(entry.name)
+  }
+
+  none_is_added = every path in paths {
+    any read_sheet(_, entry) returned some(_) { entry.name == path }
+  }
+
+  none_is_lost
+    and none_is_added
+    and paths.size == read_sheet.calls.count(call => call.result is some(some(_)))
+}
+
+spec fn is_read_as_sheet(entry: io.Entry) -> Bool {
+  any read_sheet(_, other) returned some(_) { other == entry }
+}
+
+// A sheet is in the listing again, under another name that counts.
+spec fn has_second_name(entries: [io.Entry]) -> Bool {
+  any j in 0..entries.size {
+    counts(entries[j]) and any i in 0..j {
+      is_read_as_sheet(entries[i]) and entries[i].stat.is_same_file(entries[j].stat)
     }
   }
 }
@@ -80,16 +105,22 @@ spec fn name_start(path: Str) -> Int {
 }
 
 // The ends on all the sheets that have been read so far.
-spec fn ends_read() -> [End] { read_sheet.calls.flat_map(call => call.result?.ends else []) }
+spec fn ends_read() -> [End] {
+  read_sheet.calls.flat_map(call => if call.result is some(some(sheet)) { sheet.ends } else { [] })
+}
+
+spec fn is_blank_sheet(found: sheets.Sheet?) -> Bool {
+  found is some(sheet) and sheet.ends.is_empty()
+}
 
 // These are the paths of just those sheets that have no fibers.
 spec fn are_the_blank_sheets(paths: [Text]) -> Bool {
-  none_is_lost = every read_sheet(_, entry) returned sheet {
-    if sheet.ends.is_empty() { paths.has(entry.name) }
+  none_is_lost = every read_sheet(_, entry) returned found {
+    if is_blank_sheet(found) { paths.has(entry.name) }
   }
 
   none_is_added = every path in paths {
-    any read_sheet(_, entry) returned sheet { entry.name == path and sheet.ends.is_empty() }
+    any read_sheet(_, entry) returned found { entry.name == path and is_blank_sheet(found) }
   }
 
   none_is_lost and none_is_added
@@ -98,7 +129,7 @@ spec fn are_the_blank_sheets(paths: [Text]) -> Bool {
 // The closures that those sheets name.
 spec fn closures_read() -> [Closure] {
   read_sheet.calls.flat_map(
-    call => if call.result is some(sheet) and sheet.closure is some(closure) {
+    call => if call.result is some(some(sheet)) and sheet.closure is some(closure) {
       [closure]
     } else {
       []

@@ -60,6 +60,21 @@ expect_check "$work/ring" 0 <<END
 Compared 500 spans on 500 sheets.
 END
 
+# Another list is passed over however long it is, but a sheet's header at the end of it is found.
+awk 'BEGIN {
+  print "closure,pole,height"
+  for (pole = 0; pole < 500000; pole++) print "MH-" pole ",P-" pole ",35\047 6\""
+}' >"$work/ring/poles.csv"
+expect_check "$work/ring" 0 <<END
+Compared 500 spans on 500 sheets.
+END
+
+cat "$work/ring/7.csv" >>"$work/ring/poles.csv"
+expect_check "$work/ring" 2 <<'END'
+"poles.csv":1: there's no sheath column
+END
+
+rm "$work/ring/poles.csv"
 echo "S7,73,blue,Extra," >>"$work/ring/7.csv"
 expect_check "$work/ring" 1 <<END
 sheath S7, tube 73: "6.csv":3 doesn't list blue, but "7.csv":1730 has Extra on blue

@@ -1,0 +1,150 @@
+// Checks, through whole folders, that other lists are passed over, and that no sheet is.
+import asbuilt
+import file_details
+import grants
+import system { FakeDisk }
+
+with Fs, Disk, FileInfo, FileControl = FakeDisk.new()
+
+const header = "closure,sheath,tube,color,name\n"
+const materials = "item,qty\nSplice tray,4\n"
+const poles = "closure,pole,height\nA,P-31,35\nB,P-32,40\n"
+
+fn save(path: Str, contents: [u8]) { Fs.write_file("route/{path}", contents) }
+
+fn save_good_pair() {
+  save("a.csv", header + "A,F-1,blue,blue,Bank\n")
+  save("b.csv", header + "B,F-1,blue,blue,Bank\n")
+}
+
+fn check() -> asbuilt.Report { asbuilt.check_folder(grants.readable("route")) }
+
+fn expect_just_the_good_pair() {
+  expect check() == asbuilt.Report { sheets: ["a.csv", "b.csv"], paired: 1 }
+  expect check().is_clean()
+}
+
+// Returns nothing if there's a report.
+fn complaints() -> List<Text> {
+  _ = check() catch e {
+    return if e is :bad_sheets(found) { found.map(problem => "{problem}") } else { ["{e}"] }
+  }
+
+  []
+}
+
+test "a materials list is passed over" {
+  save_good_pair()
+  save("materials.csv", materials)
+  expect_just_the_good_pair()
+}
+
+test "a list is passed over though it has a name column, or no rows" {
+  save_good_pair()
+  save("office/Crew.CSV", "\nName;Phone\nNight crew;555-0100\n")
+  save("notes.csv", "date,note\n")
+  expect_just_the_good_pair()
+}
+
+test "a list with ragged rows and inch marks doesn't hide a mismatch" {
+  save_good_pair()
+  save("b.csv", header + "B,F-1,blue,blue,Mill\n")
+  save("materials.csv", "item,qty\n2\" conduit,300\nSplice tray,4,spare\nTotal\n")
+
+  report = check()
+  expect report.mismatches.map(mismatch => "{mismatch}")
+    == [`sheath F-1, tube blue: "a.csv":2 has Bank on blue, but "b.csv":2 has Mill on blue`]
+  expect report
+    == asbuilt.Report { sheets: ["a.csv", "b.csv"], paired: 1, mismatches: report.mismatches }
+}
+
+test "a list with a closure column isn't a second sheet for that closure" {
+  save_good_pair()
+  save("poles.csv", poles)
+  expect_just_the_good_pair()
+}
+
+test "a list that names one of a sheet's three columns is still refused" {
+  save_good_pair()
+  save("materials.csv", "item, Color ,qty\nMarker tape,orange,6\n")
+  save("readings.csv", "sheath;loss\nF-1;0.3\n")
+  expect complaints()
+    == [`"materials.csv":1: there's no sheath column`, `"readings.csv":1: there's no tube column`]
+}
+
+test "an empty file is still refused, and the list beside it isn't blamed" {
+  save_good_pair()
+  save("materials.csv", materials)
+  save("c.csv", each("", "\n", ",,,\n"))
+  expect complaints() == [`"c.csv":1: there's no sheath column`]
+}
+
+test "a folder of lists alone has no sheets" {
+  save("materials.csv", materials)
+  save("poles.csv", poles)
+  expect check() fails :no_sheets
+}
+
+test "a list is still refused if its header can't be read, or it's a symbolic link" {
+  save_good_pair()
+  save("c.csv", concat([materials, [0xe9]]))
+  save("d.csv", "item,2\" duct\n")
+  save("e.csv", materials)
+  file_details.chmod("route/e.csv", 0)
+  save("materials.csv", materials)
+  file_details.make_symlink("materials.csv", "route/f.csv")
+  expect check() fails :bad_sheets([
+    asbuilt.Problem { sheet: "c.csv", fault: :not_utf8, .. },
+    asbuilt.Problem { sheet: "d.csv", fault: :not_csv(:bare_quote), .. },
+    asbuilt.Problem { sheet: "e.csv", fault: :unreadable(_), .. },
+    asbuilt.Problem { sheet: "f.csv", fault: :link, .. },
+  ])
+}
+
+test "sheets with a title above the header can't drop out of a clean report" {
+  save_good_pair()
+  save("c.csv", "Splice sheet,,,,\n" + header + "C,F-2,blue,blue,Bank\n")
+  save("d.csv", "Splice sheet,,,,\n" + header + "D,F-2,blue,blue,Mill\n")
+  expect complaints()
+    == [`"c.csv":1: there's no sheath column`, `"d.csv":1: there's no sheath column`]
+}
+
+test "a list may be a hard link to another, though a bad sheet may not" {
+  save_good_pair()
+  save("materials.csv", materials)
+  file_details.make_hard_link("route/materials.csv", "route/order.csv")
+  expect_just_the_good_pair()
+
+  save("c.csv", "sheath;loss\n")
+  file_details.make_hard_link("route/c.csv", "route/d.csv")
+  expect complaints() == [
+    `"c.csv":1: there's no tube column`,
+    `"d.csv": it's the same file as "c.csv", so it can't be another closure`,
+  ]
+}
+
+test "a list isn't a workbook's export, since the splices may be on another tab" {
+  save_good_pair()
+  save("c.xlsx", [0xff])
+  save("c.csv", materials)
+  expect check().unchecked == [asbuilt.Unchecked { path: "c.xlsx", reason: :workbook }]
+}
+
+test "a list changes nothing in a report with every kind of finding, wherever it's put" {
+  mid_span = "closure,sheath,toward,tube,color,name\n"
+  save("a.csv", mid_span + "A,F-1,,1,blue,Bank\nA,F-2,,1,blue,\nA,F-3,D,1,blue,\n")
+  save("b.csv", header + "B,F-1,1,blue,Mill\nB,F-2,1,blue,\n")
+  save("north/c.csv", header + "C,F-2,1,blue,\n")
+  save("north/e.csv", header)
+  save("north/f.xlsx", [0xff])
+  before = check()
+  expect before.mismatches.size == 1 and before.one_ended.size == 1
+  expect before.ambiguous.size == 1 and before.unchecked.size == 2
+
+  save(
+    each("0.csv", "A.csv", "d.csv", "north/f.csv", "z/z.CSV"),
+    each(materials, poles, "closure|toward|name|roll\nD|A|Bank|2\n", "date\tnote"),
+  )
+
+  expect check() == before
+}
