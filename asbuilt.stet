@@ -190,6 +190,7 @@ pub fn check_folder(folder: grants.Readable) -> Report fails CheckError uses fil
   // Otherwise the wrong folder would get a clean report.
   if paths.is_empty() { fail :no_sheets }
   unchecked = without_exported(unchecked, paths)
+  proof no_workbook_is_left_out(entries, paths)
   Report { ..reports.report_on(all_ends), sheets: paths, unchecked }
 }
 
@@ -277,7 +278,16 @@ fn without_exported(files: [Unchecked], sheet_paths: [Text]) -> List<Unchecked> 
   claim paths_listed(result, :workbook) == not_exported(paths_listed(files, :workbook), sheet_paths)
 
   exports = export_keys(sheet_paths)
-  files.filter(file => file.reason is not :workbook or not exports.has(export_key(file.path)))
+  var kept = List<Unchecked>()
+  for at, file in files {
+    invariant paths_listed(kept, :no_fibers) == paths_listed(files[..at], :no_fibers)
+    invariant paths_listed(kept, :workbook)
+      == not_exported(paths_listed(files[..at], :workbook), sheet_paths)
+
+    if file.reason is not :workbook or not exports.has(export_key(file.path)) { kept.push(file) }
+  }
+
+  kept
 }
 
 fn folder_and_name(path: Str) -> (Str, Str) {

@@ -68,6 +68,8 @@ spec fn not_exported(workbooks: [Text], sheet_paths: [Text]) -> [Text] {
 }
 
 spec fn is_exported(workbook: Str, sheet_paths: [Text]) -> Bool {
+  opaque
+
   has_sheet_named(sheet_paths, folder_of(workbook), folded_stem(workbook))
 }
 
@@ -162,5 +164,14 @@ proof fn a_sheet_keeps_the_ends_sound(ends: [End], closures: [Closure], sheet: s
   claim if are_different(all) { are_different(closures) }
   claim if are_different(all) and are_sound_at(ends, closures) {
     are_sound_at(ends + sheet.ends, all)
+  }
+}
+
+proof fn no_workbook_is_left_out(entries: [io.Entry], sheet_paths: [Text]) {
+  spec listed = not_exported(workbook_paths(entries), sheet_paths)
+  claim every entry in entries {
+    if is_workbook_file(entry) {
+      is_exported(entry.name, sheet_paths) or listed.has(entry.name)
+    }
   }
 }
