@@ -15,6 +15,40 @@ pub spec fn is_good_sheet(text: Str) -> Bool {
     and points_elsewhere(statements_in(text))
 }
 
+// Another list has a header that can be read, and that names none of the three columns under any
+// separator. No other row of it is a sheet's header.
+spec fn is_list(text: Str) -> Bool {
+  is_list_with(text, ',')
+    and is_list_with(text, ';')
+    and is_list_with(text, '\t')
+    and is_list_with(text, '|')
+    and any separator in separators {
+      any heading in headings_of(text, separator) { has_words(heading) }
+    }
+}
+
+spec fn is_list_with(text: Str, separator: csv.Separator) -> Bool {
+  headings = headings_of(text, separator)
+  not (headings.has("sheath") or headings.has("tube") or headings.has("color"))
+    and not has_buried_header(text, separator)
+}
+
+spec fn headings_of(text: Str, separator: u8) -> [Text] {
+  first_row(csv.without_bom(text, true), separator).map(cell => heading_in(cell))
+}
+
+// The first row that isn't blank. It has no cells if the text isn't CSV as far as that row's end.
+spec fn first_row(text: [u8], separator: u8) -> [Text] {
+  decreases text.size
+
+  row = csv.table_of(text, separator).first() else return []
+  cells = as_texts(row)
+  rest = csv.after_records(text, separator, false, 1)
+  is_readable = csv.is_next_row(cells, text, separator, false) and cells.size <= system.no_limit
+  if not is_readable or rest.size >= text.size { return [] }
+  if is_filled(cells) { cells } else { first_row(rest, separator) }
+}
+
 spec fn is_good_header(header: [Text]) -> Bool {
   columns_named(header, "sheath") == 1
     and columns_named(header, "tube") == 1

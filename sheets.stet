@@ -119,6 +119,8 @@ const separators: [csv.Separator; 4] = [',', ';', '\t', '|']
 
 // The header decides, since a guess from the rows can be misled by the marks in their names.
 fn separator_of(text: Str) -> csv.Separator {
+  claim separators.has(result)
+
   var best: csv.Separator? = none, most = 0
   for separator in separators {
     found = required_headings_found(text, separator)
@@ -141,6 +143,13 @@ fn required_headings_found(text: Str, separator: csv.Separator) -> Int {
 
 // Returns the headings in the first row that isn't blank, or none of them if it can't be read.
 fn first_headings(text: Str, separator: csv.Separator) -> List<Text> {
+  spec body = csv.without_bom(text, true)
+  spec rows = rows_in(body, separator)
+  claim result == headings_of(text, separator)
+  claim if csv.is_table(body, separator, system.no_limit) and rows.size > 0 {
+    result == rows[0].map(cell => heading_in(cell))
+  }
+
   var reader = csv.reader(text, separator)
 
   // Quotes look misplaced when it's the wrong separator.
@@ -154,6 +163,11 @@ const telling_headings: List<Text> = ["sheath", "tube", "color"]
 // Returns true for a CSV file that isn't a splice sheet, such as a materials list. One whose header
 // can't be read may be a sheet, and is left for `parse` to refuse.
 pub fn is_other_list(text: Str) -> Bool {
+  claim result == is_list(text)
+
+  // No sheet that could have been checked is lost this way.
+  claim if is_good_sheet(text) { not result }
+
   var has_header = false
   for separator in separators {
     headings = first_headings(text, separator)
@@ -196,10 +210,16 @@ fn next_row(edit reader: csv.Reader) -> Bool fails csv.ParseError {
   claim if succeeds and not result { is_rest_csv(reader) }
   claim if succeeds and result { rows_left(old reader) == [reader.row] + rows_left(reader) }
   claim if succeeds and not result { rows_left(old reader).size == 0 }
+  claim if succeeds {
+    first_row_left(old reader) == if result { reader.row } else { [] }
+  }
+
+  claim if fails { first_row_left(old reader).size == 0 }
 
   loop {
     invariant is_ready(reader) and is_rest_csv(reader) == is_rest_csv(old reader)
     invariant rows_left(reader) == rows_left(old reader)
+    invariant first_row_left(reader) == first_row_left(old reader)
 
     spec before = reader
     if not reader.next() { return false }

@@ -6,6 +6,10 @@ spec fn rows_left(reader: csv.Reader) -> [List<Text>] {
   rows_in(reader.remaining(), reader.separator_byte())
 }
 
+spec fn first_row_left(reader: csv.Reader) -> [Text] {
+  first_row(reader.remaining(), reader.separator_byte())
+}
+
 // The reader is as `csv.reader` made it, and hasn't failed.
 spec fn is_ready(reader: csv.Reader) -> Bool {
   not reader.is_exact()
