@@ -90,6 +90,16 @@ There are two limits:
 - **The two sides of one closure aren't compared with each other,** since a fiber may be cut there.
 - **Two spans between the same two closures still need different sheath names.**
 
+## Other CSV files
+A materials list, crew contacts or pole locations can stay in the folder. A file's header is its first row that isn't blank, and if that names none of `sheath`, `tube` and `color`, the file is passed over. Other headings, even `name` or `closure`, don't make it a sheet. It gets no problem, even if its other rows are ragged or have stray inch marks. It isn't among the `sheets`, and doesn't keep the report from being clean.
+
+There are some limits:
+- **A list whose header names one of those three columns still stops the check,** as a materials list with a `color` column does. Rename the column, or move the file out.
+- So does a file that's empty, isn't UTF-8, has a misplaced quote or a lone CR in its header, or is a symbolic link.
+- So does one with a later row that names all three columns. That's a sheet with a title above its header, and its sheaths would go unchecked.
+- **A sheet that has no header, or that words all three headings differently, is passed over without a word.** Its sheaths only show up as one-ended findings, if their far ends were read.
+- A file that's passed over isn't a workbook's export, since the splices may be on another tab. So materials.xlsx is listed as unchecked, even beside materials.csv.
+
 ## Unchecked files
 A file whose name ends in .xlsx, .xlsm, .xls or .ods, in any case, is never opened. It's listed as a `:workbook`, with a message that says to save it as CSV UTF-8. It isn't listed if its own folder has a sheet of the same name, apart from the ending and the case, since that's its export. Nor is it if it's hidden, or if its name begins with `~$`, as a spreadsheet's lock file does.
 
@@ -97,14 +107,15 @@ A file whose name ends in .xlsx, .xlsm, .xls or .ods, in any case, is never open
 
 A sheet with a good header and no fiber rows is listed with `:no_fibers`. It still counts among the `sheets` that were read.
 
-Photos, drawings and other files are passed over. A folder with no .csv sheet fails with `:no_sheets`, even if it has workbooks.
+Photos, drawings and other files are passed over. A folder with no .csv sheet fails with `:no_sheets`, even if it has workbooks or other lists.
 
 ## What's proved, and what's tested
 Proved, for every input:
 - The colors are in the standard order, and converting a color's name to its position and back returns the original.
 - A roll and then its reverse leave every position where it started, and a roll never moves a fiber to another tube.
-- A report covers every sheet in the folder's listing, which is asked to enter every subfolder that isn't hidden. If a listed sheet is bad or can't be read, or is a symbolic link, or is the same file as another sheet, or names the same closure as another, there's no report.
+- A report covers every .csv file in the folder's listing, apart from the other lists. The listing is asked to enter every subfolder that isn't hidden. If a listed sheet is bad or can't be read, or is a symbolic link, or is the same file as another sheet, or names the same closure as another, there's no report.
 - A folder is only refused for one of those reasons, or because it can't be listed or has no sheets.
+- A file whose header names `sheath`, `tube` or `color`, under any of the four separators, is never passed over as another list. Nor is one whose first row can't be read with any of them. A file that's passed over adds no sheet, end or closure to what's checked.
 - A sheet that's accepted is read as it's written. Every row under the header that isn't blank puts its fiber's name, tube, color and any roll under the one end for its sheath and `toward`, and nothing is added. If any row names a closure, that's the closure of the sheet and of all its ends.
 - Once its separator is chosen, a sheet is accepted just when it's good, however long it is. It has to be valid CSV, with a header that names each column once, though `closure`, `toward` and `roll` may be left out. No row may have a bad cell or the wrong number of cells, repeat a fiber of its end, contradict its tube's roll there, or name a second closure. A sheath has to give `toward` on all its rows or on none, and a row may only give it if the sheet names its closure and the row points toward another.
 - Every end that was read is accounted for exactly once, however many there are, and whichever sheet was read first. It's compared with one other end, listed as one-ended with the closure that it points toward, or listed as ambiguous with the rest of its group, just as the rules above say. So a sheath with no `toward` is always taken as one span.
@@ -119,10 +130,11 @@ The proofs rely on Stet's libraries to list the folder, to say which names are t
 - That the listing really has every file, at any depth.
 - That names which differ in a hyphen, a digit or any other mark count as different, and those which differ only in case don't.
 - Choosing a sheet's separator, and counting its lines.
+- Noticing a sheet's header under a title, and telling a row of separators from a header. Any other file whose header can be read and names none of the three columns is proved to be passed over.
 - Which problems a bad folder is refused with.
 - That a one-ended finding's `toward_sheet` is that closure's sheet.
 - The order of the findings and of the unchecked files, the count in `paired`, the wording of messages, and the demo.
 
-The tests include generated folders with and without `toward`, which are compared with a plain model and read in both orders, generated mixes of closure names, of misused `toward` and of workbooks, generated sheets in many layouts, a failing disk, a sheath through 2,000 closures, and a report of 259,200 mismatches from the built demo.
+The tests include generated folders with and without `toward`, which are compared with a plain model and read in both orders, generated mixes of closure names, of misused `toward` and of workbooks, generated sheets and other lists in many layouts, a failing disk, a sheath through 2,000 closures, and a report of 259,200 mismatches from the built demo.
 
-The whole project is held in memory. 5,000 closures on 864-fiber cable, or 8.6 million rows, took 2 seconds and 800 MB. As one sheath with `toward` on every row, they took 3.5 seconds and the same memory.
+The whole project is held in memory. 5,000 closures on 864-fiber cable, or 8.6 million rows, took 2 seconds and 800 MB. As one sheath with `toward` on every row, they took 3.5 seconds and the same memory. Another list is searched to its end for a sheet's header, which took about a second for each million rows.
