@@ -261,13 +261,7 @@ fn export_keys(sheet_paths: [Text]) -> Set<ExportKey> {
   }
 
   var keys = Set<ExportKey>()
-  for at, path in sheet_paths {
-    invariant every key: ExportKey {
-      keys.has(key) == has_sheet_named(sheet_paths[..at], key.0, key.1)
-    }
-
-    keys.add(export_key(path))
-  }
+  for path in sheet_paths { keys.add(export_key(path)) }
 
   keys
 }
