@@ -115,7 +115,7 @@ Proved, for every input:
 - A roll and then its reverse leave every position where it started, and a roll never moves a fiber to another tube.
 - A report covers every .csv file in the folder's listing, apart from the other lists. The listing is asked to enter every subfolder that isn't hidden. If a listed sheet is bad or can't be read, or is a symbolic link, or is the same file as another sheet, or names the same closure as another, there's no report.
 - A folder is only refused for one of those reasons, or because it can't be listed or has no sheets.
-- A file whose header names `sheath`, `tube` or `color`, under any of the four separators, is never passed over as another list. Nor is one whose first row can't be read with any of them. A file that's passed over adds no sheet, end or closure to what's checked.
+- A file whose header names `sheath`, `tube` or `color`, under any of the four separators, is never passed over as another list. Nor is one that's empty, or whose first row isn't valid CSV with any separator. A file that's passed over adds no sheet, end or closure to what's checked.
 - A sheet that's accepted is read as it's written. Every row under the header that isn't blank puts its fiber's name, tube, color and any roll under the one end for its sheath and `toward`, and nothing is added. If any row names a closure, that's the closure of the sheet and of all its ends.
 - Once its separator is chosen, a sheet is accepted just when it's good, however long it is. It has to be valid CSV, with a header that names each column once, though `closure`, `toward` and `roll` may be left out. No row may have a bad cell or the wrong number of cells, repeat a fiber of its end, contradict its tube's roll there, or name a second closure. A sheath has to give `toward` on all its rows or on none, and a row may only give it if the sheet names its closure and the row points toward another.
 - Every end that was read is accounted for exactly once, however many there are, and whichever sheet was read first. It's compared with one other end, listed as one-ended with the closure that it points toward, or listed as ambiguous with the rest of its group, just as the rules above say. So a sheath with no `toward` is always taken as one span.
