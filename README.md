@@ -113,24 +113,27 @@ Photos, drawings and other files are passed over. A folder with no .csv sheet fa
 Proved, for every input:
 - The colors are in the standard order, and converting a color's name to its position and back returns the original.
 - A roll and then its reverse leave every position where it started, and a roll never moves a fiber to another tube.
-- A report covers every .csv file in the folder's listing, apart from the other lists. The listing is asked to enter every subfolder that isn't hidden. If a listed sheet is bad or can't be read, or is a symbolic link, or is the same file as another sheet, or names the same closure as another, there's no report.
+- A report covers every .csv file that's found in the folder and its subfolders, unless it's hidden or is passed over as another list. If one of those sheets is bad or can't be read, or is a symbolic link, or is the same file as another sheet, or names the same closure as another, there's no report.
 - A folder is only refused for one of those reasons, or because it can't be listed or has no sheets.
-- A file whose header names `sheath`, `tube` or `color`, under any of the four separators, is never passed over as another list. Nor is one that's empty, or whose first row isn't valid CSV with any separator. A file that's passed over adds no sheet, end or closure to what's checked.
-- A sheet that's accepted is read as it's written. Every row under the header that isn't blank puts its fiber's name, tube, color and any roll under the one end for its sheath and `toward`, and nothing is added. If any row names a closure, that's the closure of the sheet and of all its ends.
+- A file is never passed over as another list if its first row that isn't blank, read as UTF-8, has the heading `sheath`, `tube` or `color`. Nor is one that's empty, or whose first row is bad CSV whichever separator is tried. A file that's passed over adds no sheet, end or closure to what's checked.
+- A sheet that's accepted is read as it's written. Each row's fiber, with its name, tube, color and any roll, goes to the end for that row's sheath and `toward`. Only blank rows are skipped, and nothing is added. If any row names a closure, that's the closure of the sheet and of all its ends.
 - Once its separator is chosen, a sheet is accepted just when it's good, however long it is. It has to be valid CSV, with a header that names each column once, though `closure`, `toward` and `roll` may be left out. No row may have a bad cell or the wrong number of cells, repeat a fiber of its end, contradict its tube's roll there, or name a second closure. A sheath has to give `toward` on all its rows or on none, and a row may only give it if the sheet names its closure and the row points toward another.
-- Every end that was read is accounted for exactly once, however many there are, and whichever sheet was read first. It's compared with one other end, listed as one-ended with the closure that it points toward, or listed as ambiguous with the rest of its group, just as the rules above say. So a sheath with no `toward` is always taken as one span.
+- Every end that was read is accounted for exactly once, however many there are, and whichever sheet was read first. It's compared with one other end, or listed as one-ended or as ambiguous, just as the rules above say. So a sheath with no `toward` is always taken as one span.
 - An end that points toward a closure is never compared with an end at any other closure, and the two sides of one closure are never compared.
-- Each disagreement between a span's two ends is reported exactly once, with both sheets and the lines that were noted for its rows, and nothing else is. Taking the ends in the other order finds the same disagreements. If the ends record rolls that contradict each other, that's reported in place of the tube's fibers.
+- Each disagreement between a span's two ends is reported exactly once, with both sheets, and nothing else is. Taking the ends in the other order finds the same disagreements. If the ends record rolls that contradict each other, that's reported in place of the tube's fibers.
 - A report's unchecked files are just the sheets with no fibers and the workbooks that the rules above list. If there are any, it isn't clean.
-- If a report is clean, every end is in a span with two ends. Every fiber at either end has its name in the same tube at the other, and on the same color unless that tube has a recorded roll.
+- If a report is clean, every end that was read is in a span with two ends. Every fiber at either end has its name in the same tube at the other, and on the same color unless that tube has a recorded roll.
 
-The rules behind these are in the files that end in `_rules.stet`. The compiler checks that `check_folder` only reads files, and the grant that it takes can't write.
+**It isn't proved that a file that's passed over is really another list.** If a sheet is taken for one, none of this covers its fibers, and the report can still be clean. That's known to happen to a sheet in UTF-16 with no byte-order mark, to some sheets with a title above the header, and to some damaged ones (see REVIEWS.md). So check that a report's `sheets` has every sheet that you expect.
+
+The rules behind the proofs are in the files that end in `_rules.stet`. The compiler checks that `check_folder` only reads files, and the grant that it takes can't write.
 
 The proofs rely on Stet's libraries to list the folder, to say which names are the same file, to split a path at its last slash or dot, to split CSV into cells, to trim them, and to say which names differ only in case. They say nothing about a call that panics or runs out of memory. These are only tested:
-- That the listing really has every file, at any depth.
+- That every file in the folder is found, at any depth.
 - That names which differ in a hyphen, a digit or any other mark count as different, and those which differ only in case don't.
-- Choosing a sheet's separator, and counting its lines.
-- Noticing a sheet's header under a title, and telling a row of separators from a header. Any other file whose header can be read and names none of the three columns is proved to be passed over.
+- Choosing a sheet's separator.
+- That the line numbers in a report are those of the right rows.
+- Noticing a sheet's header under a title, and telling a row of separators from a header. Apart from those two checks, it's proved that a file is passed over if its header can be read and names none of the three columns.
 - Which problems a bad folder is refused with.
 - That a one-ended finding's `toward_sheet` is that closure's sheet.
 - The order of the findings and of the unchecked files, the count in `paired`, the wording of messages, and the demo.
