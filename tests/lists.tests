@@ -148,3 +148,16 @@ test "a list changes nothing in a report with every kind of finding, wherever it
 
   expect check() == before
 }
+
+test "sheets that disagree under other headings, or under none, don't get a clean report" {
+  save_good_pair()
+  above = each(
+    "Closure,Sheath ID,Tube Color,Fiber Color,Name\n",
+    "",
+    "Splice sheet\nclosure,sheath,tube,colour,name\n",
+  )
+
+  save("c.csv", above + "C,F-2,blue,blue,Mill\n")
+  save("d.csv", above + "D,F-2,blue,blue,Farm\n")
+  expect not check().is_clean()
+}
