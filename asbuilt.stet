@@ -28,6 +28,7 @@ pub type OneEnded = reports.OneEnded
 pub type Ambiguous = reports.Ambiguous
 pub type Unchecked = reports.Unchecked
 pub type UncheckedReason = reports.UncheckedReason
+pub type PassedOver = reports.PassedOver
 pub type Mismatch = mismatches.Mismatch
 pub type Difference = mismatches.Difference
 pub type Listing = mismatches.Listing
@@ -51,6 +52,11 @@ pub type Roll = rolls.Roll
 // leave sheaths unchecked, and would list others as having one end when both are on file.
 pub fn check_folder(folder: grants.Readable) -> Report fails CheckError uses files.read {
   claim never uses files except [files.read]
+
+  // No .csv file drops out of a report without a word.
+  claim if succeeds {
+    any grants.Readable.walk returned entries { names_all(result, paths_that_count(entries)) }
+  }
 
   // Each .csv file that the walk found is read once. A report covers all those that are sheets, and
   // all of their ends.

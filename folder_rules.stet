@@ -19,6 +19,14 @@ spec fn paths_that_count(entries: [io.Entry]) -> [Text] {
   entries.filter(entry => counts(entry)).map(entry => entry.name)
 }
 
+spec fn names_all(report: Report, paths: [Text]) -> Bool {
+  every path in paths {
+    report.sheets.has(path)
+      or (any file in report.unchecked { file.path == path })
+      or (any file in report.passed_over { file.path == path })
+  }
+}
+
 // Each of these files has been read once, as a sheet or as another list, and no other file has.
 spec fn are_all_read(paths: [Text]) -> Bool {
   read_sheet.calls.size == paths.size and read_sheet never failed and every path in paths {

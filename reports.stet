@@ -8,7 +8,7 @@ import ./spans { are_in_order, are_of_sheath, are_sound }
 
 part report_rules, proofs/report_steps
 
-// The findings are in order of the sheaths' names, and the unchecked files in order of path.
+// The findings are in order of the sheaths' names, and the files in order of path.
 pub data Report {
   sheets: List<Text> = [],  // the path of each sheet that was read
   paired: Size = 0,         // how many spans had their two ends compared
@@ -16,6 +16,7 @@ pub data Report {
   one_ended: List<OneEnded> = [],
   ambiguous: List<Ambiguous> = [],
   unchecked: List<Unchecked> = [],
+  passed_over: List<PassedOver> = [],
 }
 
 // An end with no other end to compare it with.
@@ -33,6 +34,9 @@ pub data Ambiguous { sheath: Text, places: List<Place> }
 pub data Unchecked { path: Text, reason: UncheckedReason }
 
 pub type UncheckedReason = workbook | no_fibers
+
+// A .csv file that was taken for another list, such as materials. It leaves a report clean.
+pub data PassedOver { path: Text }
 
 // Returns true if every span has two ends on file, they agree, and no file went unchecked.
 pub fn Report.is_clean(self) -> Bool {
