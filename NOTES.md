@@ -2,7 +2,6 @@
 
 ## Open questions
 - **Should a sheet with a title above its header be passed over?** By its first row it isn't a sheet, but passing it over would break rule 3. So a file with a later row that names all of `sheath`, `tube` and `color` is still refused.
-- **Should a report list the files that were passed over?** A sheet with no header, or with all three of those headings worded differently, can't be told from another list, and is passed over without a word. Such a list would close that gap in rule 3. The ticket asks for none, so there's none.
 - **Should materials.csv count as the export of materials.xlsx, if it's passed over?** For now it doesn't, and the workbook is listed as unchecked. An export holds just one tab, and the splices may be on another.
 
 ## Rules that must always hold
@@ -19,6 +18,7 @@
 11. A folder with no `toward` column has each sheath taken as one span: one end is one-ended, two are compared, and more are ambiguous.
 12. A file whose header names `sheath`, `tube` or `color` is never passed over. It's read as a sheet, or refused.
 13. Putting another list in the folder, such as materials or crew contacts, changes none of its mismatches, one-ended findings or ambiguous findings.
+14. Every .csv file that isn't hidden is in a report's sheets, unchecked files or passed-over files, or else the check fails.
 
 ## Other rules
 - A sheet is any file whose name ends in `.csv`, in upper or lower case, unless it's another list. Hidden files and folders are passed over, and so are files that are neither sheets nor workbooks.

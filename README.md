@@ -14,6 +14,7 @@ fn main() -> u8 {
   for sheath in report.one_ended { Console.print("{sheath}") }
   for sheath in report.ambiguous { Console.print("{sheath}") }
   for file in report.unchecked { Console.print("{file}") }
+  for file in report.passed_over { Console.print("{file}") }
   if report.is_clean() { 0 } else { 1 }
 }
 ```
@@ -31,6 +32,7 @@ demo/main.stet is a small records tool to start from. Run it with `stet run demo
 | `one_ended` | The ends with nothing to compare them with. Each has its `sheath` and `place`, the closure that it points `toward`, if any, and `toward_sheet`, the path of that closure's sheet, if there is one |
 | `ambiguous` | Each has the `places` of three or more ends of a `sheath`, which weren't compared since nothing says which two are a span |
 | `unchecked` | The files that gave nothing to compare, in order of `path`. The `reason` is `:workbook` or `:no_fibers`. A report with any of these isn't clean |
+| `passed_over` | The .csv files that were taken for other lists, in order of `path`. They leave a report clean |
 | `sheets`, `paired` | The sheets that were read, and how many spans were compared |
 
 `check_folder` never reports on just some of a folder's sheets. It fails with `:unreadable_folder`, with `:no_sheets`, or with `:bad_sheets`, which lists the problems of all the sheets that can't be read or that name another sheet's closure.
@@ -91,13 +93,13 @@ There are two limits:
 - **Two spans between the same two closures still need different sheath names.**
 
 ## Other CSV files
-A materials list, crew contacts or pole locations can stay in the folder. A file's header is its first row that isn't blank, and if that names none of `sheath`, `tube` and `color`, the file is passed over. Other headings, even `name` or `closure`, don't make it a sheet. It gets no problem, even if its other rows are ragged or have stray inch marks. It isn't among the `sheets`, and doesn't keep the report from being clean.
+A materials list, crew contacts or pole locations can stay in the folder. A file's header is its first row that isn't blank, and if that names none of `sheath`, `tube` and `color`, the file is passed over. Other headings, even `name` or `closure`, don't make it a sheet. It gets no problem, even if its other rows are ragged or have stray inch marks. It's listed in `passed_over` and not among the `sheets`, and doesn't keep the report from being clean.
 
 There are some limits:
 - **A list whose header names one of those three columns still stops the check,** as a materials list with a `color` column does. Rename the column, or move the file out.
 - So does a file that's empty, isn't UTF-8, has a misplaced quote or a lone CR in its header, or is a symbolic link.
 - So does one with a later row that names all three columns. That's a sheet with a title above its header, and its sheaths would go unchecked.
-- **A sheet that has no header, or that words all three headings differently, is passed over without a word.** Its sheaths only show up as one-ended findings, if their far ends were read.
+- **A sheet that has no header, or that words all three headings differently, is only listed as passed over.** Its sheaths only show up as one-ended findings, if their far ends were read.
 - A file that's passed over isn't a workbook's export, since the splices may be on another tab. So materials.xlsx is listed as unchecked, even beside materials.csv.
 
 ## Unchecked files

@@ -45,8 +45,8 @@ pub type Slot = rolls.Slot
 pub type Roll = rolls.Roll
 
 // Checks the .csv sheets in the folder and its subfolders, apart from hidden ones. Other .csv
-// files, such as a materials list, are passed over. Workbooks aren't opened, and any that has no
-// sheet as its export is listed as unchecked. So is a sheet with no fibers.
+// files, such as a materials list, are listed as passed over. Workbooks aren't opened, and any that
+// has no sheet as its export is listed as unchecked. So is a sheet with no fibers.
 //
 // If any sheet is bad, this fails with the problems of all of them. A report on the rest would
 // leave sheaths unchecked, and would list others as having one end when both are on file.
@@ -134,6 +134,7 @@ pub fn check_folder(folder: grants.Readable) -> Report fails CheckError uses fil
 
   var paths = List<Text>(), all_ends = List<End>(), all_problems = List<Problem>()
   var path_by_file = Map<FileId, Text>(), closures = List<Closure>(), unchecked = List<Unchecked>()
+  var passed_over = List<PassedOver>()
   for at, entry in entries {
     invariant paths_listed(unchecked, :workbook) == workbook_paths(entries[..at])
     invariant if all_problems.is_empty() { are_all_read(paths_that_count(entries[..at])) }
@@ -177,7 +178,11 @@ pub fn check_folder(folder: grants.Readable) -> Report fails CheckError uses fil
       continue
     }
 
-    sheet = found else continue
+    sheet = found else {
+      passed_over.push(PassedOver { path: entry.name })
+      continue
+    }
+
     path_by_file[file_id(entry)] = entry.name
     paths.push(entry.name)
     proof a_sheet_keeps_the_ends_sound(all_ends, closures, sheet)
@@ -197,7 +202,7 @@ pub fn check_folder(folder: grants.Readable) -> Report fails CheckError uses fil
   if paths.is_empty() { fail :no_sheets }
   unchecked = without_exported(unchecked, paths)
   proof no_workbook_is_left_out(entries, paths)
-  Report { ..reports.report_on(all_ends), sheets: paths, unchecked }
+  Report { ..reports.report_on(all_ends), sheets: paths, unchecked, passed_over }
 }
 
 // A copy of a sheet would agree with the original, and so hide a far end that isn't on file.

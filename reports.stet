@@ -220,3 +220,9 @@ Unchecked is Shown {
     }
   }
 }
+
+PassedOver is Shown {
+  fn text(self) -> LogLine {
+    "{@path}: it was passed over, since it doesn't look like a sheet"
+  }
+}

@@ -26,6 +26,7 @@ fn main() -> u8 {
   for sheath in report.one_ended { Console.print("{sheath}") }
   for sheath in report.ambiguous { Console.print("{sheath}") }
   for file in report.unchecked { Console.print("{file}") }
+  for file in report.passed_over { Console.print("{file}") }
   compared = report.paired.with_noun("span", "spans")
   Console.print("Compared {compared} on {report.sheets.size.with_noun("sheet", "sheets")}.")
   if report.is_clean() { 0 } else { 1 }

@@ -20,15 +20,17 @@ sheath D-310 has only one end on file, at "pole-31.csv":5
 Compared 2 spans on 3 sheets.
 END
 
-# Unchecked files come after the other findings.
+# Unchecked files come after the other findings, and then those that were passed over.
 cp -R demo/route "$work/partial"
 : >"$work/partial/cabinet.xlsx"
+echo "first,last" >"$work/partial/crew.csv"
 head -n 1 demo/route/hub.csv >"$work/partial/vault.csv"
 expect_check "$work/partial" 1 <<'END'
 sheath F-200, tube blue: "manhole-7.csv":8 has "High School" on green, but "pole-31.csv":4 has "Fire Station" on slate
 sheath D-310 has only one end on file, at "pole-31.csv":5
 "cabinet.xlsx": it's a workbook and wasn't checked, so save it as CSV UTF-8
 "vault.csv": it has no fibers, so there was nothing to check
+"crew.csv": it was passed over, since it doesn't look like a sheet
 Compared 2 spans on 4 sheets.
 END
 
@@ -66,6 +68,7 @@ awk 'BEGIN {
   for (pole = 0; pole < 500000; pole++) print "MH-" pole ",P-" pole ",35\047 6\""
 }' >"$work/ring/poles.csv"
 expect_check "$work/ring" 0 <<END
+"poles.csv": it was passed over, since it doesn't look like a sheet
 Compared 500 spans on 500 sheets.
 END
 

@@ -19,8 +19,13 @@ fn save_good_pair() {
 
 fn check() -> asbuilt.Report { asbuilt.check_folder(grants.readable("route")) }
 
-fn expect_just_the_good_pair() {
-  expect check() == asbuilt.Report { sheets: ["a.csv", "b.csv"], paired: 1 }
+fn listed(paths: [Str]) -> List<asbuilt.PassedOver> {
+  paths.map(path => asbuilt.PassedOver { path })
+}
+
+fn expect_just_the_good_pair(lists: [Str]) {
+  expect check()
+    == asbuilt.Report { sheets: ["a.csv", "b.csv"], paired: 1, passed_over: listed(lists) }
   expect check().is_clean()
 }
 
@@ -33,17 +38,25 @@ fn complaints() -> List<Text> {
   []
 }
 
-test "a materials list is passed over" {
+test "a materials list is passed over, and the report says so" {
   save_good_pair()
   save("materials.csv", materials)
-  expect_just_the_good_pair()
+  expect_just_the_good_pair(["materials.csv"])
+  expect check().passed_over.map(file => "{file}")
+    == [`"materials.csv": it was passed over, since it doesn't look like a sheet`]
+}
+
+test "lists are given in order of path, apart from hidden ones" {
+  save_good_pair()
+  for path in ["n/b.csv", "n.csv", "n/.c.csv", "n-2/a.csv", "Z.csv"] { save(path, materials) }
+  expect_just_the_good_pair(["Z.csv", "n-2/a.csv", "n.csv", "n/b.csv"])
 }
 
 test "a list is passed over though it has a name column, or no rows" {
   save_good_pair()
   save("office/Crew.CSV", "\nName;Phone\nNight crew;555-0100\n")
   save("notes.csv", "date,note\n")
-  expect_just_the_good_pair()
+  expect_just_the_good_pair(["notes.csv", "office/Crew.CSV"])
 }
 
 test "a list with ragged rows and inch marks doesn't hide a mismatch" {
@@ -54,14 +67,18 @@ test "a list with ragged rows and inch marks doesn't hide a mismatch" {
   report = check()
   expect report.mismatches.map(mismatch => "{mismatch}")
     == [`sheath F-1, tube blue: "a.csv":2 has Bank on blue, but "b.csv":2 has Mill on blue`]
-  expect report
-    == asbuilt.Report { sheets: ["a.csv", "b.csv"], paired: 1, mismatches: report.mismatches }
+  expect report == asbuilt.Report {
+    sheets: ["a.csv", "b.csv"],
+    paired: 1,
+    mismatches: report.mismatches,
+    passed_over: listed(["materials.csv"]),
+  }
 }
 
 test "a list with a closure column isn't a second sheet for that closure" {
   save_good_pair()
   save("poles.csv", poles)
-  expect_just_the_good_pair()
+  expect_just_the_good_pair(["poles.csv"])
 }
 
 test "a list that names one of a sheet's three columns is still refused" {
@@ -113,7 +130,7 @@ test "a list may be a hard link to another, though a bad sheet may not" {
   save_good_pair()
   save("materials.csv", materials)
   file_details.make_hard_link("route/materials.csv", "route/order.csv")
-  expect_just_the_good_pair()
+  expect_just_the_good_pair(["materials.csv", "order.csv"])
 
   save("c.csv", "sheath;loss\n")
   file_details.make_hard_link("route/c.csv", "route/d.csv")
@@ -130,7 +147,7 @@ test "a list isn't a workbook's export, since the splices may be on another tab"
   expect check().unchecked == [asbuilt.Unchecked { path: "c.xlsx", reason: :workbook }]
 }
 
-test "a list changes nothing in a report with every kind of finding, wherever it's put" {
+test "a list changes nothing else in a report with every kind of finding, wherever it's put" {
   mid_span = "closure,sheath,toward,tube,color,name\n"
   save("a.csv", mid_span + "A,F-1,,1,blue,Bank\nA,F-2,,1,blue,\nA,F-3,D,1,blue,\n")
   save("b.csv", header + "B,F-1,1,blue,Mill\nB,F-2,1,blue,\n")
@@ -141,12 +158,10 @@ test "a list changes nothing in a report with every kind of finding, wherever it
   expect before.mismatches.size == 1 and before.one_ended.size == 1
   expect before.ambiguous.size == 1 and before.unchecked.size == 2
 
-  save(
-    each("0.csv", "A.csv", "d.csv", "north/f.csv", "z/z.CSV"),
-    each(materials, poles, "closure|toward|name|roll\nD|A|Bank|2\n", "date\tnote"),
-  )
+  path = each("0.csv", "A.csv", "d.csv", "north/f.csv", "z/z.CSV")
+  save(path, each(materials, poles, "closure|toward|name|roll\nD|A|Bank|2\n", "date\tnote"))
 
-  expect check() == before
+  expect check() == asbuilt.Report { ..before, passed_over: listed([path]) }
 }
 
 test "sheets that disagree under other headings, or under none, don't get a clean report" {
