@@ -1,0 +1,97 @@
+// Checks that a file with a sheet's colors keeps a report from being clean, whatever its headings.
+import asbuilt { Color }
+import grants
+import system { FakeDisk }
+
+with Fs, Disk, FileInfo, FileControl = FakeDisk.new()
+
+const header = "closure,sheath,tube,color,name\n"
+
+fn save(path: Str, contents: [u8]) { Fs.write_file("route/{path}", contents) }
+
+fn save_good_pair() {
+  save("a.csv", header + "A,F-1,blue,blue,Bank\n")
+  save("b.csv", header + "B,F-1,blue,blue,Bank\n")
+}
+
+fn check() -> asbuilt.Report { asbuilt.check_folder(grants.readable("route")) }
+
+// Expects the file to be listed once, as unchecked if it may be a sheet, and else as passed over.
+fn expect_listing(text: Str, may_be_sheet: Bool) {
+  save_good_pair()
+  save("c.csv", text)
+  report = check()
+  paths = (report.unchecked.map(file => file.path), report.passed_over.map(file => file.path))
+  expect paths.0 + paths.1 == ["c.csv"] and paths.1.is_empty() == may_be_sheet
+  expect report.is_clean() != may_be_sheet
+  expect report.sheets == ["a.csv", "b.csv"] and report.paired == 1
+}
+
+table Separator | text: Str {
+  comma         | ","
+  semicolon     | ";"
+  tab           | "\t"
+  bar           | "|"
+}
+
+table LineEnd | text: Str {
+  lf          | "\n"
+  crlf        | "\r\n"
+  cr          | "\r"
+  marked      | "\n\u{feff}"
+}
+
+type Spelling = plain | capitals | spaced | quoted | quoted_and_spaced
+
+// Only the first case is just a color.
+type Cell = color(Color, Spelling) | phrase(Color) | quoted_colors | inches | number | blank
+
+data Line { after: LineEnd, separator: Separator, cells: List<Cell> }
+
+fn spelled(cell: Cell, separator: Str) -> Text {
+  match cell {
+    :color(color, :plain) => color.name
+    :color(color, :capitals) => color.name.upper_ascii()
+    :color(color, :spaced) => " {color.name}\u{a0}"
+    :color(color, :quoted) => "\"{color.name}\""
+    :color(color, :quoted_and_spaced) => " \" {color.name} \" "
+    :phrase(color) => "{color.name} tape"
+    :quoted_colors => `"2"" duct, red, rose, aqua"`.replace(",", separator)
+    :inches => `2" duct`
+    :number => "13"
+    :blank => ""
+  }
+}
+
+fn written(line: Line) -> Text {
+  separator = line.separator.text
+  line.after.text + line.cells.map(cell => spelled(cell, separator)).join(separator)
+}
+
+fn colors_on(line: Line) -> List<Color> {
+  line.cells.filter_map(cell => if cell is :color(color, _) { color } else { none })
+}
+
+fn expect_the_tickets_rule(lines: [Line]) {
+  has_two = lines.any(line => colors_on(line).size >= 2)
+  has_all = Color.all.all(color => lines.any(line => colors_on(line).has(color)))
+  expect_listing("Cable,Buffer,Fiber\n" + lines.map(written).join(""), has_two or has_all)
+}
+
+test "a drawn file is unchecked just when it has a sheet's colors" (lines: List<Line>) {
+  expect_the_tickets_rule(lines)
+}
+
+// Drawn files seldom have all twelve colors, or eleven, with one to a line.
+test "one color to a line takes all twelve" (layouts: [Line; 12], spellings: [Spelling; 12]) {
+  var lines = List<Line>()
+  for at, layout in layouts {
+    others = layout.cells.filter(cell => cell is not :color(_, _))
+    lines.push(Line { ..layout, cells: others + [Cell.color(Color.all[at], spellings[at])] })
+  }
+
+  expect_the_tickets_rule(lines)
+  for at in 0..12 {
+    expect_the_tickets_rule(lines[..at] + lines[at + 1..] + [lines[(at + 1) % 12]])
+  }
+}
