@@ -19,10 +19,13 @@
 12. A file whose header names `sheath`, `tube` or `color` is never passed over. It's read as a sheet, or refused.
 13. Putting another list in the folder, such as materials or crew contacts, changes none of its mismatches, one-ended findings or ambiguous findings.
 14. Every .csv file that isn't hidden is in a report's sheets, unchecked files or passed-over files, or else the check fails.
+15. A report is never clean while a file that may be a sheet went unread.
 
 ## Other rules
 - A sheet is any file whose name ends in `.csv`, in upper or lower case, unless it's another list. Hidden files and folders are passed over, and so are files that are neither sheets nor workbooks.
-- Another list is a .csv file whose header, the first row that isn't blank, names none of `sheath`, `tube` and `color`, whichever separator splits it. It gets no problem, isn't among the sheets that were read, is no closure's sheet and no workbook's export, and may be a hard link to another list. A folder with only such lists has no sheets.
+- Another list is a .csv file whose header, the first row that isn't blank, names none of `sheath`, `tube` and `color`, whichever separator splits it. It gets no problem, isn't among the sheets that were read, is no closure's sheet and no workbook's export, and may be a hard link to another list. A folder with only such lists has no sheets. All that goes for one that may be a sheet too, though it's listed as unchecked.
+- A line that's taken by itself is split at each separator in turn, so `tape,blue|orange,6` has no two colors. The same color twice counts as two, and the twelve may be under different separators.
+- On such a line, a cell that begins with a quote keeps the separators inside it, unless the line doesn't close the quote. So `6;"duct, blue, red, rose"` may be a sheet: split at commas, its quote begins no cell.
 - A file has to have a header that can be read to be passed over. So it's refused if it's empty, has only separators and spaces, isn't UTF-8, or has a misplaced quote or a lone CR in its header.
 - A workbook's name and its export's are compared by Unicode's case alone, so spaces count, and so does how an accent was typed. Their folders have to be spelled alike.
 - An export counts however old it is, since copying a folder changes its dates.

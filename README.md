@@ -31,7 +31,7 @@ demo/main.stet is a small records tool to start from. Run it with `stet run demo
 | `mismatches` | Each has its `sheath` and `tube`, the `sheet` and `line` of its `first` and `second` ends, and the `difference`: two `:fibers` that should be the same, or two `:rolls` that contradict each other |
 | `one_ended` | The ends with nothing to compare them with. Each has its `sheath` and `place`, the closure that it points `toward`, if any, and `toward_sheet`, the path of that closure's sheet, if there is one |
 | `ambiguous` | Each has the `places` of three or more ends of a `sheath`, which weren't compared since nothing says which two are a span |
-| `unchecked` | The files that gave nothing to compare, in order of `path`. The `reason` is `:workbook` or `:no_fibers`. A report with any of these isn't clean |
+| `unchecked` | The files that gave nothing to compare, in order of `path`. The `reason` is `:workbook`, `:no_fibers` or `:may_be_sheet`. A report with any of these isn't clean |
 | `passed_over` | The .csv files that were taken for other lists, in order of `path`. They leave a report clean |
 | `sheets`, `paired` | The sheets that were read, and how many spans were compared |
 
@@ -95,12 +95,15 @@ There are two limits:
 ## Other CSV files
 A materials list, crew contacts or pole locations can stay in the folder. A file's header is its first row that isn't blank, and if that names none of `sheath`, `tube` and `color`, the file is passed over. Other headings, even `name` or `closure`, don't make it a sheet. It gets no problem, even if its other rows are ragged or have stray inch marks. It's listed in `passed_over` and not among the `sheets`, and doesn't keep the report from being clean.
 
+A sheet with no header, or with other headings, starts as a list does. So a file that would be passed over *may be a sheet* if one line has two cells that are each just a fiber color, or if all twelve colors are cells somewhere in it. Each line is taken by itself, with commas, semicolons, tabs or bars, ignoring case and the spaces around a cell. Such a file is listed as unchecked instead, with `:may_be_sheet`, and the report isn't clean.
+
 There are some limits:
+- **A sheet with other headings that misses that rule is only listed as passed over,** as one with numbered tubes and eleven colors is. The report can still be clean, so read that list.
+- **A list that meets the rule has to be moved out** to get a clean report.
 - **A list whose header names one of those three columns still stops the check,** as a materials list with a `color` column does. Rename the column, or move the file out.
 - So does a file that's empty, isn't UTF-8, has a misplaced quote or a lone CR in its header, or is a symbolic link.
 - So does one with a later row that names all three columns. That's a sheet with a title above its header, and its sheaths would go unchecked.
-- **A sheet that has no header, or that words all three headings differently, is only listed as passed over.** Its sheaths only show up as one-ended findings, if their far ends were read.
-- A file that's passed over isn't a workbook's export, since the splices may be on another tab. So materials.xlsx is listed as unchecked, even beside materials.csv.
+- A file that's passed over, or that only may be a sheet, isn't a workbook's export, since the splices may be on another tab. So materials.xlsx is listed as unchecked, even beside materials.csv.
 
 ## Unchecked files
 A file whose name ends in .xlsx, .xlsm, .xls or .ods, in any case, is never opened. It's listed as a `:workbook`, with a message that says to save it as CSV UTF-8. It isn't listed if its own folder has a sheet of the same name, apart from the ending and the case, since that's its export. Nor is it if it's hidden, or if its name begins with `~$`, as a spreadsheet's lock file does.

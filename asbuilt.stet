@@ -46,7 +46,8 @@ pub type Roll = rolls.Roll
 
 // Checks the .csv sheets in the folder and its subfolders, apart from hidden ones. Other .csv
 // files, such as a materials list, are listed as passed over. Workbooks aren't opened, and any that
-// has no sheet as its export is listed as unchecked. So is a sheet with no fibers.
+// has no sheet as its export is listed as unchecked. So is a sheet with no fibers, and a file that
+// lacks a sheet's headings but has its colors.
 //
 // If any sheet is bad, this fails with the problems of all of them. A report on the rest would
 // leave sheaths unchecked, and would list others as having one end when both are on file.
@@ -65,7 +66,7 @@ pub fn check_folder(folder: grants.Readable) -> Report fails CheckError uses fil
   }
 
   claim if succeeds { are_the_sheets(result.sheets) and result.sheets.size > 0 }
-  claim if succeeds and read_sheet never returned none {
+  claim if succeeds and are_all_sheets() {
     any grants.Readable.walk returned entries { result.sheets == paths_that_count(entries) }
   }
 
@@ -81,7 +82,7 @@ pub fn check_folder(folder: grants.Readable) -> Report fails CheckError uses fil
   // No file is taken for two closures, whatever names it has.
   claim before read_sheet(_, entry) {
     every read_sheet(_, earlier) returned found {
-      found is none or not earlier.stat.is_same_file(entry.stat)
+      found is not :sheet(_) or not earlier.stat.is_same_file(entry.stat)
     }
   }
 
@@ -114,6 +115,9 @@ pub fn check_folder(folder: grants.Readable) -> Report fails CheckError uses fil
     every read_sheet(_, _) returned found { not is_blank_sheet(found) }
   }
 
+  // Nor while a file that may be a sheet went unread.
+  claim if succeeds and result.is_clean() { read_sheet never returned :may_be_sheet }
+
   // A folder isn't refused without a reason.
   claim if fails {
     grants.Readable.walk failed
@@ -139,7 +143,7 @@ pub fn check_folder(folder: grants.Readable) -> Report fails CheckError uses fil
     invariant paths_listed(unchecked, :workbook) == workbook_paths(entries[..at])
     invariant if all_problems.is_empty() { are_all_read(paths_that_count(entries[..at])) }
     invariant are_the_sheets(paths)
-    invariant if all_problems.is_empty() and read_sheet never returned none {
+    invariant if all_problems.is_empty() and are_all_sheets() {
       paths == paths_that_count(entries[..at])
     }
 
@@ -151,8 +155,8 @@ pub fn check_folder(folder: grants.Readable) -> Report fails CheckError uses fil
     invariant are_the_blank_sheets(paths_listed(unchecked, :no_fibers))
     invariant if all_problems.is_empty() { closures == closures_read() }
     invariant all_problems.is_empty() or read_sheet failed or has_second_name(entries)
-    invariant every read_sheet(_, other) returned sheet {
-      sheet is none or path_by_file.has(file_id(other))
+    invariant every read_sheet(_, other) returned found {
+      found is not :sheet(_) or path_by_file.has(file_id(other))
     }
 
     invariant read_sheet failed or every id, _ in path_by_file {
@@ -178,9 +182,16 @@ pub fn check_folder(folder: grants.Readable) -> Report fails CheckError uses fil
       continue
     }
 
-    sheet = found else {
-      passed_over.push(PassedOver { path: entry.name })
-      continue
+    sheet = match take found {
+      :sheet(read) => read
+      :may_be_sheet => {
+        unchecked.push(Unchecked { path: entry.name, reason: :may_be_sheet })
+        continue
+      }
+      :other_list => {
+        passed_over.push(PassedOver { path: entry.name })
+        continue
+      }
     }
 
     path_by_file[file_id(entry)] = entry.name
@@ -310,22 +321,24 @@ fn is_hidden(path: Str) -> Bool {
   path.starts_with(".") or path.contains("/.")
 }
 
-// Returns none if the file is another list, and not a sheet.
-fn read_sheet(folder: grants.Readable, entry: io.Entry) -> sheets.Sheet? fails sheets.BadSheet {
+// What a .csv file turned out to be. Only the first has a sheet's headings.
+type Contents = sheet(sheets.Sheet) | may_be_sheet | other_list
+
+fn read_sheet(folder: grants.Readable, entry: io.Entry) -> Contents fails sheets.BadSheet {
   claim if entry.stat.kind is :link { fails }
   claim if succeeds {
     any grants.Readable.read(_, name, _) returned bytes {
       name == entry.name
         and bytes.utf8() is some(text)
-        and if result is some(sheet) {
+        and if result is :sheet(sheet) {
           sheets.is_good_sheet(text) and sheets.is_reading_of(sheet, name, text)
         } else {
-          sheets.is_other_list(text)
+          sheets.is_other_list(text) and (result is :may_be_sheet) == sheets.may_be_sheet(text)
         }
     }
   }
 
-  claim if succeeds and result is some(sheet) {
+  claim if succeeds and result is :sheet(sheet) {
     spans.are_sound(sheet.ends) and every end in sheet.ends { end.closure == sheet.closure?.name }
   }
 
@@ -345,10 +358,13 @@ fn read_sheet(folder: grants.Readable, entry: io.Entry) -> sheets.Sheet? fails s
   if entry.stat.kind is :link { fail bad_file(entry.name, :link) }
   bytes = folder.read(entry.name) catch e { fail bad_file(entry.name, :unreadable(e)) }
   text = bytes.utf8() else fail bad_file(entry.name, :not_utf8)
-  if sheets.is_other_list(text) { return none }
+  if sheets.is_other_list(text) {
+    return if sheets.may_be_sheet(text) { :may_be_sheet } else { :other_list }
+  }
+
   sheet = sheets.parse(entry.name, text)
   proof sheets.a_good_sheets_ends_are_sound(sheet, entry.name, text)
-  sheet
+  :sheet(sheet)
 }
 
 fn bad_file(sheet: Str, take fault: Fault) -> sheets.BadSheet {

@@ -37,20 +37,24 @@ spec fn are_all_read(paths: [Text]) -> Bool {
 // These are the paths of just those files that turned out to be sheets.
 spec fn are_the_sheets(paths: [Text]) -> Bool {
   none_is_lost = every read_sheet(_, entry) returned found {
-    found is none or paths.has(entry.name)
+    found is not :sheet(_) or paths.has(entry.name)
   }
 
   none_is_added = every path in paths {
-    any read_sheet(_, entry) returned some(_) { entry.name == path }
+    any read_sheet(_, entry) returned :sheet(_) { entry.name == path }
   }
 
   none_is_lost
     and none_is_added
-    and paths.size == read_sheet.calls.count(call => call.result is some(some(_)))
+    and paths.size == read_sheet.calls.count(call => call.result is some(:sheet(_)))
+}
+
+spec fn are_all_sheets() -> Bool {
+  every read_sheet(_, _) returned found { found is :sheet(_) }
 }
 
 spec fn is_read_as_sheet(entry: io.Entry) -> Bool {
-  any read_sheet(_, other) returned some(_) { other == entry }
+  any read_sheet(_, other) returned :sheet(_) { other == entry }
 }
 
 // A sheet is in the listing again, under another name that counts.
@@ -116,12 +120,14 @@ spec fn name_start(path: Str) -> Int {
 
 // The ends on all the sheets that have been read so far.
 spec fn ends_read() -> [End] {
-  read_sheet.calls.flat_map(call => if call.result is some(some(sheet)) { sheet.ends } else { [] })
+  read_sheet.calls.flat_map(call => if call.result is some(:sheet(sheet)) {
+    sheet.ends
+  } else {
+    []
+  })
 }
 
-spec fn is_blank_sheet(found: sheets.Sheet?) -> Bool {
-  found is some(sheet) and sheet.ends.is_empty()
-}
+spec fn is_blank_sheet(found: Contents) -> Bool { found is :sheet(sheet) and sheet.ends.is_empty() }
 
 // These are the paths of just those sheets that have no fibers.
 spec fn are_the_blank_sheets(paths: [Text]) -> Bool {
@@ -139,7 +145,7 @@ spec fn are_the_blank_sheets(paths: [Text]) -> Bool {
 // The closures that those sheets name.
 spec fn closures_read() -> [Closure] {
   read_sheet.calls.flat_map(
-    call => if call.result is some(some(sheet)) and sheet.closure is some(closure) {
+    call => if call.result is some(:sheet(sheet)) and sheet.closure is some(closure) {
       [closure]
     } else {
       []

@@ -33,7 +33,7 @@ pub data Ambiguous { sheath: Text, places: List<Place> }
 // A file that may stand for a closure, but that gave nothing to compare.
 pub data Unchecked { path: Text, reason: UncheckedReason }
 
-pub type UncheckedReason = workbook | no_fibers
+pub type UncheckedReason = workbook | no_fibers | may_be_sheet
 
 // A .csv file that was taken for another list, such as materials. It leaves a report clean.
 pub data PassedOver { path: Text }
@@ -217,6 +217,7 @@ Unchecked is Shown {
     match @reason {
       :workbook => "{@path}: it's a workbook and wasn't checked, so save it as CSV UTF-8"
       :no_fibers => "{@path}: it has no fibers, so there was nothing to check"
+      :may_be_sheet => "{@path}: it may be a sheet, so give it a sheet's headings or move it out"
     }
   }
 }

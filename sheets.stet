@@ -6,6 +6,7 @@ import unicode
 import ./colors { Position }
 import ./directions { Directions }
 import ./ends { Closure, End, Fiber, Place, RecordedRoll }
+import ./lines { cells_of, lines_of }
 import ./problems { Fault, Problem }
 import ./rolls { Roll, Shift, Slot, Tube }
 import ./spans
@@ -194,6 +195,21 @@ fn has_buried_header(text: Str, separator: csv.Separator) -> Bool {
   while reader.next() catch _ { false } {
     headings = headings_in(reader.row)
     if telling_headings.all(heading => headings.has(heading)) { return true }
+  }
+
+  false
+}
+
+// A sheet with other headings, or with none, can only be told from a list by its colors. Its rows
+// have a tube's color and a fiber's, or else its tubes are numbered and have all twelve fibers.
+pub fn may_be_sheet(text: Str) -> Bool {
+  var seen = Set<Position>()
+  for line in lines_of(text) {
+    for separator in separators {
+      found = cells_of(line, separator).filter_map(cell => colors.position_of(cell.lower_ascii()))
+      seen.extend(found)
+      if found.size >= 2 or seen.size == colors.Color.all.size { return true }
+    }
   }
 
   false

@@ -95,3 +95,69 @@ test "one color to a line takes all twelve" (layouts: [Line; 12], spellings: [Sp
     expect_the_tickets_rule(lines[..at] + lines[at + 1..] + [lines[(at + 1) % 12]])
   }
 }
+
+fn may_be_sheet(path: Str) -> asbuilt.Unchecked {
+  asbuilt.Unchecked { path, reason: :may_be_sheet }
+}
+
+const materials = "item,qty\nOrange marker tape,6\n\"Innerduct, blue, orange, green\",300\n"
+const reworded = "Closure,Sheath ID,Tube Color,Fiber Color,Name\nC,F-2,blue,blue,Mill\n"
+
+test "lists that only mention colors are passed over, and aren't exports" {
+  save_good_pair()
+  save("materials.csv", materials)
+  save("office/crew.csv", "first,last\nAnn,White\nJoe,Green\n")
+  report = check()
+  expect report.is_clean() and report.paired == 1
+  expect report.passed_over.map(file => file.path) == ["materials.csv", "office/crew.csv"]
+
+  save("materials.xlsx", "")
+  expect check() == asbuilt.Report {
+    ..report,
+    unchecked: [asbuilt.Unchecked { path: "materials.xlsx", reason: :workbook }],
+  }
+}
+
+test "sheets with other headings, or with none, are listed as unchecked" {
+  save_good_pair()
+  save("c.csv", reworded)
+  save("d.csv", "D;F-2; Blue ;ORANGE;Farm\n")
+  save("e.csv", "Splice sheet\nclosure,sheath,tube,colour,name\nE,F-2,blue,blue,Mill\n")
+  expect check() == asbuilt.Report {
+    sheets: ["a.csv", "b.csv"],
+    paired: 1,
+    unchecked: [may_be_sheet("c.csv"), may_be_sheet("d.csv"), may_be_sheet("e.csv")],
+  }
+
+  expect "{check().unchecked[0]}"
+    == `"c.csv": it may be a sheet, so give it a sheet's headings or move it out`
+}
+
+test "a numbered tube's twelve colors may be a sheet, and eleven are passed over" {
+  count = each(11, 12)
+  rows = Color.all[..count].map(color => "F-2,13,{color.name}\n")
+  expect_listing("Cable,Buffer,Fiber\n" + rows.join(""), count == 12)
+}
+
+test "a stray quote hides no colors, on its own line or below" {
+  rows = each("\",F-2,blue,blue,Mill\n", "C,\"\nC,F-2,blue,blue,Mill\nC,\"\n")
+  expect_listing("Cable,Buffer,Fiber\n" + rows, true)
+}
+
+test "two colors only count if one separator parts both from the rest of the line" {
+  expect_listing("item,colors,qty\nMarker tape,blue|orange,6\n", false)
+}
+
+test "a file that may be a sheet isn't a workbook's export" {
+  save_good_pair()
+  save("c.csv", reworded)
+  save("c.xlsx", "")
+  expect check().unchecked
+    == [may_be_sheet("c.csv"), asbuilt.Unchecked { path: "c.xlsx", reason: :workbook }]
+}
+
+test "a folder has no sheets if its files only may be sheets" {
+  save("materials.csv", materials)
+  save("c.csv", reworded)
+  expect check() fails :no_sheets
+}
