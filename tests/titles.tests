@@ -38,3 +38,60 @@ test "a header under a title may begin with a byte-order mark, or end in a lone 
   expect_header_at(2, "Splice sheet\n\u{feff}sheath,tube,color,name\nF-1,blue,blue,Mill\n")
   expect_header_at(2, "Splice sheet\nsheath,name,tube,color\rF-1,Mill,blue,blue\r")
 }
+
+table Separator | text: Str {
+  comma         | ","
+  semicolon     | ";"
+  tab           | "\t"
+  bar           | "|"
+}
+
+table LineEnd | text: Str {
+  lf          | "\n"
+  crlf        | "\r\n"
+  cr          | "\r"
+}
+
+table Piece | text: Str {
+  word      | "Joe"
+  heading   | "Sheath"
+  quote     | "\""
+  space     | " "
+  comma     | ","
+  semicolon | ";"
+  tab       | "\t"
+  bar       | "|"
+  mark      | "\u{feff}"
+}
+
+table Headings | text: Str {
+  usual        | "closure,sheath,tube,color,name"
+  just_three   | "color,sheath,tube"
+  spaced       | " SHEATH , Tube\u{a0},Color "
+  quoted       | `"Color", "Sheath" ,"a, b"," tube "`
+  inch_mark    | `2" duct,sheath,tube,color`
+  ditto_last   | `sheath,tube,color,"`
+}
+
+data Line { pieces: List<Piece>, end: LineEnd }
+data Header { has_mark: Bool, headings: Headings, separator: Separator, end: LineEnd }
+
+// No line is empty, so that a CR and the next line's LF don't make one line break.
+fn written(lines: [Line]) -> Text {
+  lines.map(line => line.pieces.map(piece => piece.text).join("") + " " + line.end.text).join("")
+}
+
+fn Header.text(self) -> Text {
+  mark = if @has_mark { "\u{feff}" } else { "" }
+  mark + @headings.text.replace(",", @separator.text) + @end.text
+}
+
+test "a drawn header is found under any drawn title" (
+  first: Line,
+  above: List<Line>,
+  drawn: Header,
+  below: List<Line>,
+) {
+  title = [Line { ..first, pieces: first.pieces + [Piece.word] }] + above
+  expect_header_at(title.size + 1, written(title) + drawn.text() + written(below) + each("", sheet))
+}
