@@ -1,7 +1,7 @@
 # Notes
 
 ## Open questions
-- **Should a sheet with a title above its header be passed over?** By its first row it isn't a sheet, but passing it over would break rule 3. So a file with a later row that names all of `sheath`, `tube` and `color` is still refused.
+- **Should a second header in a sheet be refused as a header under a title?** For now it isn't, if the first row names all of `sheath`, `tube` and `color`. Removing what's above it would lose fibers, so it's judged as any other row is.
 - **Should materials.csv count as the export of materials.xlsx, if it's passed over?** For now it doesn't, and the workbook is listed as unchecked. An export holds just one tab, and the splices may be on another.
 
 ## Rules that must always hold
@@ -20,6 +20,7 @@
 13. Putting another list in the folder, such as materials or crew contacts, changes none of its mismatches, one-ended findings or ambiguous findings.
 14. Every .csv file that isn't hidden is in a report's sheets, unchecked files or passed-over files, or else the check fails.
 15. A report is never clean while a file that may be a sheet went unread.
+16. A file with a later line that names all of `sheath`, `tube` and `color` is never passed over, whatever comes before that line.
 
 ## Other rules
 - A sheet is any file whose name ends in `.csv`, in upper or lower case, unless it's another list. Hidden files and folders are passed over, and so are files that are neither sheets nor workbooks.
@@ -27,6 +28,8 @@
 - A line that's taken by itself is split at each separator in turn, so `tape,blue|orange,6` has no two colors. The same color twice counts as two, and the twelve may be under different separators.
 - On such a line, a cell that begins with a quote keeps the separators inside it, unless the line doesn't close the quote. So `6;"duct, blue, red, rose"` may be a sheet: split at commas, its quote begins no cell.
 - A file has to have a header that can be read to be passed over. So it's refused if it's empty, has only separators and spaces, isn't UTF-8, or has a misplaced quote or a lone CR in its header.
+- A header under a title is its file's one problem, even if the title names one or two of the three columns, or has a misplaced quote or a lone CR. Blank rows are no title, unless their separator isn't the header's.
+- A header under a title is also refused if a heading's line break leaves no one line with all three columns. The problem is then at its row's first line.
 - A workbook's name and its export's are compared by Unicode's case alone, so spaces count, and so does how an accent was typed. Their folders have to be spelled alike.
 - An export counts however old it is, since copying a folder changes its dates.
 - A symbolic link that isn't hidden fails the check, even with a workbook's name, since it could make a sheet agree with itself or hide a folder of sheets. So do two sheets that are hard links to one file.

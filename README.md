@@ -102,7 +102,7 @@ There are some limits:
 - **A list that meets the rule has to be moved out** to get a clean report.
 - **A list whose header names one of those three columns still stops the check,** as a materials list with a `color` column does. Rename the column, or move the file out.
 - So does a file that's empty, isn't UTF-8, has a misplaced quote or a lone CR in its header, or is a symbolic link.
-- So does one with a later row that names all three columns. That's a sheet with a title above its header, and its sheaths would go unchecked.
+- **So does a list with a later line that names all three columns,** even inside a quoted note. It's taken for a sheet with a title above its header, and gets one problem, `:header_under_title`, at the first such line. Each line is taken by itself, whatever comes before it. A lone CR ends a line too, and a byte-order mark may begin one.
 - A file that's passed over, or that only may be a sheet, isn't a workbook's export, since the splices may be on another tab. So materials.xlsx is listed as unchecked, even beside materials.csv.
 
 ## Unchecked files

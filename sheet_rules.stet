@@ -16,7 +16,7 @@ pub spec fn is_good_sheet(text: Str) -> Bool {
 }
 
 // Another list has a header that can be read, and that names none of the three columns under any
-// separator. No other row of it is a sheet's header.
+// separator. No other line or row of it is a sheet's header.
 spec fn is_list(text: Str) -> Bool {
   is_list_with(text, ',')
     and is_list_with(text, ';')

@@ -87,6 +87,11 @@ pub fn parse(sheet: Str, text: Str) -> Sheet fails BadSheet {
       problems.push(Problem { sheet, line, fault: :toward_without_closure })
     }
   } catch e {
+    // What's wrong with a title as a header would send the user to the wrong line.
+    if header_under_title(text) is some(line) {
+      fail BadSheet { problems: [Problem { sheet, line, fault: :header_under_title }] }
+    }
+
     problems.push(match e {
       Fault(fault) => Problem { sheet, line: reader.line, fault }
       csv.ParseError(error) => Problem { sheet, line: error.line, fault: :not_csv(error.kind) }
@@ -186,18 +191,55 @@ fn has_words(heading: Text) -> Bool {
   heading.split_in(separator_marks).any(piece => not unicode.trim(piece).is_empty())
 }
 
-// A sheet with a title above its header starts as a list does, and its sheaths would go unchecked
-// without a word. It takes all three headings in one row, since a list may have an item `tube`.
+// A sheet with a title above its header starts as a list does, and its sheaths would go unchecked.
 fn has_buried_header(text: Str, separator: csv.Separator) -> Bool {
-  leniency = csv.Leniency { quotes: :allow_stray, trim_around_quotes: true, allow_lone_cr: true }
-  repaired = csv.repair(text, separator, leniency)
-  var reader = csv.reader(repaired, separator)
-  while reader.next() catch _ { false } {
-    headings = headings_in(reader.row)
-    if telling_headings.all(heading => headings.has(heading)) { return true }
+  not header_lines(text, separator).is_empty() or not header_rows(text, separator).is_empty()
+}
+
+// Returns the line of the first header that has something above it. There's none if the first row
+// is a header itself, since what's under that is the sheet's own rows.
+fn header_under_title(text: Str) -> Size? {
+  if separators.any(separator => is_header(first_headings(text, separator))) { return none }
+
+  var lines = List<Size>(), rows = List<Size>()
+  for separator in separators {
+    top = first_filled_line(text, separator) else continue
+    lines.extend(header_lines(text, separator).filter(line => line > top))
+    rows.extend(header_rows(text, separator).filter(line => line > top))
   }
 
-  false
+  lines.min() else rows.min()
+}
+
+// It takes all three headings, since a list may have an item `tube`.
+fn is_header(headings: [Text]) -> Bool { telling_headings.all(heading => headings.has(heading)) }
+
+// The lines that are headers when each is taken by itself.
+fn header_lines(text: Str, separator: csv.Separator) -> List<Size> {
+  var found = List<Size>()
+  for at, line in lines_of(text) {
+    if is_header(cells_of(line, separator).map(cell => cell.lower_ascii())) { found.push(at + 1) }
+  }
+
+  found
+}
+
+// The lines where a header's row starts. If a heading has a line break, no one line may have all
+// three. This can't see past a quote that can't be repaired.
+fn header_rows(text: Str, separator: csv.Separator) -> List<Size> {
+  leniency = csv.Leniency { quotes: :allow_stray, trim_around_quotes: true, allow_lone_cr: true }
+  repaired = csv.repair(text, separator, leniency)
+  var reader = csv.reader(repaired, separator), found = List<Size>()
+  while reader.next() catch _ { false } {
+    if is_header(headings_in(reader.row)) { found.push(reader.line) }
+  }
+
+  found
+}
+
+fn first_filled_line(text: Str, separator: csv.Separator) -> Size? {
+  at = try lines_of(text).find_where(line => cells_of(line, separator).any(cell => cell != ""))
+  at + 1
 }
 
 // A sheet with other headings, or with none, can only be told from a list by its colors. Its rows

@@ -307,7 +307,6 @@ test "a list's rows may mention a sheet's columns" {
     "date,note\n" + each(
       "sheath,tube\ntube,color\ncolor,sheath\n",
       "May 1,\"Fill in closure, sheath, tube, color, name\"\n",
-      "May 1,\"Use this header:\nsheath,tube,color,name\n\"\n",
     )
   )
 }

@@ -74,7 +74,7 @@ END
 
 cat "$work/ring/7.csv" >>"$work/ring/poles.csv"
 expect_check "$work/ring" 2 <<'END'
-"poles.csv":1: there's no sheath column
+"poles.csv":500002: this is a sheet's header, so remove what's above it
 END
 
 rm "$work/ring/poles.csv"

@@ -122,8 +122,10 @@ test "sheets with a title above the header can't drop out of a clean report" {
   save_good_pair()
   save("c.csv", "Splice sheet,,,,\n" + header + "C,F-2,blue,blue,Bank\n")
   save("d.csv", "Splice sheet,,,,\n" + header + "D,F-2,blue,blue,Mill\n")
-  expect complaints()
-    == [`"c.csv":1: there's no sheath column`, `"d.csv":1: there's no sheath column`]
+  expect complaints() == [
+    `"c.csv":2: this is a sheet's header, so remove what's above it`,
+    `"d.csv":2: this is a sheet's header, so remove what's above it`,
+  ]
 }
 
 test "a list may be a hard link to another, though a bad sheet may not" {

@@ -39,6 +39,33 @@ test "a header under a title may begin with a byte-order mark, or end in a lone 
   expect_header_at(2, "Splice sheet\nsheath,name,tube,color\rF-1,Mill,blue,blue\r")
 }
 
+test "a list with a header's line stops the check, even if that's inside a note" {
+  expect_header_at(3, "date,note\nMay 1,\"Use this header:\nsheath,tube,color,name\n\"\n")
+}
+
+test "a header under a title is found though a heading has a line break" {
+  expect_header_at(2, "Splice sheet\nsheath,\"loss\n(dB)\",tube,color,name\n")
+  expect_header_at(3, "Splice sheet\n\"loss\n(dB)\",sheath,tube,color,name\n")
+}
+
+test "a row of another separator is a title, and so is one that names a column" {
+  expect_header_at(2, each(";;;;\n", "Sheath,F-1\n", "48\" vault\n") + sheet)
+}
+
+test "a header with only blank rows above it is refused for its own fault" {
+  expect complaints(",,,\nsheath,tube,color,name,2\" duct\n")
+    == [`"c.csv":2: an unquoted cell contains a quote`]
+  expect complaints(sheet.replace("\n", "\r")) == [`"c.csv":1: a CR isn't followed by an LF`]
+}
+
+test "a sheet's own rows aren't taken for a title" {
+  expect complaints(sheet + "closure,sheath,tube,color,name\n")
+    == [`"c.csv":3: this sheet names a different closure on line 2`]
+  expect complaints("sheath,tube,color\nF-1,1,blue\nsheath,tube,color\n")
+    == [`"c.csv":1: there's no name column`]
+  expect complaints(header + "C,F-2,blue,blue,\"Mill\nsheath;tube;color\"\n").is_empty()
+}
+
 table Separator | text: Str {
   comma         | ","
   semicolon     | ";"
