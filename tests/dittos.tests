@@ -35,3 +35,48 @@ test "a real note of two lines is accepted" {
   save("b.csv", header + "B,F-1,blue,blue,Bank,\"Respliced, tested,\nsee photo\"\n")
   expect check().is_clean()
 }
+
+table Separator | text: Str {
+  comma         | ","
+  semicolon     | ";"
+  tab           | "\t"
+  bar           | "|"
+}
+
+type Column = Int where 0 <= it < 7
+type Count = Int where 0 <= it <= 3
+
+// Row 0 is the header. `turn` moves the columns around, so that any of them may come last.
+data Dittos { row: Count, rows_between: Count, column: Column, turn: Column }
+
+// A header only has its mark over the notes, since it needs its other headings to be a sheet's.
+fn Dittos.first_column(self) -> Column {
+  if @row == 0 { 6 } else { @column }
+}
+
+fn typed_sheet(dittos: Dittos, second_column: Column, separator: Separator, line_end: Str) -> Text {
+  var rows: List<List<Text>> = [["closure", "sheath", "toward", "tube", "color", "name", "notes"]]
+  for tube in 1..=9 { rows.push(["A", "F-1", "B", "{tube}", "blue", "Bank", ""]) }
+  rows[dittos.row][dittos.first_column()] = "\""
+  rows[dittos.row + dittos.rows_between + 1][second_column] = "\""
+
+  turned = rows.map(cells => cells[dittos.turn..] + cells[..dittos.turn])
+  turned.map(cells => cells.join(separator.text) + line_end).join("")
+}
+
+test "wherever two rows have a ditto mark, the sheet is refused" (
+  dittos: Dittos,
+  second_column: Column,
+  separator: Separator,
+) {
+  save("a.csv", typed_sheet(dittos, second_column, separator, each("\n", "\r\n")))
+  expect check() fails :bad_sheets(_)
+}
+
+test "ditto marks in one column are one problem, which names the cause" (
+  dittos: Dittos,
+  separator: Separator,
+) {
+  save("a.csv", typed_sheet(dittos, dittos.first_column(), separator, each("\n", "\r\n")))
+  expect complaints() == [joined_at("a.csv", dittos.row + 1)]
+}
