@@ -36,12 +36,13 @@
 - Cells may be separated by commas, semicolons, tabs or bars, and the header shows which. Blank rows are skipped, and every other row needs as many cells as the header.
 - Any other column is ignored without a word, even one whose heading is a misspelling of `roll`, `closure` or `toward`.
 - A sheet is refused if a line ends in a lone CR, or a quote is misplaced, as in `12" duct` without quotes around the cell, or with a space outside them.
+- A row that a stray quote may have joined to others gets that problem in place of one about its cells. A lone CR inside a cell counts as a line break. A blank row is skipped even so, and nothing is read past a joined header.
 - A sheet's rows with the same sheath and the same `toward` are one end, which is plain if `toward` is blank. Its first row gives its line, and the spelling of both names.
 - A sheet is refused if one end lists a tube and color twice, or gives one tube two different rolls.
 - A sheet is refused at each row that gives `toward` when its sheath's first row doesn't, or the reverse, and at each row that points toward the sheet's own closure. If it gives `toward` and names no closure, it's refused once, at the first row that gives it.
 - Those three rules count a row that's bad in another way, unless it has the wrong number of cells. The last two add their problem to any other that the row has.
 - A sheet that can't be read past a misplaced quote isn't said to name no closure, since it may name one further down.
-- A sheet's closure is the first name that it gives, even on a row that's bad in another way, unless that row has the wrong number of cells. So a sheet that's refused for something else still takes part in the check for two sheets of one closure. The problem spells the closure as its own sheet does.
+- A sheet's closure is the first name that it gives, even on a row that's bad in another way, unless that row has the wrong number of cells, or the name is in a cell that may have joined rows. So a sheet that's refused for something else still takes part in the check for two sheets of one closure. The problem spells the closure as its own sheet does.
 - A row that names a closure and nothing else isn't blank, and is refused for having no sheath.
 - A folder's problems are in order of path, and then of line.
 - Names of fibers, sheaths and closures are the same if they differ only in case, in spaces around them, or in how an accent was typed. Case follows Unicode, so ß is the same as ss. Every other character counts, so F-1-12, F-11-2 and F112 are three sheaths.

@@ -65,6 +65,8 @@ If sheets name the same closure, the folder is refused, whether or not their row
 
 Columns may come in any order, and others are ignored. So are case, and spaces around a cell's text.
 
+Two ditto marks (`"`) typed in a column make one quoted cell of all that's between them, which would hide rows. So a row, even the header, is refused with `:joined_rows` if one of its cells has both a line break and at least as many of the sheet's separators as stand between the header's cells. Other notes of several lines are accepted. The limit cuts both ways: **a real note with a line break and that many separators has to be reworded, and a hidden row that's short of cells can still go unnoticed.**
+
 ## Sheaths that run through several closures
 Where a sheath passes through a closure under one name, list each side with the closure that it runs `toward`:
 

@@ -22,6 +22,7 @@ pub type Fault =
   | unreadable(io.Error)
   | not_utf8
   | not_csv(csv.ErrorKind)
+  | joined_rows
   | header_under_title
   | missing_column(Text)
   | repeated_column(Text)
@@ -52,6 +53,7 @@ Fault is Shown {
       :unreadable(error) => "{error}"
       :not_utf8 => "it isn't UTF-8 text, so save it as CSV UTF-8"
       :not_csv(kind) => "{kind.message()}"
+      :joined_rows => "a stray quote may have joined rows into one cell"
       :header_under_title => "this is a sheet's header, so remove what's above it"
       :missing_column(name) => "there's no {name} column"
       :repeated_column(name) => "there's more than one {name} column"

@@ -8,7 +8,7 @@ pub spec fn is_good_sheet(text: Str) -> Bool {
   rows = rows_in(body, separator_of(text))
   csv.is_table(body, separator_of(text), system.no_limit)
     and rows.size > 0
-    and is_good_header(rows[0])
+    and is_good_header(rows[0], separator_of(text))
     and are_good_rows(statements_in(text))
     and names_one_closure(statements_in(text))
     and gives_toward_alike(statements_in(text))
@@ -49,14 +49,24 @@ spec fn first_row(text: [u8], separator: u8) -> [Text] {
   if is_filled(cells) { cells } else { first_row(rest, separator) }
 }
 
-spec fn is_good_header(header: [Text]) -> Bool {
-  columns_named(header, "sheath") == 1
+spec fn is_good_header(header: [Text], separator: u8) -> Bool {
+  not has_joined_cell(header, header.size, separator)
+    and columns_named(header, "sheath") == 1
     and columns_named(header, "tube") == 1
     and columns_named(header, "color") == 1
     and columns_named(header, "name") == 1
     and columns_named(header, "roll") <= 1
     and columns_named(header, "closure") <= 1
     and columns_named(header, "toward") <= 1
+}
+
+// A cell has a line break, and as many separators as stand between a header's `width` cells.
+spec fn has_joined_cell(cells: [Text], width: Int, separator: u8) -> Bool {
+  opaque
+
+  any cell in cells {
+    (cell.has('\n') or cell.has('\r')) and cell.bytes.count(byte => byte == separator) + 1 >= width
+  }
 }
 
 spec fn columns_named(header: [Text], heading: Str) -> Int {
@@ -73,6 +83,7 @@ spec fn are_good_rows(said: [Statement]) -> Bool {
 
 spec fn is_well_formed(row: Statement) -> Bool {
   row.fits_header
+    and not row.is_joined
     and row.sheath != ""
     and (row.tube else 0) >= 1
     and row.position is not none
@@ -232,19 +243,20 @@ spec data Statement {
   shift: Int?,
   has_roll: Bool,     // The roll's cell isn't blank.
   fits_header: Bool,  // The row has as many cells as the header.
+  is_joined: Bool,    // A stray quote may have made it of several rows.
 }
 
 // The first row that isn't blank is the header, and each later one makes a statement.
 spec fn statements_in(text: Str) -> [Statement] {
   rows = rows_in(csv.without_bom(text, true), separator_of(text))
-  if rows.size == 0 { [] } else { statements_under(rows[0], rows[1..]) }
+  if rows.size == 0 { [] } else { statements_under(rows[0], rows[1..], separator_of(text)) }
 }
 
-spec fn statements_under(header: [Text], rows: [List<Text>]) -> [Statement] {
-  rows.map(cells => statement_under(header, cells))
+spec fn statements_under(header: [Text], rows: [List<Text>], separator: u8) -> [Statement] {
+  rows.map(cells => statement_under(header, cells, separator))
 }
 
-spec fn statement_under(header: [Text], cells: [Text]) -> Statement {
+spec fn statement_under(header: [Text], cells: [Text], separator: u8) -> Statement {
   opaque
 
   statement_of(
@@ -256,6 +268,7 @@ spec fn statement_under(header: [Text], cells: [Text]) -> Statement {
     cell_at(cells, column_of(header, "name")),
     cell_at(cells, column_of(header, "roll")),
     cells.size == header.size,
+    has_joined_cell(cells, header.size, separator),
   )
 }
 
@@ -269,6 +282,7 @@ spec fn statement_of(
   name: Str,
   roll: Str,
   fits_header: Bool,
+  is_joined: Bool,
 ) -> Statement {
   Statement {
     closure,
@@ -284,6 +298,7 @@ spec fn statement_of(
     shift: roll.to_int(),
     has_roll: roll != "",
     fits_header,
+    is_joined,
   }
 }
 

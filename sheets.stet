@@ -25,18 +25,19 @@ pub fn parse(sheet: Str, text: Str) -> Sheet fails BadSheet {
   claim succeeds == is_good_sheet(text)
   claim if succeeds { is_reading_of(result, sheet, text) }
 
-  var reader = csv.reader(text, separator_of(text))
+  separator = separator_of(text)
+  var reader = csv.reader(text, separator)
   spec is_csv = is_rest_csv(reader)
   var closure: Closure? = none, ends = Map<EndKey, End>(), problems = List<Problem>()
   var directions = Directions {}
 
   // Nothing can be read past a bad header or a misplaced quote.
   {
-    columns = read_header(edit reader)
+    columns = read_header(edit reader, separator)
     spec header = reader.row
     spec var said: [Statement] = []
     while next_row(edit reader) {
-      invariant statements_in(text) == said + statements_under(header, rows_left(reader))
+      invariant statements_in(text) == said + statements_under(header, rows_left(reader), separator)
       invariant is_ready(reader) and is_rest_csv(reader) == is_csv
       invariant problems.is_empty()
         == (are_good_rows(said) and names_one_closure(said) and gives_toward_alike(said))
@@ -45,7 +46,7 @@ pub fn parse(sheet: Str, text: Str) -> Sheet fails BadSheet {
       invariant if problems.is_empty() { are_directions_of(directions, columns, said) }
 
       spec before = said
-      spec next = statement_under(header, reader.row)
+      spec next = statement_under(header, reader.row, separator)
       spec said = said + [next]
       prove identical(columns.statement_in(reader.row), next)
       proof good_rows_grow_by_one(before, next)
@@ -57,6 +58,15 @@ pub fn parse(sheet: Str, text: Str) -> Sheet fails BadSheet {
       proof a_direction_is_noted(directions, noted, columns, before, next)
 
       {
+        // This comes first, since it would be the cause of the row's other faults.
+        if joins_rows(reader.row, columns.count, separator) {
+          if closure is none {
+            note_closure(edit closure, columns.closure_in_joined(reader.row), sheet, reader.line)
+          }
+
+          fail Fault.joined_rows
+        }
+
         prove columns.name_in(reader.row, columns.closure)
           == if next.fits_header { next.closure } else { "" }
         prove if problems.is_empty() {
@@ -292,7 +302,19 @@ fn next_row(edit reader: csv.Reader) -> Bool fails csv.ParseError {
 // Spreadsheets write an empty row as a line of separators.
 fn is_blank(cells: [Text]) -> Bool { cells.all(cell => unicode.trim(cell).is_empty()) }
 
-// The index of each column that matters, and how many there are in all.
+// Two ditto marks make one quoted cell of all that's between them, which is valid CSV. It's told
+// from a note of several lines by having a whole row's separators.
+fn may_hold_row(cell: Str, width: Int, separator: csv.Separator) -> Bool {
+  (cell.has('\n') or cell.has('\r')) and cell.bytes.count(byte => byte == separator) >= width - 1
+}
+
+fn joins_rows(cells: [Text], width: Int, separator: csv.Separator) -> Bool {
+  claim result == has_joined_cell(cells, width, separator)
+
+  cells.any(cell => may_hold_row(cell, width, separator))
+}
+
+// The index of each column that matters, how many there are in all, and what's between them.
 data Columns {
   sheath: Size,
   tube: Size,
@@ -302,22 +324,29 @@ data Columns {
   closure: Size?,
   toward: Size?,
   count: Size,
+  separator: csv.Separator,
 }
 
-fn read_header(edit reader: csv.Reader) -> Columns {
+fn read_header(edit reader: csv.Reader, separator: csv.Separator) -> Columns {
   proved require is_ready(reader)
   spec rows = rows_left(old reader)
-  claim if is_rest_csv(old reader) and rows.size > 0 and is_good_header(rows[0]) { succeeds }
+  claim if is_rest_csv(old reader) and rows.size > 0 and is_good_header(rows[0], separator) {
+    succeeds
+  }
+
   claim if succeeds {
     is_ready(reader) and is_rest_csv(reader) == is_rest_csv(old reader)
   }
 
   claim if succeeds { rows_left(old reader) == [reader.row] + rows_left(reader) }
   claim if succeeds {
-    is_good_header(reader.row) and result.are_named_in(reader.row)
+    is_good_header(reader.row, separator)
+      and result.are_named_in(reader.row)
+      and result.separator == separator
   }
 
   if not next_row(edit reader) { fail Fault.missing_column("sheath") }
+  if joins_rows(reader.row, reader.row.size, separator) { fail Fault.joined_rows }
   headings = headings_in(reader.row)
   prove headings == reader.row.map(cell => heading_in(cell))
 
@@ -330,6 +359,7 @@ fn read_header(edit reader: csv.Reader) -> Columns {
     closure: find_column(headings, "closure"),
     toward: find_column(headings, "toward"),
     count: headings.size,
+    separator,
   }
 }
 
@@ -349,6 +379,13 @@ fn Columns.name_in(self, cells: [Text], column: Size?) -> Str {
   claim result == if cells.size == @count { cell_at(cells, column) } else { "" }
 
   if column is some(at) and cells.size == @count { unicode.trim(cells[at]) } else { "" }
+}
+
+// A joined row still names its closure, unless that's the cell that was joined.
+fn Columns.closure_in_joined(self, cells: [Text]) -> Str {
+  column = @closure else return ""
+  cell = cells.get(column) else return ""
+  if may_hold_row(cell, @count, @separator) { "" } else { @name_in(cells, column) }
 }
 
 // Keeps the first name that the sheet gives its closure, and fails if a later one differs.
@@ -384,6 +421,7 @@ fn Columns.note_direction(self, edit directions: Directions, cells: [Text], line
 data Row { sheath: Str, toward: Str?, slot: Slot, name: Str, roll: Roll?, line: Size }
 
 fn Columns.parse_row(self, cells: [Text], line: Size) -> Row {
+  proved require not has_joined_cell(cells, @count, @separator)
   claim succeeds == is_well_formed(@statement_in(cells))
   claim if succeeds { result.says(@statement_in(cells)) and result.line == line }
 

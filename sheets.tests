@@ -203,11 +203,16 @@ fn csv_row(cells: [Text], separator: Str) -> Text {
   written.join(separator)
 }
 
-// Returns a sheet's text, and the fibers that were written on it.
-fn written_sheet(headings: [Text], rows: [Written], is_reversed: Bool) -> (Text, List<Fiber>) {
+// Returns a sheet's text, the fibers that were written on it, and the lines of the rows that look
+// joined.
+fn written_sheet(
+  headings: [Text],
+  rows: [Written],
+  is_reversed: Bool,
+) -> (Text, List<Fiber>, List<Size>) {
   separator = each(Separator.all).text
   line_end = each("\n", "\r\n")
-  var text = "", fibers = List<Fiber>()
+  var text = "", fibers = List<Fiber>(), joined = List<Size>()
   for index in 0..=rows.size {
     var cells: List<Text> = copy headings
     if rows.get(index - 1) is some(row) {
@@ -223,14 +228,16 @@ fn written_sheet(headings: [Text], rows: [Written], is_reversed: Bool) -> (Text,
 
       name = spelled(row.name)
       cells = ["S1", "{index}", "blue", spelled(row.note), name]
-      fibers.push(Fiber { name: name.trim(), line: text.count("\n") + 1 })
+      line = text.count("\n") + 1
+      fibers.push(Fiber { name: name.trim(), line })
+      if cells.any(cell => cell.has('\n') and cell.count(separator) >= 4) { joined.push(line) }
     }
 
     if is_reversed { cells.reverse() }
     text.add(csv_row(cells, separator) + line_end)
   }
 
-  (text, fibers)
+  (text, fibers, joined)
 }
 
 const good_headings: List<Text> = ["sheath", "tube", "color", "note", "name"]
@@ -239,8 +246,11 @@ test "a good sheet is read in any layout, and each fiber has the line that its r
   rows: List<Written>,
   is_reversed: Bool,
 ) {
-  (text, fibers) = written_sheet(good_headings, rows, is_reversed)
-  expect parse("a.csv", text).ends.flat_map(end => end.fibers.values()) == fibers
+  (text, fibers, joined) = written_sheet(good_headings, rows, is_reversed)
+  expect complaints(text) == joined.map(line => "\"a.csv\":{line}: {Fault.joined_rows}")
+  if joined.is_empty() {
+    expect parse("a.csv", text).ends.flat_map(end => end.fibers.values()) == fibers
+  }
 }
 
 test "a bad header is refused for what's wrong with it, in any layout" (
@@ -253,7 +263,7 @@ test "a bad header is refused for what's wrong with it, in any layout" (
     ("note", heading, "there's more than one {heading} column"),
   )
 
-  (text, _) = written_sheet(good_headings.map(cell => cell.replace(from, to)), rows, is_reversed)
+  (text, _, _) = written_sheet(good_headings.map(cell => cell.replace(from, to)), rows, is_reversed)
   expect complaints(text) == ["\"a.csv\":1: {complaint}"]
 }
 

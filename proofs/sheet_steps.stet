@@ -52,6 +52,7 @@ spec fn Columns.statement_in(self, cells: [Text]) -> Statement {
     cell_at(cells, @name),
     cell_at(cells, @roll),
     cells.size == @count,
+    has_joined_cell(cells, @count, @separator),
   )
 }
 

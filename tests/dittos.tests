@@ -36,6 +36,34 @@ test "a real note of two lines is accepted" {
   expect check().is_clean()
 }
 
+test "a note is refused just when it has a line break and a row's worth of its sheet's separators" {
+  separator = each(Separator.all).text
+  (mark, count, gap) = (each(Separator.all).text, each(4, 5, 6), each(" ", "\n", "\r\n", "\r"))
+  note = "\"see{mark.repeat(count)}{gap}photo\"\n"
+  save("a.csv", (header + "A,F-1,blue,blue,Bank,").replace(",", separator) + note)
+  is_joined = mark == separator and count >= 5 and gap != " "
+  expect complaints() == if is_joined { [joined_at("a.csv", 2)] } else { [] }
+}
+
+test "a joined row's other faults aren't blamed, and the rows below are still checked" {
+  rows = """
+    A,F-1,blue,blue,Bank,
+    B,F-1,blue,teal,"
+    A,F-1,blue,red,Mill,
+    A,F-1,blue,rose,Farm,"
+    A,F-1,blue,gray,Shop,
+    """
+
+  save("a.csv", header + rows)
+  expect complaints() == [joined_at("a.csv", 3), `"a.csv":6: the color gray isn't a standard color`]
+}
+
+test "a joined row still names its sheet's closure" {
+  save("a.csv", header + "A,F-1,blue,blue,Bank,\"\n,F-1,blue,orange,School,\"\n")
+  save("b.csv", header + "A,F-1,blue,blue,Bank,\n")
+  expect complaints() == [joined_at("a.csv", 2), `"b.csv":2: it names closure A, as "a.csv" does`]
+}
+
 table Separator | text: Str {
   comma         | ","
   semicolon     | ";"
