@@ -44,6 +44,7 @@
 - A sheet that can't be read past a misplaced quote isn't said to name no closure, since it may name one further down.
 - A sheet's closure is the first name that it gives, even on a row that's bad in another way, unless that row has the wrong number of cells, or the name is in a cell that may have joined rows. So a sheet that's refused for something else still takes part in the check for two sheets of one closure. The problem spells the closure as its own sheet does.
 - A row that names a closure and nothing else isn't blank, and is refused for having no sheath.
+- A folder that has bad sheets is refused for those, even if it also changed during the check.
 - A folder's problems are in order of path, and then of line.
 - Names of fibers, sheaths and closures are the same if they differ only in case, in spaces around them, or in how an accent was typed. Case follows Unicode, so ß is the same as ss. Every other character counts, so F-1-12, F-11-2 and F112 are three sheaths.
 - Only the twelve standard color names are accepted, so "gray" and "BL" are refused.

@@ -35,7 +35,7 @@ demo/main.stet is a small records tool to start from. Run it with `stet run demo
 | `passed_over` | The .csv files that were taken for other lists, in order of `path`. They leave a report clean |
 | `sheets`, `paired` | The sheets that were read, and how many spans were compared |
 
-`check_folder` never reports on just some of a folder's sheets. It fails with `:unreadable_folder`, with `:no_sheets`, or with `:bad_sheets`, which lists the problems of all the sheets that can't be read or that name another sheet's closure.
+`check_folder` never reports on just some of a folder's sheets. It fails with `:unreadable_folder`, with `:folder_changed`, with `:no_sheets`, or with `:bad_sheets`, which lists the problems of all the sheets that can't be read or that name another sheet's closure.
 
 The modules `acme/asbuilt/colors` and `acme/asbuilt/rolls` have the arithmetic: `colors.position_of("slate")` is 5, `colors.name_at(5)` is "slate", and a `Roll` has `apply` and `reverse`.
 
@@ -115,6 +115,14 @@ A file whose name ends in .xlsx, .xlsm, .xls or .ods, in any case, is never open
 A sheet with a good header and no fiber rows is listed with `:no_fibers`. It still counts among the `sheets` that were read.
 
 Photos, drawings and other files are passed over. A folder with no .csv sheet fails with `:no_sheets`, even if it has workbooks or other lists.
+
+## Changes during a check
+The folder is listed before the sheets are read, and again afterward. If the two listings differ in the path of any .csv file, link or workbook, as when a subfolder of sheets is renamed, the check fails with `:folder_changed`. A sheet that's gone when its turn comes fails it as unreadable. Photos, hidden files and other papers may come and go.
+
+These can still go unnoticed:
+- **A file that's edited or replaced under the same name.** It's checked as it was when it was read.
+- **A file or subfolder that both listings miss,** because it's moved during each of them, or is only there between them.
+- **A change that's made after the second listing has looked at that place.**
 
 ## What's proved, and what's tested
 Proved, for every input:

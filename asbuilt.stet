@@ -50,13 +50,15 @@ pub type Roll = rolls.Roll
 // lacks a sheet's headings but has its colors.
 //
 // If any sheet is bad, this fails with the problems of all of them. A report on the rest would
-// leave sheaths unchecked, and would list others as having one end when both are on file.
+// leave sheaths unchecked, and would list others as having one end when both are on file. It
+// also fails if .csv files or workbooks come, go or move while it runs.
 pub fn check_folder(folder: grants.Readable) -> Report fails CheckError uses files.read {
   claim never uses files except [files.read]
 
-  // No .csv file drops out of a report without a word.
+  // No .csv file drops out of a report without a word, even if only one of two walks finds it.
+  claim if succeeds { grants.Readable.walk.calls.size == 2 }
   claim if succeeds {
-    any grants.Readable.walk returned entries { names_all(result, paths_that_count(entries)) }
+    every grants.Readable.walk returned entries { names_all(result, paths_that_count(entries)) }
   }
 
   // Each .csv file that the walk found is read once. A report covers all those that are sheets, and
@@ -123,19 +125,15 @@ pub fn check_folder(folder: grants.Readable) -> Report fails CheckError uses fil
     grants.Readable.walk failed
       or read_sheet failed
       or not are_different(closures_read())
+      or any grants.Readable.walk returned first {
+        any grants.Readable.walk returned second { not are_alike(first, second) }
+      }
       or any grants.Readable.walk returned entries {
         (are_all_read(paths_that_count(entries)) and are_the_sheets([])) or has_second_name(entries)
       }
   }
 
-  entries = folder.walk(path => {
-    claim result == not has_hidden_part(path)
-
-    not is_hidden(path)
-  }) catch e {
-    fail :unreadable_folder(e)
-  }
-
+  entries = list_folder(folder)
   var paths = List<Text>(), all_ends = List<End>(), all_problems = List<Problem>()
   var path_by_file = Map<FileId, Text>(), closures = List<Closure>(), unchecked = List<Unchecked>()
   var passed_over = List<PassedOver>()
@@ -209,11 +207,36 @@ pub fn check_folder(folder: grants.Readable) -> Report fails CheckError uses fil
   all_problems.sort_by(problem => (problem.sheet[..], problem.line else 0))
   if not all_problems.is_empty() { fail :bad_sheets(all_problems) }
 
+  // A listing passes over whatever is moved while it's being made, without a word.
+  if not have_same_records(entries, list_folder(folder)) { fail :folder_changed }
+
   // Otherwise the wrong folder would get a clean report.
   if paths.is_empty() { fail :no_sheets }
   unchecked = without_exported(unchecked, paths)
   proof no_workbook_is_left_out(entries, paths)
   Report { ..reports.report_on(all_ends), sheets: paths, unchecked, passed_over }
+}
+
+fn list_folder(folder: grants.Readable) -> List<io.Entry> fails CheckError {
+  folder.walk(path => {
+    claim result == not has_hidden_part(path)
+
+    not is_hidden(path)
+  }) catch e {
+    fail :unreadable_folder(e)
+  }
+}
+
+// Other files may come and go, as photos do.
+fn have_same_records(before: [io.Entry], after: [io.Entry]) -> Bool {
+  claim result == are_alike(before, after)
+
+  paths_where(before, needs_checking) == paths_where(after, needs_checking)
+    and paths_where(before, is_workbook) == paths_where(after, is_workbook)
+}
+
+fn paths_where(entries: [io.Entry], is_wanted: pure fn(io.Entry) -> Bool) -> List<Text> {
+  entries.filter(is_wanted).map(entry => entry.name)
 }
 
 // A copy of a sheet would agree with the original, and so hide a far end that isn't on file.

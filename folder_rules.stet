@@ -74,6 +74,11 @@ spec fn workbook_paths(entries: [io.Entry]) -> [Text] {
   entries.filter(entry => is_workbook_file(entry)).map(entry => entry.name)
 }
 
+// Two listings have the same .csv files, links and workbooks.
+spec fn are_alike(a: [io.Entry], b: [io.Entry]) -> Bool {
+  paths_that_count(a) == paths_that_count(b) and workbook_paths(a) == workbook_paths(b)
+}
+
 // A workbook holds records that go unchecked, unless one of the sheets is its export.
 spec fn not_exported(workbooks: [Text], sheet_paths: [Text]) -> [Text] {
   workbooks.filter(path => not is_exported(path, sheet_paths))

@@ -3,12 +3,17 @@
 import csv
 import io
 
-pub type CheckError = unreadable_folder(io.Error) | no_sheets | bad_sheets(List<Problem>)
+pub type CheckError =
+  | unreadable_folder(io.Error)
+  | folder_changed
+  | no_sheets
+  | bad_sheets(List<Problem>)
 
 CheckError is Shown {
   fn text(self) -> LogLine {
     match self {
       :unreadable_folder(error) => "the project folder can't be listed: {error}"
+      :folder_changed => "the project folder changed during the check, so check it again"
       :no_sheets => "the project folder has no .csv sheets"
       :bad_sheets(problems) => "some sheets can't be checked: {problems}"
     }

@@ -42,6 +42,33 @@ expect_check "$work/linked" 2 <<'END'
 "north/pole.csv": it's the same file as "hub.csv", so it can't be another closure
 END
 
+# The photos make the check last long enough for the folder to change under it.
+mkdir -p "$work/busy/north" "$work/busy/photos"
+for row in a,A,F-1,Bank b,B,F-1,Bank north/c,C,F-2,Bank north/d,D,F-2,Mill; do
+  echo "$row" | awk -F, -v folder="$work/busy" '{
+    print "closure,sheath,tube,color,name\n" $2 "," $3 ",blue,blue," $4 > (folder "/" $1 ".csv")
+  }'
+done
+(cd "$work/busy/photos" && seq -f %g.jpg 50000 | xargs touch)
+
+(sleep 0.03; : >"$work/busy/photos/new.jpg") &
+expect_check "$work/busy" 1 <<'END'
+sheath F-2, tube blue: "north/c.csv":2 has Bank on blue, but "north/d.csv":2 has Mill on blue
+Compared 2 spans on 4 sheets.
+END
+wait
+
+# The timing decides whether this one reports the mismatch or fails.
+(sleep 0.03; mv "$work/busy/north" "$work/busy/north-done") &
+code=0
+"$work/demo" "$work/busy" >"$work/output" 2>&1 || code=$?
+wait
+case $code in
+  1) grep -q '^sheath F-2, tube blue: .* has Mill on blue$' "$work/output" ;;
+  2) grep -q -e 'changed during the check' -e '^"north/.*no such file' "$work/output" ;;
+  *) cat "$work/output"; exit 1 ;;
+esac
+
 # The closures form a ring, and every tube of every sheath is rolled by 5.
 mkdir "$work/ring"
 awk -v folder="$work/ring" -v closures=500 'BEGIN {

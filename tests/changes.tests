@@ -103,3 +103,14 @@ test "photos, lock files and hidden files may come and go" {
   report = check_during(change) else panic("the check failed")
   expect_every_file(report)
 }
+
+test "a check that missed a subfolder says to try again" {
+  save_route()
+  with Fs = Meddler { change: :move("north", "north-done"), listings_left: 1 } {
+    expect asbuilt.check_folder(grants.readable("route")) fails :folder_changed
+  }
+
+  expect "{asbuilt.CheckError.folder_changed}"
+    == "the project folder changed during the check, so check it again"
+  expect check()?.mismatches.size == 1
+}
