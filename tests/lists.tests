@@ -178,3 +178,23 @@ test "sheets that disagree under other headings, or under none, don't get a clea
   save("d.csv", above + "D,F-2,blue,blue,Farm\n")
   expect not check().is_clean()
 }
+
+// Writes ASCII text with `width` bytes to a character, and no byte-order mark.
+fn widened(text: Str, width: Size, is_big_endian: Bool) -> List<u8> {
+  zeros = List.filled(width - 1, u8(0))
+  text.bytes.flat_map(byte => if is_big_endian { zeros + [byte] } else { [byte] + zeros })
+}
+
+const not_utf8 = `"c.csv": it isn't UTF-8 text, so save it as CSV UTF-8`
+
+test "a sheet in UTF-16 or UTF-32 is refused, though it has no byte-order mark" {
+  save_good_pair()
+  save("c.csv", widened(header + "C,F-1,blue,blue,Mill\n", each(2, 4), each(false, true)))
+  expect complaints() == [not_utf8]
+}
+
+test "a file that's all zero bytes is refused" {
+  save_good_pair()
+  save("c.csv", List.filled(200, u8(0)))
+  expect complaints() == [not_utf8]
+}
