@@ -198,3 +198,16 @@ test "a file that's all zero bytes is refused" {
   save("c.csv", List.filled(200, u8(0)))
   expect complaints() == [not_utf8]
 }
+
+test "a zero byte anywhere gets any kind of file refused" {
+  save_good_pair()
+  text = each<Text>(
+    header + "C,F-2,blue,blue,Mill\n",
+    materials,
+    "C,F-2,blue,blue\n",
+    "Title\n" + header,
+  )
+  at = each(0..=text.size)
+  save("c.csv", concat([text[..at], [0], text[at..]]))
+  expect complaints() == [not_utf8]
+}
