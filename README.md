@@ -103,7 +103,7 @@ There are some limits:
 - **A sheet with other headings that misses that rule is only listed as passed over,** as one with numbered tubes and eleven colors is. The report can still be clean, so read that list.
 - **A list that meets the rule has to be moved out** to get a clean report.
 - **A list whose header names one of those three columns still stops the check,** as a materials list with a `color` column does. Rename the column, or move the file out.
-- So does a file that's empty, isn't UTF-8, has a misplaced quote or a lone CR in its header, or is a symbolic link.
+- So does a file that's empty, isn't UTF-8, has a misplaced quote or a lone CR in its header, or is a symbolic link. Any .csv file with a zero byte counts as not UTF-8, which catches UTF-16 with no byte-order mark.
 - **So does a list with a later line that names all three columns,** even inside a quoted note. It's taken for a sheet with a title above its header, and gets one problem, `:header_under_title`, at the first such line. Each line is taken by itself, whatever comes before it. A lone CR ends a line too, and a byte-order mark may begin one.
 - A file that's passed over, or that only may be a sheet, isn't a workbook's export, since the splices may be on another tab. So materials.xlsx is listed as unchecked, even beside materials.csv.
 

@@ -352,6 +352,7 @@ fn read_sheet(folder: grants.Readable, entry: io.Entry) -> Contents fails sheets
   claim if succeeds {
     any grants.Readable.read(_, name, _) returned bytes {
       name == entry.name
+        and not bytes.has(0)
         and bytes.utf8() is some(text)
         and if result is :sheet(sheet) {
           sheets.is_good_sheet(text) and sheets.is_reading_of(sheet, name, text)
@@ -373,6 +374,7 @@ fn read_sheet(folder: grants.Readable, entry: io.Entry) -> Contents fails sheets
       or any grants.Readable.read(_, name, _) returned bytes {
         name == entry.name
           and not (bytes.utf8() is some(text)
+            and not bytes.has(0)
             and (sheets.is_good_sheet(text) or sheets.is_other_list(text)))
       }
   }
@@ -380,6 +382,9 @@ fn read_sheet(folder: grants.Readable, entry: io.Entry) -> Contents fails sheets
   // A link to another sheet would have that sheet's ends agree with themselves.
   if entry.stat.kind is :link { fail bad_file(entry.name, :link) }
   bytes = folder.read(entry.name) catch e { fail bad_file(entry.name, :unreadable(e)) }
+
+  // UTF-16 with no byte-order mark can be valid UTF-8, and so can a file that a crash has zeroed.
+  if bytes.has(0) { fail bad_file(entry.name, :not_utf8) }
   text = bytes.utf8() else fail bad_file(entry.name, :not_utf8)
   if sheets.is_other_list(text) {
     return if sheets.may_be_sheet(text) { :may_be_sheet } else { :other_list }
