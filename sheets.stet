@@ -203,6 +203,10 @@ fn has_words(heading: Text) -> Bool {
 
 // A sheet with a title above its header starts as a list does, and its sheaths would go unchecked.
 fn has_buried_header(text: Str, separator: csv.Separator) -> Bool {
+  // Few lists have all three words anywhere, and that's far quicker to tell.
+  lowered = text.lower_ascii()
+  if not telling_headings.all(heading => lowered.contains(heading)) { return false }
+
   not header_lines(text, separator).is_empty() or not header_rows(text, separator).is_empty()
 }
 
@@ -305,7 +309,8 @@ fn is_blank(cells: [Text]) -> Bool { cells.all(cell => unicode.trim(cell).is_emp
 // Two ditto marks make one quoted cell of all that's between them, which is valid CSV. It's told
 // from a note of several lines by having a whole row's separators.
 fn may_hold_row(cell: Str, width: Int, separator: csv.Separator) -> Bool {
-  (cell.has('\n') or cell.has('\r')) and cell.bytes.count(byte => byte == separator) >= width - 1
+  cell.bytes.any(byte => byte is '\n' | '\r')
+    and cell.bytes.count(byte => byte == separator) >= width - 1
 }
 
 fn joins_rows(cells: [Text], width: Int, separator: csv.Separator) -> Bool {
