@@ -97,6 +97,11 @@ pub fn check_folder(folder: grants.Readable) -> Report fails CheckError uses fil
   }
 
   claim if succeeds {
+    were_found_as(paths_listed(result.unchecked, :may_be_sheet), :may_be_sheet)
+  }
+
+  claim if succeeds { were_found_as(paths_of(result.passed_over), :other_list) }
+  claim if succeeds {
     any grants.Readable.walk returned entries {
       paths_listed(result.unchecked, :workbook)
         == not_exported(workbook_paths(entries), result.sheets)
@@ -151,6 +156,8 @@ pub fn check_folder(folder: grants.Readable) -> Report fails CheckError uses fil
     }
 
     invariant are_the_blank_sheets(paths_listed(unchecked, :no_fibers))
+    invariant were_found_as(paths_listed(unchecked, :may_be_sheet), :may_be_sheet)
+    invariant were_found_as(paths_of(passed_over), :other_list)
     invariant if all_problems.is_empty() { closures == closures_read() }
     invariant all_problems.is_empty() or read_sheet failed or has_second_name(entries)
     invariant every read_sheet(_, other) returned found {
@@ -214,7 +221,10 @@ pub fn check_folder(folder: grants.Readable) -> Report fails CheckError uses fil
   if paths.is_empty() { fail :no_sheets }
   unchecked = without_exported(unchecked, paths)
   proof no_workbook_is_left_out(entries, paths)
-  Report { ..reports.report_on(all_ends), sheets: paths, unchecked, passed_over }
+  report = Report { ..reports.report_on(all_ends), sheets: paths, unchecked, passed_over }
+  prove every read_sheet(_, entry) returned _ { names(report, entry.name) }
+  prove names_all(report, paths_that_count(entries))
+  report
 }
 
 fn list_folder(folder: grants.Readable) -> List<io.Entry> fails CheckError {
@@ -314,12 +324,14 @@ fn export_keys(sheet_paths: [Text]) -> Set<ExportKey> {
 // Leaves out each workbook that has one of these sheets as its export.
 fn without_exported(files: [Unchecked], sheet_paths: [Text]) -> List<Unchecked> {
   claim paths_listed(result, :no_fibers) == paths_listed(files, :no_fibers)
+  claim paths_listed(result, :may_be_sheet) == paths_listed(files, :may_be_sheet)
   claim paths_listed(result, :workbook) == not_exported(paths_listed(files, :workbook), sheet_paths)
 
   exports = export_keys(sheet_paths)
   var kept = List<Unchecked>()
   for at, file in files {
     invariant paths_listed(kept, :no_fibers) == paths_listed(files[..at], :no_fibers)
+    invariant paths_listed(kept, :may_be_sheet) == paths_listed(files[..at], :may_be_sheet)
     invariant paths_listed(kept, :workbook)
       == not_exported(paths_listed(files[..at], :workbook), sheet_paths)
 

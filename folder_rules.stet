@@ -20,12 +20,16 @@ spec fn paths_that_count(entries: [io.Entry]) -> [Text] {
 }
 
 spec fn names_all(report: Report, paths: [Text]) -> Bool {
-  every path in paths {
-    report.sheets.has(path)
-      or (any file in report.unchecked { file.path == path })
-      or (any file in report.passed_over { file.path == path })
-  }
+  every path in paths { names(report, path) }
 }
+
+spec fn names(report: Report, path: Text) -> Bool {
+  report.sheets.has(path)
+    or paths_listed(report.unchecked, :may_be_sheet).has(path)
+    or paths_of(report.passed_over).has(path)
+}
+
+spec fn paths_of(files: [PassedOver]) -> [Text] { files.map(file => file.path) }
 
 // Each of these files has been read once, as a sheet or as another list, and no other file has.
 spec fn are_all_read(paths: [Text]) -> Bool {
@@ -47,6 +51,19 @@ spec fn are_the_sheets(paths: [Text]) -> Bool {
   none_is_lost
     and none_is_added
     and paths.size == read_sheet.calls.count(call => call.result is some(:sheet(_)))
+}
+
+// These are the paths of just those files that turned out to have these contents.
+spec fn were_found_as(paths: [Text], contents: Contents) -> Bool {
+  none_is_lost = every read_sheet(_, entry) returned found {
+    if identical(found, contents) { paths.has(entry.name) }
+  }
+
+  none_is_added = every path in paths {
+    any read_sheet(_, entry) returned found { entry.name == path and identical(found, contents) }
+  }
+
+  none_is_lost and none_is_added
 }
 
 spec fn are_all_sheets() -> Bool {

@@ -71,6 +71,8 @@ pub fn parse(sheet: Str, text: Str) -> Sheet fails BadSheet {
           == if next.fits_header { next.closure } else { "" }
         prove if problems.is_empty() {
           names_one_closure(said) == not is_other_closure(closure, next.closure)
+        } by {
+          closures_grow_by_one(closure, sheet, before, next)
         }
 
         note_closure(edit closure, columns.name_in(reader.row, columns.closure), sheet, reader.line)
