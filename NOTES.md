@@ -28,7 +28,7 @@
 - A line that's taken by itself is split at each separator in turn, so `tape,blue|orange,6` has no two colors. The same color twice counts as two, and the twelve may be under different separators.
 - On such a line, a cell that begins with a quote keeps the separators inside it, unless the line doesn't close the quote. So `6;"duct, blue, red, rose"` may be a sheet: split at commas, its quote begins no cell.
 - A file has to have a header that can be read to be passed over. So it's refused if it's empty, has only separators and spaces, isn't UTF-8, has a zero byte, or has a misplaced quote or a lone CR in its header.
-- A header under a title is its file's one problem, even if the title names one or two of the three columns, or has a misplaced quote or a lone CR. Blank rows are no title, unless their separator isn't the header's.
+- A header under a title is its file's one problem, even if the title names one or two of the three columns, or has a misplaced quote or a lone CR. Blank rows are no title, unless their separator isn't the header's, or a byte-order mark or a lone CR keeps the header from being read.
 - A header under a title is also refused if a heading's line break leaves no one line with all three columns. The problem is then at its row's first line.
 - A workbook's name and its export's are compared by Unicode's case alone, so spaces count, and so does how an accent was typed. Their folders have to be spelled alike.
 - An export counts however old it is, since copying a folder changes its dates.

@@ -219,7 +219,7 @@ fn header_under_title(text: Str) -> Size? {
 
   var lines = List<Size>(), rows = List<Size>()
   for separator in separators {
-    top = first_filled_line(text, separator) else continue
+    top = title_line(text, separator) else continue
     lines.extend(header_lines(text, separator).filter(line => line > top))
     rows.extend(header_rows(text, separator).filter(line => line > top))
   }
@@ -253,9 +253,13 @@ fn header_rows(text: Str, separator: csv.Separator) -> List<Size> {
   found
 }
 
-fn first_filled_line(text: Str, separator: csv.Separator) -> Size? {
-  at = try lines_of(text).find_where(line => cells_of(line, separator).any(cell => cell != ""))
-  at + 1
+// A header is under a title if it comes after this line, which is the first that isn't blank.
+fn title_line(text: Str, separator: csv.Separator) -> Size? {
+  lines = lines_of(text)
+  at = try lines.find_where(line => cells_of(line, separator).any(cell => cell != ""))
+
+  // Blank lines are in the way too, if a byte-order mark or a lone CR is all that hides the header.
+  if at > 0 and is_header(first_headings(lines[at], separator)) { at } else { at + 1 }
 }
 
 // A sheet with other headings, or with none, can only be told from a list by its colors. Its rows

@@ -52,6 +52,10 @@ test "a row of another separator is a title, and so is one that names a column" 
   expect_header_at(2, each(";;;;\n", "Sheath,F-1\n", "48\" vault\n") + sheet)
 }
 
+test "blank lines are a title if they keep a good header from being read" {
+  expect_header_at(2, each("\n\u{feff}", "\r") + "sheath,tube,color,name\nF-1,blue,blue,Mill\n")
+}
+
 test "a header with only blank rows above it is refused for its own fault" {
   expect complaints(",,,\nsheath,tube,color,name,2\" duct\n")
     == [`"c.csv":2: an unquoted cell contains a quote`]
