@@ -335,7 +335,9 @@ fn without_exported(files: [Unchecked], sheet_paths: [Text]) -> List<Unchecked> 
     invariant paths_listed(kept, :workbook)
       == not_exported(paths_listed(files[..at], :workbook), sheet_paths)
 
-    if file.reason is not :workbook or not exports.has(export_key(file.path)) { kept.push(file) }
+    has_export = file.reason is :workbook and exports.has(export_key(file.path))
+    prove has_export == (file.reason is :workbook and is_exported(file.path, sheet_paths))
+    if not has_export { kept.push(file) }
   }
 
   kept

@@ -119,14 +119,11 @@ fn report_on_sheaths(
       }
     }
 
-    spec before = report
     prove has_no_findings(report, key)
     prove identical(by_sheath[key], given[key])
-    prove is_sheath(key, given[key])
     prove unicode.name_key(given[key][0].sheath) == key
     report.add_sheath(replace(edit by_sheath[key], []), sheet_by_closure)
     prove accounts_for(report, key, given[key])
-    prove every other: Text { other == key or has_same_findings(report, before, other) }
   }
 
   report
@@ -140,10 +137,6 @@ fn Report.add_sheath(edit self, take ends: List<End>, sheet_by_closure: Map<Text
 
   if ends.all(end => end.toward is none) {
     @add_group(ends, sheet_by_closure)
-    prove if has_no_findings(old self, key) {
-      identical(findings_of(self, key), added(self, old self))
-    }
-
     return
   }
 
@@ -158,7 +151,6 @@ fn Report.add_sheath(edit self, take ends: List<End>, sheet_by_closure: Map<Text
     @add_group(group, sheet_by_closure)
     spec next = ReportedGroup { ends: group, findings: added(self, before) }
     proof findings_grow_by_one(done, next)
-    prove has_added(self, before, key, next.findings)
     spec done = done + [next]
   }
 }

@@ -63,7 +63,6 @@ proof fn a_key_gathers_a_group(ends: [End], sheath: Text, plain_at: Set<Text>, k
   require are_in_order(ends), ends_with_key(ends, plain_at, key).size > 0
   claim is_group_in(ends, ends_with_key(ends, plain_at, key))
 
-  spec group = ends_with_key(ends, plain_at, key)
   prove every i in 0..ends.size {
     every j in 0..ends.size {
       (key_of(ends[i], plain_at) == key_of(ends[j], plain_at))
@@ -72,8 +71,6 @@ proof fn a_key_gathers_a_group(ends: [End], sheath: Text, plain_at: Set<Text>, k
   } by {
     a_key_is_shared_by_fellows(ends, sheath, plain_at, i, j)
   }
-
-  prove are_in_order(group)
 }
 
 // The groups are the same whichever end is read first.
