@@ -2,6 +2,7 @@
 
 ## Open questions
 - **Should a second header in a sheet be refused as a header under a title?** For now it isn't, if the first row names all of `sheath`, `tube` and `color`. Removing what's above it would lose fibers, so it's judged as any other row is.
+- **Which separator counts when a line's quotes only fit one of them?** For now, a later line is tried with each, so a list with the quoted cell `"print: closure; sheath; tube; color; name"` after a comma stops the check. A first row is only read with those that fit, so the header `sheath,loss;"dB"` is taken for two cells with a semicolon between them, and is listed as passed over. That bends rule 12.
 - **Should materials.csv count as the export of materials.xlsx, if it's passed over?** For now it doesn't, and the workbook is listed as unchecked. An export holds just one tab, and the splices may be on another.
 
 ## Rules that must always hold

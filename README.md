@@ -128,31 +128,32 @@ These can still go unnoticed:
 Proved, for every input:
 - The colors are in the standard order, and converting a color's name to its position and back returns the original.
 - A roll and then its reverse leave every position where it started, and a roll never moves a fiber to another tube.
-- A report covers every .csv file that's found in the folder and its subfolders, unless it's hidden or is passed over as another list. If one of those sheets is bad or can't be read, or is a symbolic link, or is the same file as another sheet, or names the same closure as another, there's no report.
-- A folder is only refused for one of those reasons, or because it can't be listed or has no sheets.
-- A file is never passed over as another list if its first row that isn't blank, read as UTF-8, has the heading `sheath`, `tube` or `color`. Nor is one that's empty, or whose first row is bad CSV whichever separator is tried. A file that's passed over adds no sheet, end or closure to what's checked.
+- Every .csv file that either listing of the folder finds is in a report's sheets, unchecked files or passed-over files, unless it's hidden. If one of the sheets is bad or can't be read, or is a symbolic link, or is the same file as another sheet, or names the same closure as another, there's no report. Nor is there if a .csv file isn't UTF-8 or has a zero byte.
+- A folder is only refused for one of those reasons, or because it can't be listed, has no sheets, or has different .csv files, links or workbooks in its two listings.
+- A file is never passed over as another list if its first row that isn't blank, read as UTF-8, has the heading `sheath`, `tube` or `color`. Nor is one that's empty, or whose first row is bad CSV whichever separator is tried. A file that's passed over, or that only may be a sheet, adds no sheet, end or closure to what's checked.
 - A sheet that's accepted is read as it's written. Each row's fiber, with its name, tube, color and any roll, goes to the end for that row's sheath and `toward`. Only blank rows are skipped, and nothing is added. If any row names a closure, that's the closure of the sheet and of all its ends.
-- Once its separator is chosen, a sheet is accepted just when it's good, however long it is. It has to be valid CSV, with a header that names each column once, though `closure`, `toward` and `roll` may be left out. No row may have a bad cell or the wrong number of cells, repeat a fiber of its end, contradict its tube's roll there, or name a second closure. A sheath has to give `toward` on all its rows or on none, and a row may only give it if the sheet names its closure and the row points toward another.
+- Once its separator is chosen, a sheet is accepted just when it's good, however long it is. It has to be valid CSV, with a header that names each column once, though `closure`, `toward` and `roll` may be left out. No row may have a bad cell or the wrong number of cells, repeat a fiber of its end, contradict its tube's roll there, or name a second closure. Neither a row nor the header may have a cell with a line break and a row's worth of separators. A sheath has to give `toward` on all its rows or on none, and a row may only give it if the sheet names its closure and the row points toward another.
 - Every end that was read is accounted for exactly once, however many there are, and whichever sheet was read first. It's compared with one other end, or listed as one-ended or as ambiguous, just as the rules above say. So a sheath with no `toward` is always taken as one span.
 - An end that points toward a closure is never compared with an end at any other closure, and the two sides of one closure are never compared.
 - Each disagreement between a span's two ends is reported exactly once, with both sheets, and nothing else is. Taking the ends in the other order finds the same disagreements. If the ends record rolls that contradict each other, that's reported in place of the tube's fibers.
-- A report's unchecked files are just the sheets with no fibers and the workbooks that the rules above list. If there are any, it isn't clean.
+- A report's unchecked files are just the sheets with no fibers, the workbooks that the rules above list, and the files that were found to have a sheet's colors. If there are any, it isn't clean. Its passed-over files are just the other lists. Finding the colors is only tested.
 - If a report is clean, every end that was read is in a span with two ends. Every fiber at either end has its name in the same tube at the other, and on the same color unless that tube has a recorded roll.
 
-**It isn't proved that a file that's passed over is really another list.** If a sheet is taken for one, none of this covers its fibers, and the report can still be clean. That's known to happen to a sheet in UTF-16 with no byte-order mark, to some sheets with a title above the header, and to some damaged ones (see REVIEWS.md). So check that a report's `sheets` has every sheet that you expect.
+**It isn't proved that a file that's passed over is really another list.** If a sheet is taken for one, none of this covers its fibers, and the report can still be clean. So check that a report's `passed_over` has no sheet in it.
 
 The rules behind the proofs are in the files that end in `_rules.stet`. The compiler checks that `check_folder` only reads files, and the grant that it takes can't write.
 
 The proofs rely on Stet's libraries to list the folder, to say which names are the same file, to split a path at its last slash or dot, to split CSV into cells, to trim them, and to say which names differ only in case. They say nothing about a call that panics or runs out of memory. These are only tested:
-- That every file in the folder is found, at any depth.
+- That every file in the folder is found, at any depth, and that one that's moved during the check is reported on or fails it.
 - That names which differ in a hyphen, a digit or any other mark count as different, and those which differ only in case don't.
 - Choosing a sheet's separator.
 - That the line numbers in a report are those of the right rows.
 - Noticing a sheet's header under a title, and telling a row of separators from a header. Apart from those two checks, it's proved that a file is passed over if its header can be read and names none of the three columns.
+- Finding the colors that say a file may be a sheet.
 - Which problems a bad folder is refused with.
 - That a one-ended finding's `toward_sheet` is that closure's sheet.
-- The order of the findings and of the unchecked files, the count in `paired`, the wording of messages, and the demo.
+- The order of the findings and of the unchecked and passed-over files, the count in `paired`, the wording of messages, and the demo.
 
-The tests include generated folders with and without `toward`, which are compared with a plain model and read in both orders, generated mixes of closure names, of misused `toward` and of workbooks, generated sheets and other lists in many layouts, a failing disk, a sheath through 2,000 closures, and a report of 259,200 mismatches from the built demo.
+The tests include generated folders with and without `toward`, which are compared with a plain model and read in both orders, generated mixes of closure names, of misused `toward` and of workbooks, generated sheets and other lists in many layouts, generated titles, ditto marks and lists with colors, files that are moved before each listing, a failing disk, a sheath through 2,000 closures, and a report of 259,200 mismatches from the built demo.
 
-The whole project is held in memory. 5,000 closures on 864-fiber cable, or 8.6 million rows, took 2 seconds and 800 MB. As one sheath with `toward` on every row, they took 3.5 seconds and the same memory. Another list is searched to its end for a sheet's header, which took about a second for each million rows.
+The whole project is held in memory. 5,000 closures on 864-fiber cable, or 8.6 million rows, took 2 seconds and 800 MB. As one sheath with `toward` on every row, they took 3.5 seconds and the same memory. Another list is searched to its end for a sheet's header and colors, which took under half a second for each million rows, or about a second if it has the words `sheath`, `tube` and `color`. Listing 100,000 photos twice took under half a second.
