@@ -1,25 +1,14 @@
 import file_details
 import system { FakeDisk }
+import ./tests/helpers { check, complaints, save }
 
 with Fs, Disk, FileInfo, FileControl = FakeDisk.new()
 
-const header = "sheath,tube,color,name,roll\n"
-
-fn save(path: Str, contents: [u8]) { Fs.write_file("route/{path}", contents) }
-
-fn check() -> Report { check_folder(grants.readable("route")) }
-
-fn complaints() -> List<Text> {
-  _ = check() catch e {
-    return if e is :bad_sheets(found) { found.map(problem => "{problem}") } else { ["{e}"] }
-  }
-
-  []
-}
+const roll_header = "sheath,tube,color,name,roll\n"
 
 test "sheets are paired across subfolders, and the folder is left as it was" {
-  save("hub.csv", header + "S1,blue,blue,Bank,1\nS1,blue,red,Mill,\nS2,blue,blue,Farm,\n")
-  save("north/mh-1.CSV", header + "S1,blue,black,Mall,\nS1,blue,orange,Bank,\n")
+  save("hub.csv", roll_header + "S1,blue,blue,Bank,1\nS1,blue,red,Mill,\nS2,blue,blue,Farm,\n")
+  save("north/mh-1.CSV", roll_header + "S1,blue,black,Mall,\nS1,blue,orange,Bank,\n")
   before = copy Fs.files
   changes = Fs.changes_tried
 
@@ -46,20 +35,20 @@ test "sheets are paired across subfolders, and the folder is left as it was" {
 
 test "a sheet is read however deep it lies" {
   deep = "north/".repeat(each(2, 3, 40)) + "b.csv"
-  save("a.csv", header + "S1,blue,blue,Bank,\n")
-  save(deep, header + "S1,blue,blue,Bank,\n")
+  save("a.csv", roll_header + "S1,blue,blue,Bank,\n")
+  save(deep, roll_header + "S1,blue,blue,Bank,\n")
   expect check() == Report { sheets: ["a.csv", deep], paired: 1 }
 }
 
 test "a sheet isn't passed over for having an odd name, or the name of one in another folder" {
   path = each("north/a.csv", "v1.2/b.rev.Csv", "_old/~b.csv", "Pôle 7/b copy.csv", "tmp/b..csv")
-  save("a.csv", header + "S1,blue,blue,Bank,\n")
-  save(path, header + "S1,blue,blue,Bank,\n")
+  save("a.csv", roll_header + "S1,blue,blue,Bank,\n")
+  save(path, roll_header + "S1,blue,blue,Bank,\n")
   expect check() == Report { sheets: [Text("a.csv"), path].sorted(), paired: 1 }
 }
 
 test "a subfolder that can't be listed fails the check, unless it's hidden" {
-  for path in ["a.csv", "north/.old/b.csv", "north/east/c.csv"] { save(path, header) }
+  for path in ["a.csv", "north/.old/b.csv", "north/east/c.csv"] { save(path, roll_header) }
   file_details.chmod("route/north/.old", 0)
   expect check().sheets == ["a.csv", "north/east/c.csv"]
   file_details.chmod("route/north/east", 0)
@@ -67,7 +56,7 @@ test "a subfolder that can't be listed fails the check, unless it's hidden" {
 }
 
 test "an empty file is a bad sheet, and so is a link, at any depth" {
-  save("a.csv", header)
+  save("a.csv", roll_header)
   save("north/east/b.csv", "")
   file_details.make_symlink("../../a.csv", "route/north/east/c")
   expect complaints() == [
@@ -77,7 +66,7 @@ test "an empty file is a bad sheet, and so is a link, at any depth" {
 }
 
 test "hidden files and other kinds of file are passed over" {
-  for path in ["a.csv", "old.csv/b.csv"] { save(path, header + "S1,blue,blue,Bank,\n") }
+  for path in ["a.csv", "old.csv/b.csv"] { save(path, roll_header + "S1,blue,blue,Bank,\n") }
   for path in ["._a.csv", ".git/c.csv", "north/.d.csv", "map.pdf", "a.csv.bak"] {
     save(path, [0xff])
   }
@@ -93,10 +82,10 @@ test "a folder with no sheets isn't called clean" {
 }
 
 test "the problems of all bad sheets are reported together" {
-  save("a.csv", header + "S1,blue,teal,Bank,\n")
-  save("b.csv", header + "S1,blue,blue,Bank,\n")
+  save("a.csv", roll_header + "S1,blue,teal,Bank,\n")
+  save("b.csv", roll_header + "S1,blue,blue,Bank,\n")
   save("c.csv", [0xe9])
-  save("d.csv", header)
+  save("d.csv", roll_header)
   file_details.chmod("route/d.csv", 0)
 
   expect complaints() == [
@@ -107,7 +96,7 @@ test "the problems of all bad sheets are reported together" {
 }
 
 test "a link can't stand in for the far end, or hide a folder of sheets" {
-  save("a.csv", header + "S1,blue,blue,Bank,\n")
+  save("a.csv", roll_header + "S1,blue,blue,Bank,\n")
   file_details.make_symlink("a.csv", "route/b.csv")
   file_details.make_symlink("../south", "route/south")
   expect complaints() == [
@@ -117,21 +106,21 @@ test "a link can't stand in for the far end, or hide a folder of sheets" {
 }
 
 test "a hard link can't stand in for the far end" {
-  save("a.csv", header + "S1,blue,blue,Bank,\n")
+  save("a.csv", roll_header + "S1,blue,blue,Bank,\n")
   file_details.make_hard_link("route/a.csv", "route/b.csv")
   expect complaints() == [`"b.csv": it's the same file as "a.csv", so it can't be another closure`]
 }
 
 test "a sheet may have other names, as long as they aren't sheets" {
-  for path in ["a.csv", "b.csv"] { save(path, header + "S1,blue,blue,Bank,\n") }
+  for path in ["a.csv", "b.csv"] { save(path, roll_header + "S1,blue,blue,Bank,\n") }
   file_details.make_hard_link("route/a.csv", "route/{each(".a.csv", "a.bak")}")
   file_details.make_hard_link("route/b.csv", "backup.csv")
   expect check() == Report { sheets: ["a.csv", "b.csv"], paired: 1 }
 }
 
 test "a failing disk never gives a report on part of the folder" {
-  save("a.csv", header + "S1,blue,blue,Bank,\n")
-  save("north/b.csv", header + "S1,blue,blue,Mill,\n")
+  save("a.csv", roll_header + "S1,blue,blue,Bank,\n")
+  save("north/b.csv", roll_header + "S1,blue,blue,Mill,\n")
   whole = check()
   simulate(() => {
     report = check() catch _ { return }

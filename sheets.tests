@@ -1,14 +1,18 @@
-const header = "sheath,tube,color,name,roll\n"
+import ./tests/helpers { Separator, mid_span_header }
+
+const roll_header = "sheath,tube,color,name,roll\n"
 
 // Returns what the user is told about a sheet, which is nothing if it's good.
-fn complaints(text: Str) -> List<Text> {
+fn problems_in(text: Str) -> List<Text> {
   _ = parse("a.csv", text) catch e { return e.problems.map(problem => "{problem}") }
   []
 }
 
 test "rows are gathered by sheath, with their lines" {
-  ends =
-    parse("a.csv", header + "S1,blue,green,Bank,\nS2,14,aqua,,-2\n\ns1,orange,blue,Mill,\n").ends
+  ends = parse(
+    "a.csv",
+    roll_header + "S1,blue,green,Bank,\nS2,14,aqua,,-2\n\ns1,orange,blue,Mill,\n",
+  ).ends
   expect ends == [
     End {
       sheath: "S1",
@@ -35,7 +39,7 @@ test "a sheet is read however a spreadsheet saved it" {
     "Name , COLOR,Notes,Notes,Tube,Sheath\n\"Smith, J\",Green\u{a0},\"two\nlines\",, BLUE, S1 \n",
   )
 
-  expect parse("a.csv", text) == parse("a.csv", header + `S1,blue,green,"Smith, J",`)
+  expect parse("a.csv", text) == parse("a.csv", roll_header + `S1,blue,green,"Smith, J",`)
 }
 
 test "marks in the cells aren't mistaken for the separator" {
@@ -45,17 +49,19 @@ test "marks in the cells aren't mistaken for the separator" {
     "sheath;tube;color;name;address, name\nS1;1;blue;Bank;\n",
   )
 
-  expect complaints(text).is_empty()
+  expect problems_in(text).is_empty()
 }
 
 test "lines are counted past blank rows and line breaks in cells" {
   text = ",,,,\nsheath,tube,color,name,notes\nS1,blue,blue,A,\"two\nlines\"\nS1,blue,teal,B,\n"
-  expect complaints(text) == [`"a.csv":5: the color teal isn't a standard color`]
+  expect problems_in(text) == [`"a.csv":5: the color teal isn't a standard color`]
 }
 
 test "a roll may be repeated on the rows of its tube" {
-  ends =
-    parse("a.csv", header + "S1,1,blue,A,\nS1,1,red,B,+3\nS1,1,rose,C,3\nS1,1,aqua,D,-9\n").ends
+  ends = parse(
+    "a.csv",
+    roll_header + "S1,1,blue,A,\nS1,1,red,B,+3\nS1,1,rose,C,3\nS1,1,aqua,D,-9\n",
+  ).ends
   expect ends[0].rolls == Map.of_pairs([(1, RecordedRoll { roll: Roll { shift: 3 }, line: 3 })])
 }
 
@@ -64,7 +70,7 @@ test "a sheet's closure is the first name that it gives, on any or all of its ro
   text = "sheath,tube,color,name, Closure\nS1,1,blue,A, \nS1,2,blue,B, MH-7\nS1,3,blue,C,{last}"
   expect parse("a.csv", text).closure
     == Closure { name: "MH-7", place: Place { sheet: "a.csv", line: 3 } }
-  expect parse("a.csv", header + "S1,1,blue,A,").closure is none
+  expect parse("a.csv", roll_header + "S1,1,blue,A,").closure is none
 }
 
 test "each row that differs from the first closure is refused, unless its cells are out of place" {
@@ -78,15 +84,13 @@ test "each row that differs from the first closure is refused, unless its cells 
     ,,,,MH-7
     """
 
-  expect complaints(rows) == [
+  expect problems_in(rows) == [
     `"a.csv":2: a row has a different number of cells than the header`,
     `"a.csv":4: this sheet names a different closure on line 3`,
     `"a.csv":5: this sheet names a different closure on line 3`,
     `"a.csv":7: the sheath is blank`,
   ]
 }
-
-const mid_span = "closure,sheath,toward,tube,color,name,roll\n"
 
 test "rows with the same sheath and toward are one end, with fibers and rolls of its own" {
   rows = """
@@ -96,7 +100,7 @@ test "rows with the same sheath and toward are one end, with fibers and rolls of
     ,s1, co ,1,red,Shop,
     """
 
-  ends = parse("a.csv", mid_span + rows).ends
+  ends = parse("a.csv", mid_span_header + rows).ends
   expect ends.map(end => (end.sheath, end.toward, end.place.line))
     == [("S1", "CO", 2), ("S1", "MH-2", 3), ("S2", none, 4)]
   expect ends.map(end => end.fibers.map((_, fiber) => fiber.line)) == [[2, 5], [3], [4]]
@@ -106,29 +110,29 @@ test "rows with the same sheath and toward are one end, with fibers and rolls of
 
 test "a fiber or a roll is only refused for clashing with its own end" {
   rows = "A,S1,B,1,blue,,1\nA,S1,C,1,blue,,2\nA,S1,c,1,blue,,\nA,S1,b,1,red,,2"
-  expect complaints(mid_span + rows) == [
+  expect problems_in(mid_span_header + rows) == [
     `"a.csv":4: this sheath, tube and color are already on line 3`,
     `"a.csv":5: this tube has a different roll on line 2`,
   ]
 }
 
 test "a header needs each of its columns once" {
-  expect complaints("") == [`"a.csv":1: there's no sheath column`]
-  expect complaints("\nsheath,tube,color\n") == [`"a.csv":2: there's no name column`]
-  expect complaints("sheath,tube,color,name,roll,Roll\n")
+  expect problems_in("") == [`"a.csv":1: there's no sheath column`]
+  expect problems_in("\nsheath,tube,color\n") == [`"a.csv":2: there's no name column`]
+  expect problems_in("sheath,tube,color,name,roll,Roll\n")
     == [`"a.csv":1: there's more than one roll column`]
-  expect complaints("closure,sheath,tube,color,name,Closure\n")
+  expect problems_in("closure,sheath,tube,color,name,Closure\n")
     == [`"a.csv":1: there's more than one closure column`]
-  expect complaints("toward,sheath,tube,color,name, TOWARD\n")
+  expect problems_in("toward,sheath,tube,color,name, TOWARD\n")
     == [`"a.csv":1: there's more than one toward column`]
-  expect complaints("sheath;tube;name\n") == [`"a.csv":1: there's no color column`]
-  expect complaints(`"pole";"height"`) == [`"a.csv":1: there's no sheath column`]
-  expect parse("a.csv", header).ends.is_empty()
+  expect problems_in("sheath;tube;name\n") == [`"a.csv":1: there's no color column`]
+  expect problems_in(`"pole";"height"`) == [`"a.csv":1: there's no sheath column`]
+  expect parse("a.csv", roll_header).ends.is_empty()
 }
 
 test "marks in the cells don't get the wrong column blamed" {
   text = "sheath|tube|colour|name\nS1|1|blue|Smith, J|\nS1|2|blue|Jones, K|\n"
-  expect complaints(text) == [`"a.csv":1: there's no color column`]
+  expect problems_in(text) == [`"a.csv":1: there's no color column`]
 }
 
 test "every bad row is reported" {
@@ -147,7 +151,7 @@ test "every bad row is reported" {
     S1,blue,aqua,"B,
     """
 
-  expect complaints(header + rows) == [
+  expect problems_in(roll_header + rows) == [
     `"a.csv":3: the sheath is blank`,
     `"a.csv":4: the tube 0 isn't a standard color or a number from 1 up`,
     `"a.csv":5: the tube 99999999999999999999 isn't a standard color or a number from 1 up`,
@@ -163,20 +167,13 @@ test "every bad row is reported" {
 }
 
 test "a long sheet has all of its bad rows reported" {
-  found = complaints(header + "S1,blue,teal,A,\n".repeat(1200))
+  found = problems_in(roll_header + "S1,blue,teal,A,\n".repeat(1200))
   expect found.size == 1200
   expect found.last() == `"a.csv":1201: the color teal isn't a standard color`
 }
 
 // The proofs don't cover the choice of separator, the line numbers, or the reason for a refusal.
 // So these tests write sheets in many layouts, and read them back.
-table Separator | text: Str {
-  comma         | ","
-  semicolon     | ";"
-  tab           | "\t"
-  bar           | "|"
-}
-
 type Piece = word | digit | quote | line_break | mark(Separator)
 type Gap = empty_line | empty_cells | spaces
 data Written { gap: Gap?, name: List<Piece>, note: List<Piece> }
@@ -247,7 +244,7 @@ test "a good sheet is read in any layout, and each fiber has the line that its r
   is_reversed: Bool,
 ) {
   (text, fibers, joined) = written_sheet(good_headings, rows, is_reversed)
-  expect complaints(text) == joined.map(line => "\"a.csv\":{line}: {Fault.joined_rows}")
+  expect problems_in(text) == joined.map(line => "\"a.csv\":{line}: {Fault.joined_rows}")
   if joined.is_empty() {
     expect parse("a.csv", text).ends.flat_map(end => end.fibers.values()) == fibers
   }
@@ -264,7 +261,7 @@ test "a bad header is refused for what's wrong with it, in any layout" (
   )
 
   (text, _, _) = written_sheet(good_headings.map(cell => cell.replace(from, to)), rows, is_reversed)
-  expect complaints(text) == ["\"a.csv\":1: {complaint}"]
+  expect problems_in(text) == ["\"a.csv\":1: {complaint}"]
 }
 
 test "a file is another list if its header names none of sheath, tube and color" {

@@ -1,33 +1,28 @@
 // Checks that no sheet is lost when someone changes the folder during the check.
 import asbuilt
-import grants
 import io
 import system { At, FakeDisk }
 import tasks
+import ./helpers { check, header, save, save_good_pair }
 
 with Fs, Disk, FileInfo, FileControl = FakeDisk.new()
 
-const header = "closure,sheath,tube,color,name\n"
-
-fn save(path: Str, contents: [u8]) { Fs.write_file("route/{path}", contents) }
-
 // The two sheets in north disagree.
 fn save_route() {
-  save("a.csv", header + "A,F-1,blue,blue,Bank\n")
-  save("b.csv", header + "B,F-1,blue,blue,Bank\n")
+  save_good_pair()
   save("north/c.csv", header + "C,F-2,blue,blue,Bank\n")
   save("north/d.csv", header + "D,F-2,blue,blue,Mill\n")
   save("photos/1.jpg", "")
 }
 
 // Returns none if the check fails.
-fn check() -> asbuilt.Report? {
-  asbuilt.check_folder(grants.readable("route")) catch _ { none }
+fn try_check() -> asbuilt.Report? {
+  check() catch _ { none }
 }
 
 test "a subfolder that's renamed during the check has its mismatch reported, or fails it" {
   save_route()
-  (found, _) = simulate(only: [], () => tasks.all(check, () => {
+  (found, _) = simulate(only: [], () => tasks.all(try_check, () => {
     _ = io.list("route")
     io.rename("route/north", "route/north-done")
   }))
@@ -74,7 +69,7 @@ fn check_during(change: Change) -> asbuilt.Report? {
   save("north/east/e.csv", header + "E,F-3,blue,blue,Farm\n")
   save("office/materials.csv", "item,qty\n")
   save("vault/f.xlsx", "")
-  with Fs = Meddler { change, listings_left: each(0..12) } { check() }
+  with Fs = Meddler { change, listings_left: each(0..12) } { try_check() }
 }
 
 fn expect_every_file(report: asbuilt.Report) {
@@ -107,10 +102,10 @@ test "photos, lock files and hidden files may come and go" {
 test "a check that missed a subfolder says to try again" {
   save_route()
   with Fs = Meddler { change: :move("north", "north-done"), listings_left: 1 } {
-    expect asbuilt.check_folder(grants.readable("route")) fails :folder_changed
+    expect check() fails :folder_changed
   }
 
   expect "{asbuilt.CheckError.folder_changed}"
     == "the project folder changed during the check, so check it again"
-  expect check()?.mismatches.size == 1
+  expect check().mismatches.size == 1
 }

@@ -1,20 +1,9 @@
 // Checks that a file with a sheet's colors keeps a report from being clean, whatever its headings.
 import asbuilt { Color }
-import grants
 import system { FakeDisk }
+import ./helpers { Separator, check, save, save_good_pair }
 
 with Fs, Disk, FileInfo, FileControl = FakeDisk.new()
-
-const header = "closure,sheath,tube,color,name\n"
-
-fn save(path: Str, contents: [u8]) { Fs.write_file("route/{path}", contents) }
-
-fn save_good_pair() {
-  save("a.csv", header + "A,F-1,blue,blue,Bank\n")
-  save("b.csv", header + "B,F-1,blue,blue,Bank\n")
-}
-
-fn check() -> asbuilt.Report { asbuilt.check_folder(grants.readable("route")) }
 
 // Expects the file to be listed once, as unchecked if it may be a sheet, and else as passed over.
 fn expect_listing(text: Str, may_be_sheet: Bool) {
@@ -25,13 +14,6 @@ fn expect_listing(text: Str, may_be_sheet: Bool) {
   expect paths.0 + paths.1 == ["c.csv"] and paths.1.is_empty() == may_be_sheet
   expect report.is_clean() != may_be_sheet
   expect report.sheets == ["a.csv", "b.csv"] and report.paired == 1
-}
-
-table Separator | text: Str {
-  comma         | ","
-  semicolon     | ";"
-  tab           | "\t"
-  bar           | "|"
 }
 
 table LineEnd | text: Str {

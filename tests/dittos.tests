@@ -1,38 +1,24 @@
 // Checks that quotes typed as ditto marks never hide a row.
-import asbuilt
-import grants
 import system { FakeDisk }
+import ./helpers { Separator, check, complaints, save }
 
 with Fs, Disk, FileInfo, FileControl = FakeDisk.new()
 
-const header = "closure,sheath,tube,color,name,notes\n"
-
-fn save(path: Str, contents: [u8]) { Fs.write_file("route/{path}", contents) }
-
-fn check() -> asbuilt.Report { asbuilt.check_folder(grants.readable("route")) }
-
-// Returns nothing if there's a report.
-fn complaints() -> List<Text> {
-  _ = check() catch e {
-    return if e is :bad_sheets(found) { found.map(problem => "{problem}") } else { ["{e}"] }
-  }
-
-  []
-}
+const notes_header = "closure,sheath,tube,color,name,notes\n"
 
 fn joined_at(path: Str, line: Int) -> Text {
   "\"{path}\":{line}: a stray quote may have joined rows into one cell"
 }
 
 test "two ditto marks at both ends don't hide a mismatch" {
-  save("a.csv", header + "A,F-1,blue,blue,Bank,\"\nA,F-1,blue,orange,School,\"\n")
-  save("b.csv", header + "B,F-1,blue,blue,Bank,\"\nB,F-1,blue,orange,Fire Station,\"\n")
+  save("a.csv", notes_header + "A,F-1,blue,blue,Bank,\"\nA,F-1,blue,orange,School,\"\n")
+  save("b.csv", notes_header + "B,F-1,blue,blue,Bank,\"\nB,F-1,blue,orange,Fire Station,\"\n")
   expect complaints() == [joined_at("a.csv", 2), joined_at("b.csv", 2)]
 }
 
 test "a real note of two lines is accepted" {
-  save("a.csv", header + "A,F-1,blue,blue,Bank,\"Respliced, tested,\nsee photo\"\n")
-  save("b.csv", header + "B,F-1,blue,blue,Bank,\"Respliced, tested,\nsee photo\"\n")
+  save("a.csv", notes_header + "A,F-1,blue,blue,Bank,\"Respliced, tested,\nsee photo\"\n")
+  save("b.csv", notes_header + "B,F-1,blue,blue,Bank,\"Respliced, tested,\nsee photo\"\n")
   expect check().is_clean()
 }
 
@@ -40,7 +26,7 @@ test "a note is refused just when it has a line break and a row's worth of its s
   separator = each(Separator.all).text
   (mark, count, gap) = (each(Separator.all).text, each(4, 5, 6), each(" ", "\n", "\r\n", "\r"))
   note = "\"see{mark.repeat(count)}{gap}photo\"\n"
-  save("a.csv", (header + "A,F-1,blue,blue,Bank,").replace(",", separator) + note)
+  save("a.csv", (notes_header + "A,F-1,blue,blue,Bank,").replace(",", separator) + note)
   is_joined = mark == separator and count >= 5 and gap != " "
   expect complaints() == if is_joined { [joined_at("a.csv", 2)] } else { [] }
 }
@@ -54,21 +40,14 @@ test "a joined row's other faults aren't blamed, and the rows below are still ch
     A,F-1,blue,gray,Shop,
     """
 
-  save("a.csv", header + rows)
+  save("a.csv", notes_header + rows)
   expect complaints() == [joined_at("a.csv", 3), `"a.csv":6: the color gray isn't a standard color`]
 }
 
 test "a joined row still names its sheet's closure" {
-  save("a.csv", header + "A,F-1,blue,blue,Bank,\"\n,F-1,blue,orange,School,\"\n")
-  save("b.csv", header + "A,F-1,blue,blue,Bank,\n")
+  save("a.csv", notes_header + "A,F-1,blue,blue,Bank,\"\n,F-1,blue,orange,School,\"\n")
+  save("b.csv", notes_header + "A,F-1,blue,blue,Bank,\n")
   expect complaints() == [joined_at("a.csv", 2), `"b.csv":2: it names closure A, as "a.csv" does`]
-}
-
-table Separator | text: Str {
-  comma         | ","
-  semicolon     | ";"
-  tab           | "\t"
-  bar           | "|"
 }
 
 type Column = Int where 0 <= it < 7

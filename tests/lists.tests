@@ -1,23 +1,13 @@
 // Checks, through whole folders, that other lists are passed over, and that no sheet is.
 import asbuilt
 import file_details
-import grants
 import system { FakeDisk }
+import ./helpers { check, complaints, header, save, save_good_pair }
 
 with Fs, Disk, FileInfo, FileControl = FakeDisk.new()
 
-const header = "closure,sheath,tube,color,name\n"
 const materials = "item,qty\nSplice tray,4\n"
 const poles = "closure,pole,height\nA,P-31,35\nB,P-32,40\n"
-
-fn save(path: Str, contents: [u8]) { Fs.write_file("route/{path}", contents) }
-
-fn save_good_pair() {
-  save("a.csv", header + "A,F-1,blue,blue,Bank\n")
-  save("b.csv", header + "B,F-1,blue,blue,Bank\n")
-}
-
-fn check() -> asbuilt.Report { asbuilt.check_folder(grants.readable("route")) }
 
 fn listed(paths: [Str]) -> List<asbuilt.PassedOver> {
   paths.map(path => asbuilt.PassedOver { path })
@@ -27,15 +17,6 @@ fn expect_just_the_good_pair(lists: [Str]) {
   expect check()
     == asbuilt.Report { sheets: ["a.csv", "b.csv"], paired: 1, passed_over: listed(lists) }
   expect check().is_clean()
-}
-
-// Returns nothing if there's a report.
-fn complaints() -> List<Text> {
-  _ = check() catch e {
-    return if e is :bad_sheets(found) { found.map(problem => "{problem}") } else { ["{e}"] }
-  }
-
-  []
 }
 
 test "a materials list is passed over, and the report says so" {

@@ -1,7 +1,7 @@
 // Checks whole folders against a plain model of the spec, which shares no code with the package.
 import asbuilt
-import grants
 import system { FakeDisk }
+import ./helpers { check, save }
 
 with Fs, Disk, FileInfo, FileControl = FakeDisk.new()
 
@@ -94,10 +94,10 @@ fn check_rows(rows: [Row], on_file: [Closure], file_names: [Text]) -> asbuilt.Re
       text.add("{row.sheath.text},{row.tube.text},{color},{row.name.text},{roll}\n")
     }
 
-    Fs.write_file("route/{file_names[Int(closure)]}", text)
+    save(file_names[Int(closure)], text)
   }
 
-  asbuilt.check_folder(grants.readable("route"))
+  check()
 }
 
 // A sheet and a line.
@@ -332,8 +332,8 @@ test "one wrong name in a rolled tube is one mismatch, wherever it is" {
     text_b.add("S1,blue,{color_names[far_color]},{name},{back}\n")
   }
 
-  Fs.write_file("route/a.csv", text_a)
-  Fs.write_file("route/b.csv", text_b)
-  expect asbuilt.check_folder(grants.readable("route")).mismatches.map(finding_of)
+  save("a.csv", text_a)
+  save("b.csv", text_b)
+  expect check().mismatches.map(finding_of)
     == [Finding { sheath: "S1", tube: 1, places: [("a.csv", wrong + 2), ("b.csv", wrong + 2)] }]
 }

@@ -1,20 +1,18 @@
 // Checks, through whole folders, which names count as the same. Circuits and sheaths are numbered
 // in series, so their names often differ only in a mark or in where it stands.
 import asbuilt
-import grants
 import system { FakeDisk }
+import ./helpers { check, save }
 
 with Fs, Disk, FileInfo, FileControl = FakeDisk.new()
 
 // Each row is a sheath, a color in the blue tube, and a name.
-fn save(sheet: Str, rows: [(Str, Str, Str)]) {
+fn save_fibers(sheet: Str, rows: [(Str, Str, Str)]) {
   lines = rows.map(((sheath, color, name)) => "{quoted(sheath)},blue,{color},{quoted(name)}\n")
-  Fs.write_file("route/{sheet}", "sheath,tube,color,name\n" + lines.join(""))
+  save(sheet, "sheath,tube,color,name\n" + lines.join(""))
 }
 
 fn quoted(cell: Str) -> Text { "\"" + cell.replace("\"", "\"\"") + "\"" }
-
-fn check() -> asbuilt.Report { asbuilt.check_folder(grants.readable("route")) }
 
 // Returns pairs of names that are nearly the same, with the one that sorts first on the left.
 fn near_misses() -> List<(Text, Text)> {
@@ -45,8 +43,8 @@ fn respellings() -> List<(Text, Text)> {
 
 test "fibers with nearly the same name are a mismatch, which spells both as the sheets do" {
   (one, other) = each(near_misses())
-  save("a.csv", [("S1", "red", one)])
-  save("b.csv", [("S1", "red", other)])
+  save_fibers("a.csv", [("S1", "red", one)])
+  save_fibers("b.csv", [("S1", "red", other)])
   expect check().mismatches.map(mismatch => mismatch.difference) == [
     :fibers(
       asbuilt.Listing { color: :red, name: one },
@@ -59,10 +57,10 @@ test "sheaths with nearly the same name stay apart, on one sheet or on two" {
   (one, other) = each(near_misses())
   if each(true, false) {
     // The colors differ, so that the sheet would still be accepted if the sheaths were merged.
-    save("a.csv", [(one, "red", "Bank"), (other, "rose", "Mill")])
+    save_fibers("a.csv", [(one, "red", "Bank"), (other, "rose", "Mill")])
   } else {
-    save("a.csv", [(one, "red", "Bank")])
-    save("b.csv", [(other, "red", "Bank")])
+    save_fibers("a.csv", [(one, "red", "Bank")])
+    save_fibers("b.csv", [(other, "red", "Bank")])
   }
 
   report = check()
@@ -72,14 +70,14 @@ test "sheaths with nearly the same name stay apart, on one sheet or on two" {
 
 test "another spelling is the same fiber and the same sheath, on one sheet or on two" {
   (one, other) = each(respellings())
-  save("a.csv", [(one, "red", one), (other, "rose", other)])
-  save("b.csv", [(other, "red", other), (one, "rose", one)])
+  save_fibers("a.csv", [(one, "red", one), (other, "rose", other)])
+  save_fibers("b.csv", [(other, "red", other), (one, "rose", one)])
   expect check() == asbuilt.Report { sheets: ["a.csv", "b.csv"], paired: 1 }
 }
 
 test "a fiber's name never passes for a spare" {
   name = each("-", "0", "?", "spare", "n/a")
-  save("a.csv", [("S1", "red", name)])
-  save("b.csv", [("S1", "red", "")])
+  save_fibers("a.csv", [("S1", "red", name)])
+  save_fibers("b.csv", [("S1", "red", "")])
   expect check().mismatches.size == 1
 }

@@ -1,30 +1,21 @@
 // Checks that a sheet under a title is refused at its header, whatever the title holds.
-import asbuilt
-import grants
 import system { FakeDisk }
+import ./helpers { Separator, complaints, header, save, save_good_pair }
 
 with Fs, Disk, FileInfo, FileControl = FakeDisk.new()
 
-const header = "closure,sheath,tube,color,name\n"
 const sheet = header + "C,F-1,blue,blue,Mill\n"
-
-fn save(path: Str, contents: [u8]) { Fs.write_file("route/{path}", contents) }
 
 // Returns what the user is told about a file beside a good pair, which is nothing if there's a
 // report.
-fn complaints(text: Str) -> List<Text> {
-  save("a.csv", header + "A,F-1,blue,blue,Bank\n")
-  save("b.csv", header + "B,F-1,blue,blue,Bank\n")
+fn complaints_about(text: Str) -> List<Text> {
+  save_good_pair()
   save("c.csv", text)
-  _ = asbuilt.check_folder(grants.readable("route")) catch e {
-    return if e is :bad_sheets(found) { found.map(problem => "{problem}") } else { ["{e}"] }
-  }
-
-  []
+  complaints()
 }
 
 fn expect_header_at(line: Int, text: Str) {
-  expect complaints(text)
+  expect complaints_about(text)
     == ["\"c.csv\":{line}: this is a sheet's header, so remove what's above it"]
 }
 
@@ -57,24 +48,17 @@ test "blank lines are a title if they keep a good header from being read" {
 }
 
 test "a header with only blank rows above it is refused for its own fault" {
-  expect complaints(",,,\nsheath,tube,color,name,2\" duct\n")
+  expect complaints_about(",,,\nsheath,tube,color,name,2\" duct\n")
     == [`"c.csv":2: an unquoted cell contains a quote`]
-  expect complaints(sheet.replace("\n", "\r")) == [`"c.csv":1: a CR isn't followed by an LF`]
+  expect complaints_about(sheet.replace("\n", "\r")) == [`"c.csv":1: a CR isn't followed by an LF`]
 }
 
 test "a sheet's own rows aren't taken for a title" {
-  expect complaints(sheet + "closure,sheath,tube,color,name\n")
+  expect complaints_about(sheet + "closure,sheath,tube,color,name\n")
     == [`"c.csv":3: this sheet names a different closure on line 2`]
-  expect complaints("sheath,tube,color\nF-1,1,blue\nsheath,tube,color\n")
+  expect complaints_about("sheath,tube,color\nF-1,1,blue\nsheath,tube,color\n")
     == [`"c.csv":1: there's no name column`]
-  expect complaints(header + "C,F-2,blue,blue,\"Mill\nsheath;tube;color\"\n").is_empty()
-}
-
-table Separator | text: Str {
-  comma         | ","
-  semicolon     | ";"
-  tab           | "\t"
-  bar           | "|"
+  expect complaints_about(header + "C,F-2,blue,blue,\"Mill\nsheath;tube;color\"\n").is_empty()
 }
 
 table LineEnd | text: Str {

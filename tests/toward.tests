@@ -1,33 +1,26 @@
 // Checks, through whole folders, which uses of the `toward` column are refused.
 import asbuilt
-import grants
 import system { FakeDisk }
+import ./helpers { check, complaints, save_mid_span_rows }
 
 with Fs, Disk, FileInfo, FileControl = FakeDisk.new()
 
-// The first row is on line 2.
-fn save(path: Str, rows: [Str]) {
-  Fs.write_file("route/{path}", "closure,sheath,toward,tube,color,name,roll\n" + rows.join("\n"))
-}
-
 // Returns nothing if there's a report.
 fn problems() -> List<asbuilt.Problem> {
-  _ = asbuilt.check_folder(grants.readable("route")) catch :bad_sheets(found) { return found }
+  _ = check() catch :bad_sheets(found) { return found }
   []
 }
 
-fn complaints() -> List<Text> { problems().map(problem => "{problem}") }
-
 test "each misuse of toward is refused at its own line" {
-  save("a.csv", [
+  save_mid_span_rows("a.csv", [
     "A,F-1,B,blue,blue,Bank,",
     "A,F-1,,blue,orange,,",
     "A,F-1,b,blue,blue,Mill,",
     "A,F-2,,blue,blue,,",
   ])
 
-  save("b.csv", [",F-1,b,blue,blue,Bank,", "B,F-2,,blue,blue,,"])
-  save("c.csv", [",F-3,,blue,blue,,", ",F-4,A,blue,blue,,", ",F-4,A,blue,orange,,"])
+  save_mid_span_rows("b.csv", [",F-1,b,blue,blue,Bank,", "B,F-2,,blue,blue,,"])
+  save_mid_span_rows("c.csv", [",F-3,,blue,blue,,", ",F-4,A,blue,blue,,", ",F-4,A,blue,orange,,"])
   expect complaints() == [
     `"a.csv":3: this row lacks the toward that its sheath has on line 2`,
     `"a.csv":4: this sheath, tube and color are already on line 2`,
@@ -37,7 +30,9 @@ test "each misuse of toward is refused at its own line" {
 }
 
 test "every row that breaks with its sheath's first row is refused, even if that row is bad" {
-  save("a.csv", ["A,F-1,,1,teal,,", "A,f-1,B,1,blue,,", "A,F-1,,1,blue,,", "A,F-1,C,1,blue,,"])
+  save_mid_span_rows("a.csv", [
+    "A,F-1,,1,teal,,", "A,f-1,B,1,blue,,", "A,F-1,,1,blue,,", "A,F-1,C,1,blue,,",
+  ])
   expect complaints() == [
     `"a.csv":2: the color teal isn't a standard color`,
     `"a.csv":3: this row gives toward, which its sheath lacks on line 2`,
@@ -46,13 +41,13 @@ test "every row that breaks with its sheath's first row is refused, even if that
 }
 
 test "a row whose cells are out of place says nothing about toward" {
-  save("a.csv", [",F-1,B,1,blue,Smith, J,", ",F-1,,1,red,,"])
+  save_mid_span_rows("a.csv", [",F-1,B,1,blue,Smith, J,", ",F-1,,1,red,,"])
   expect complaints() == [`"a.csv":2: a row has a different number of cells than the header`]
 }
 
 test "a sheet that can't be read to its end isn't blamed for naming no closure" {
-  save("a.csv", [",F-1,B,1,blue,,", `,F-1,B,1,red,"Bank,`, "A,F-1,B,1,rose,,"])
-  save("b.csv", ["B,F-1,B,1,blue,,", `,F-1,A,1,red,"Bank,`])
+  save_mid_span_rows("a.csv", [",F-1,B,1,blue,,", `,F-1,B,1,red,"Bank,`, "A,F-1,B,1,rose,,"])
+  save_mid_span_rows("b.csv", ["B,F-1,B,1,blue,,", `,F-1,A,1,red,"Bank,`])
   expect complaints() == [
     `"a.csv":3: a quote isn't closed`,
     `"b.csv":2: this row points toward the sheet's own closure`,
@@ -115,6 +110,6 @@ test "a drawn sheet is refused at just the rows that misuse toward" (drawn: Rows
     }
   }
 
-  save("a.csv", lines.map(line => line[..]))
+  save_mid_span_rows("a.csv", lines.map(line => line[..]))
   expect problems() == expected
 }

@@ -1,21 +1,10 @@
 // Checks that a folder isn't called clean when part of it went unchecked.
 import asbuilt
 import file_details
-import grants
 import system { FakeDisk }
+import ./helpers { check, header, save, save_good_pair }
 
 with Fs, Disk, FileInfo, FileControl = FakeDisk.new()
-
-const header = "closure,sheath,tube,color,name\n"
-
-fn save(path: Str, contents: [u8]) { Fs.write_file("route/{path}", contents) }
-
-fn save_good_pair() {
-  save("a.csv", header + "A,F-1,blue,blue,Bank\n")
-  save("b.csv", header + "B,F-1,blue,blue,Bank\n")
-}
-
-fn check() -> asbuilt.Report { asbuilt.check_folder(grants.readable("route")) }
 
 fn workbook(path: Str) -> asbuilt.Unchecked { asbuilt.Unchecked { path, reason: :workbook } }
 
