@@ -293,18 +293,6 @@ test "a file with no header that can be read isn't taken for another list" {
   expect not is_other_list(above + header_row)
 }
 
-test "a sheet with a title above its header isn't taken for another list" {
-  title = each("MH-7\n", "Closure,MH-7,,\n\nCrew;Night\n", "MH-7\n48\" vault\n", ";;;\n")
-  row = each(
-    "sheath,tube,color,name",
-    "\"Color\", \"Sheath\" , TUBE",
-    "sheath,tube,color,name,2\" duct",
-    "\"loss\n(dB)\",sheath,tube,color,name",
-  )
-
-  expect not is_other_list(title + row.replace(",", each(Separator.all).text) + "\nS1,1,blue,A\n")
-}
-
 test "a sheet's header isn't hidden by a quote that only fits another separator" {
   expect not is_other_list("sheath,tube,color,name,note;\"old\"\nS1,1,blue,A,\n")
 }

@@ -99,16 +99,6 @@ test "a list is still refused if its header can't be read, or it's a symbolic li
   ])
 }
 
-test "sheets with a title above the header can't drop out of a clean report" {
-  save_good_pair()
-  save("c.csv", "Splice sheet,,,,\n" + header + "C,F-2,blue,blue,Bank\n")
-  save("d.csv", "Splice sheet,,,,\n" + header + "D,F-2,blue,blue,Mill\n")
-  expect complaints() == [
-    `"c.csv":2: this is a sheet's header, so remove what's above it`,
-    `"d.csv":2: this is a sheet's header, so remove what's above it`,
-  ]
-}
-
 test "a list may be a hard link to another, though a bad sheet may not" {
   save_good_pair()
   save("materials.csv", materials)

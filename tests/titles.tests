@@ -19,6 +19,29 @@ fn expect_header_at(line: Int, text: Str) {
     == ["\"c.csv\":{line}: this is a sheet's header, so remove what's above it"]
 }
 
+test "sheets with a title above the header can't drop out of a clean report" {
+  save_good_pair()
+  save("c.csv", "Splice sheet,,,,\n" + header + "C,F-2,blue,blue,Bank\n")
+  save("d.csv", "Splice sheet,,,,\n" + header + "D,F-2,blue,blue,Mill\n")
+  expect complaints() == [
+    `"c.csv":2: this is a sheet's header, so remove what's above it`,
+    `"d.csv":2: this is a sheet's header, so remove what's above it`,
+  ]
+}
+
+test "a sheet with a title above its header isn't taken for another list" {
+  title = each("MH-7\n", "Closure,MH-7,,\n\nCrew;Night\n", "MH-7\n48\" vault\n", ";;;\n")
+  row = each(
+    "sheath,tube,color,name",
+    "\"Color\", \"Sheath\" , TUBE",
+    "sheath,tube,color,name,2\" duct",
+    "\"loss\n(dB)\",sheath,tube,color,name",
+  )
+
+  text = title + row.replace(",", each(Separator.all).text) + "\nS1,1,blue,A\n"
+  expect complaints_about(text).size == 1
+}
+
 test "a sheet is refused at its header, whatever quotes its title has" {
   second = each(`Tested by,"`, `Duct,"2"" HDPE" orange`, "Tested by,Joe")
   expect_header_at(3, "Spliced by,Joe\n{second}\n{sheet}")
