@@ -114,7 +114,7 @@ A file whose name ends in .xlsx, .xlsm, .xls or .ods, in any case, is never open
 
 A sheet with a good header and no fiber rows is listed with `:no_fibers`. It still counts among the `sheets` that were read.
 
-Photos, drawings and other files are passed over. A folder with no .csv sheet fails with `:no_sheets`, even if it has workbooks or other lists.
+Photos, drawings and other files are left out. A folder with no .csv sheet fails with `:no_sheets`, even if it has workbooks or other lists.
 
 ## Changes during a check
 The folder is listed before the sheets are read, and again afterward. If the two listings differ in the path of any .csv file, link or workbook, as when a subfolder of sheets is renamed, the check fails with `:folder_changed`. A sheet that's gone when its turn comes fails it as unreadable. Photos, hidden files and other papers may come and go.

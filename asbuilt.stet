@@ -214,7 +214,7 @@ pub fn check_folder(folder: grants.Readable) -> Report fails CheckError uses fil
   all_problems.sort_by(problem => (problem.sheet[..], problem.line else 0))
   if not all_problems.is_empty() { fail :bad_sheets(all_problems) }
 
-  // A listing passes over whatever is moved while it's being made, without a word.
+  // A listing misses whatever is moved while it's being made, without a word.
   if not have_same_records(entries, list_folder(folder)) { fail :folder_changed }
 
   // Otherwise the wrong folder would get a clean report.

@@ -40,7 +40,7 @@ test "a sheet is read however deep it lies" {
   expect check() == Report { sheets: ["a.csv", deep], paired: 1 }
 }
 
-test "a sheet isn't passed over for having an odd name, or the name of one in another folder" {
+test "a sheet isn't left out for having an odd name, or the name of one in another folder" {
   path = each("north/a.csv", "v1.2/b.rev.Csv", "_old/~b.csv", "Pôle 7/b copy.csv", "tmp/b..csv")
   save("a.csv", roll_header + "S1,blue,blue,Bank,\n")
   save(path, roll_header + "S1,blue,blue,Bank,\n")
@@ -65,7 +65,7 @@ test "an empty file is a bad sheet, and so is a link, at any depth" {
   ]
 }
 
-test "hidden files and other kinds of file are passed over" {
+test "hidden files and other kinds of file are left out" {
   for path in ["a.csv", "old.csv/b.csv"] { save(path, roll_header + "S1,blue,blue,Bank,\n") }
   for path in ["._a.csv", ".git/c.csv", "north/.d.csv", "map.pdf", "a.csv.bak"] {
     save(path, [0xff])

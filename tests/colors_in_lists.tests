@@ -54,14 +54,14 @@ fn colors_on(line: Line) -> List<Color> {
   line.cells.filter_map(cell => if cell is :color(color, _) { color } else { none })
 }
 
-fn expect_the_tickets_rule(lines: [Line]) {
+fn expect_listing_by_colors(lines: [Line]) {
   has_two = lines.any(line => colors_on(line).size >= 2)
   has_all = Color.all.all(color => lines.any(line => colors_on(line).has(color)))
   expect_listing("Cable,Buffer,Fiber\n" + lines.map(written).join(""), has_two or has_all)
 }
 
 test "a drawn file is unchecked just when it has a sheet's colors" (lines: List<Line>) {
-  expect_the_tickets_rule(lines)
+  expect_listing_by_colors(lines)
 }
 
 // Drawn files seldom have all twelve colors, or eleven, with one to a line.
@@ -72,9 +72,9 @@ test "one color to a line takes all twelve" (layouts: [Line; 12], spellings: [Sp
     lines.push(Line { ..layout, cells: others + [Cell.color(Color.all[at], spellings[at])] })
   }
 
-  expect_the_tickets_rule(lines)
+  expect_listing_by_colors(lines)
   for at in 0..12 {
-    expect_the_tickets_rule(lines[..at] + lines[at + 1..] + [lines[(at + 1) % 12]])
+    expect_listing_by_colors(lines[..at] + lines[at + 1..] + [lines[(at + 1) % 12]])
   }
 }
 

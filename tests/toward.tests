@@ -66,7 +66,7 @@ table Spelling | text: Str        | closure: Int {
 
 data Row { closure: Spelling, is_feeder: Bool, toward: Spelling, is_good: Bool }
 
-// Returns the faults of one row, by the ticket's rules.
+// Returns the faults that one row should be refused with.
 fn expected_faults(rows: [Row], at: Int) -> List<asbuilt.Fault> {
   row = rows[at]
   gives_toward = row.toward.closure != 0

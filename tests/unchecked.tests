@@ -21,7 +21,7 @@ test "sheets that were saved as workbooks keep a report from being clean" {
   }
 }
 
-test "workbooks that were exported, lock files, hidden files and other papers are passed over" {
+test "workbooks that were exported, lock files, hidden files and other papers aren't listed" {
   save_good_pair()
   for path in ["A.XLSX", "b.xls", "~$c.xlsx", ".old/c.xlsx", "route.pdf", "lid.jpg"] {
     save(path, [0xff])
@@ -56,7 +56,7 @@ test "a link with a workbook's name still fails the check" {
   expect check() fails :bad_sheets([asbuilt.Problem { fault: :link, .. }])
 }
 
-// The parts of a drawn path. Their columns say what the ticket makes of them.
+// The parts of a drawn path. Their columns say what a check should make of them.
 table Folder  | text: Str     | is_hidden: Bool {
   top         | ""            | false
   north       | "north/"      | false
@@ -97,7 +97,8 @@ data File { folder: Folder, stem: Stem, ending: Ending }
 
 fn path_of(file: File) -> Text { file.folder.text + file.stem.text + file.ending.text }
 
-// Saves the files beside the good pair, and expects what the ticket's rules list.
+// Saves the files beside the good pair, and expects each blank sheet to be listed, and each
+// workbook that has no export.
 fn expect_listing(drawn: [File]) {
   save_good_pair()
   var files = List<File>()
