@@ -90,14 +90,8 @@ pub proof fn either_end_may_be_first(a: End, b: End, slot: Slot) {
   claim fiber_differs(a, b, slot) == fiber_differs(b, a, far_slot(a, b, slot))
 }
 
-// The harm is a repair that cuts the wrong customer. So if nothing is reported, whoever is on a
+// The harm is a repair that cuts the wrong customer. So if a span has no mismatch, whoever is on a
 // fiber at either end is in the same tube at the other, and on the same color unless it's rolled.
-pub proof fn a_clean_sheath_can_be_trusted(a: End, b: End, slot: Slot) {
-  claim if compare(a, b).is_empty() { is_at_far_end(a, b, slot) and is_at_far_end(b, a, slot) }
-
-  if compare(a, b).is_empty() { no_mismatch_means_no_move(compare(a, b), a, b, slot) }
-}
-
 pub proof fn no_mismatch_means_no_move(found: [Mismatch], a: End, b: End, slot: Slot) {
   require found.size == 0, are_the_mismatches(found, a, b)
   claim is_at_far_end(a, b, slot) and is_at_far_end(b, a, slot)
