@@ -3,7 +3,7 @@ import asbuilt
 import io
 import system { At, FakeDisk }
 import tasks
-import ./helpers { check, header, save, save_good_pair }
+import ./helpers { check, complaints, header, save, save_good_pair }
 
 with Fs, Disk, FileInfo, FileControl = FakeDisk.new()
 
@@ -32,7 +32,11 @@ test "a subfolder that's renamed during the check has its mismatch reported, or 
   }
 }
 
-type Change = move(from: Text, to: Text) | add(Text) | remove(Text)
+type Change =
+  | move(from: Text, to: Text)
+  | add(Text)
+  | rewrite(path: Text, contents: Text)
+  | remove(Text)
 
 // Makes its change just before one of the check's listings, counted from 0.
 type Meddler { change: Change, listings_left: Int }
@@ -59,6 +63,7 @@ fn make(change: Change) {
   match change {
     :move(from, to) => io.rename(in_route(from), in_route(to))
     :add(path) => save(path, "")
+    :rewrite(path, contents) => save(path, contents)
     :remove(path) => io.remove(in_route(path))
   }
 }
@@ -107,5 +112,26 @@ test "a check that missed a subfolder says to try again" {
 
   expect "{asbuilt.CheckError.folder_changed}"
     == "the project folder changed during the check, so check it again"
+  expect check().mismatches.size == 1
+}
+
+// With no subfolders, listing 1 is the one that's made after the sheets are read.
+test "a workbook that's added during the check fails it, though a bad sheet is blamed first" {
+  save_good_pair()
+  has_bad_sheet = each(false, true)
+  if has_bad_sheet { save("c.csv", header + "C,F-2,blue,teal,Mill\n") }
+  with Fs = Meddler { change: :add("d.xlsx"), listings_left: 1 } {
+    if has_bad_sheet {
+      expect complaints() == [`"c.csv":2: the color teal isn't a standard color`]
+    } else {
+      expect check() fails :folder_changed
+    }
+  }
+}
+
+test "a sheet that's rewritten after it's read is checked as it was" {
+  save_good_pair()
+  change = Change.rewrite("a.csv", header + "A,F-1,blue,blue,Mill\n")
+  with Fs = Meddler { change, listings_left: 1 } { expect check().is_clean() }
   expect check().mismatches.size == 1
 }

@@ -130,6 +130,22 @@ test "two colors only count if one separator parts both from the rest of the lin
   expect_listing("item,colors,qty\nMarker tape,blue|orange,6\n", false)
 }
 
+test "a long list is searched for colors to its end" {
+  poles = "pole,height\n" + "P-31,35\n".repeat(100_000)
+  expect_listing(poles, false)
+  expect_listing(poles + "C,F-2,blue,blue,Mill\n", true)
+}
+
+test "quotes only keep colors together under the separator that comes before them" {
+  expect_listing("qty;item\n6;\"duct, blue, red, rose\"\n", true)
+  expect_listing("qty,item\n6,\"duct, blue, red, rose\"\n", false)
+}
+
+test "a header is only read with the separators that its quotes fit" {
+  expect_listing("sheath,loss;\"dB\"\nF-1,4\n", false)
+  expect_listing("sheath,loss;\"dB\"\nF-1,blue,blue\n", true)
+}
+
 test "a file that may be a sheet isn't a workbook's export" {
   save_good_pair()
   save("c.csv", reworded)

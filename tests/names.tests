@@ -26,6 +26,7 @@ fn near_misses() -> List<(Text, Text)> {
     ("F-1", "F-12"),
     ("F-12", "F-21"),
     ("F  1", "F 1"),
+    ("First Bank", "First\u{a0}Bank"),
     ("Cafe", "Café"),
     ("北-1", "南-1"),
     ("{long}1", "{long}2"),

@@ -1,7 +1,7 @@
 // Checks, through whole folders, sheaths that run through several closures under one name.
 import asbuilt
 import system { FakeDisk }
-import ./helpers { check, save_mid_span_rows }
+import ./helpers { check, save, save_mid_span_rows }
 
 with Fs, Disk, FileInfo, FileControl = FakeDisk.new()
 
@@ -87,6 +87,15 @@ test "a closure's sheet is found even if it doesn't have the sheath" {
   save_mid_span_rows("a.csv", ["A,F-1,mh-2,blue,blue,Bank,"])
   save_mid_span_rows("b.csv", [",F-2,,blue,blue,,", "MH-2,F-2,,blue,red,,"])
   expect check().one_ended[0] == one_ended(at("a.csv", 2), "mh-2", "b.csv")
+}
+
+test "a closure's sheet is found however the closure's name is spelled" {
+  save("a.csv", "closure,sheath,toward,tube,color,name\nA,F-1,PÔLE-3,blue,blue,Bank\n")
+  save("b.csv", "closure,sheath,toward,tube,color,name\nPôle-3,F-2,,blue,blue,Mill\n")
+  expect check().one_ended == [
+    one_ended(at("a.csv", 2), "PÔLE-3", "b.csv"),
+    asbuilt.OneEnded { sheath: "F-2", place: at("b.csv", 2) },
+  ]
 }
 
 test "a plain end that several point toward is ambiguous, and other spans are still compared" {

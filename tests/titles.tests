@@ -1,6 +1,6 @@
 // Checks that a sheet under a title is refused at its header, whatever the title holds.
 import system { FakeDisk }
-import ./helpers { Separator, complaints, header, save, save_good_pair }
+import ./helpers { Separator, check, complaints, header, save, save_good_pair }
 
 with Fs, Disk, FileInfo, FileControl = FakeDisk.new()
 
@@ -55,6 +55,18 @@ test "a header under a title may begin with a byte-order mark, or end in a lone 
 
 test "a list with a header's line stops the check, even if that's inside a note" {
   expect_header_at(3, "date,note\nMay 1,\"Use this header:\nsheath,tube,color,name\n\"\n")
+}
+
+test "a note is taken for a header if a separator other than its list's splits it into one" {
+  materials = "item,notes\nLabels,\"print: closure; sheath; tube; color; name\"\n"
+  expect_header_at(2, materials)
+
+  expect complaints_about(materials.replace(";", ",")).is_empty()
+  expect check().is_clean() and check().passed_over.map(file => file.path) == ["c.csv"]
+}
+
+test "a header is found far below a quote that's never closed" {
+  expect_header_at(100_003, "pole,height\nP-30,\"\n" + "P-31,35\n".repeat(100_000) + header)
 }
 
 test "a header under a title is found though a heading has a line break" {

@@ -31,6 +31,16 @@ test "workbooks that were exported, lock files, hidden files and other papers ar
   expect check().is_clean()
 }
 
+test "a sheet with another ending, or whose name begins with a dot, isn't listed" {
+  save_good_pair()
+  for path in ["c.xlsb", "d.numbers", "e.tsv", "f.csv.txt", ".5 mile.csv"] {
+    save(path, header + "C,F-1,blue,blue,Mill\n")
+  }
+
+  expect check() == asbuilt.Report { sheets: ["a.csv", "b.csv"], paired: 1 }
+  expect check().is_clean()
+}
+
 test "a folder of workbooks alone has no sheets" {
   save("c.xlsx", [0xff])
   expect check() fails :no_sheets
