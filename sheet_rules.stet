@@ -33,22 +33,6 @@ spec fn is_list_with(text: Str, separator: csv.Separator) -> Bool {
     and not has_buried_header(text, separator)
 }
 
-spec fn headings_of(text: Str, separator: u8) -> [Text] {
-  first_row(csv.without_bom(text, true), separator).map(cell => heading_in(cell))
-}
-
-// The first row that isn't blank. It has no cells if the text isn't CSV as far as that row's end.
-spec fn first_row(text: [u8], separator: u8) -> [Text] {
-  decreases text.size
-
-  row = csv.table_of(text, separator).first() else return []
-  cells = as_texts(row)
-  rest = csv.after_records(text, separator, false, 1)
-  is_readable = csv.is_next_row(cells, text, separator, false) and cells.size <= system.no_limit
-  if not is_readable or rest.size >= text.size { return [] }
-  if is_filled(cells) { cells } else { first_row(rest, separator) }
-}
-
 spec fn is_good_header(header: [Text], separator: u8) -> Bool {
   not has_joined_cell(header, header.size, separator)
     and columns_named(header, "sheath") == 1
@@ -310,19 +294,6 @@ spec fn cell_at(cells: [Text], column: Int?) -> Str {
   if column is some(at) and 0 <= at < cells.size { trimmed(cells[at]) } else { "" }
 }
 
-// The rows of some CSV text, apart from blank ones.
-spec fn rows_in(text: [u8], separator: u8) -> [List<Text>] {
-  filled_rows(csv.table_of(text, separator))
-}
-
-spec fn filled_rows(table: [List<List<u8>>]) -> [List<Text>] {
-  table.map(cells => as_texts(cells)).filter(cells => is_filled(cells))
-}
-
-spec fn is_filled(cells: [Text]) -> Bool {
-  any cell in cells { trimmed(cell) != "" }
-}
-
 spec fn clashes(end: End, row: Row) -> Bool {
   end.fibers.has(row.slot)
     or (row.roll is some(roll)
@@ -330,15 +301,7 @@ spec fn clashes(end: End, row: Row) -> Bool {
       and (roll.shift - recorded.roll.shift) % 12 != 0)
 }
 
-// A proof's texts have no limit on their size, and real ones always pass the tests below.
-spec fn trimmed(cell: Str) -> Str {
-  if cell.size <= Size.max_items() { unicode.trim(cell) } else { "" }
-}
-
-spec fn heading_in(cell: Str) -> Text {
-  if cell.size <= Size.max_items() { unicode.trim(cell).lower_ascii() } else { "" }
-}
-
+// A proof's texts have no limit on their size, and real ones always pass this test.
 spec fn key_for(name: Str) -> Text {
   if name.size <= Size.max_items() { unicode.name_key(name) } else { "" }
 }
@@ -350,10 +313,3 @@ spec fn key_of(row: Statement) -> EndKey {
 spec fn key_of_end(end: End) -> EndKey {
   (key_for(end.sheath), if end.toward is some(name) { key_for(name) } else { none })
 }
-
-// csv describes a cell by its bytes.
-spec fn as_text(cell: [u8]) -> Text {
-  if cell.size <= Size.max_items() and is_utf8(cell) { cell } else { "" }
-}
-
-spec fn as_texts(cells: [List<u8>]) -> List<Text> { cells.map(cell => as_text(cell)) }

@@ -9,6 +9,10 @@ import ./ends { Closure, End, Fiber, Place, RecordedRoll }
 import ./lines { cells_of, lines_of }
 import ./problems { Fault, Problem }
 import ./rolls { Roll, Shift, Slot, Tube }
+import ./rows {
+  first_headings, heading_in, headings_in, headings_of, is_ready, is_rest_csv, next_row, rows_in,
+  rows_left, trimmed,
+}
 import ./spans
 
 part sheet_rules, proofs/sheet_steps
@@ -159,22 +163,6 @@ fn required_headings_found(text: Str, separator: csv.Separator) -> Int {
   required_headings.count(heading => headings.has(heading))
 }
 
-// Returns the headings in the first row that isn't blank, or none of them if it can't be read.
-fn first_headings(text: Str, separator: csv.Separator) -> List<Text> {
-  spec body = csv.without_bom(text, true)
-  spec rows = rows_in(body, separator)
-  claim result == headings_of(text, separator)
-  claim if csv.is_table(body, separator, system.no_limit) and rows.size > 0 {
-    result == rows[0].map(cell => heading_in(cell))
-  }
-
-  var reader = csv.reader(text, separator)
-
-  // Quotes look misplaced when it's the wrong separator.
-  if not (next_row(edit reader) catch _ { false }) { return [] }
-  headings_in(reader.row)
-}
-
 // Other lists have a `name` or a `closure` too, so those don't make a file a sheet.
 const telling_headings: List<Text> = ["sheath", "tube", "color"]
 
@@ -277,41 +265,6 @@ pub fn may_be_sheet(text: Str) -> Bool {
   false
 }
 
-// Moves to the next row that isn't blank, or returns false if there's none.
-fn next_row(edit reader: csv.Reader) -> Bool fails csv.ParseError {
-  proved require is_ready(reader)
-  claim if succeeds {
-    is_ready(reader) and is_rest_csv(reader) == is_rest_csv(old reader)
-  }
-
-  claim if fails { not is_rest_csv(old reader) }
-  claim if succeeds and not result { is_rest_csv(reader) }
-  claim if succeeds and result { rows_left(old reader) == [reader.row] + rows_left(reader) }
-  claim if succeeds and not result { rows_left(old reader).size == 0 }
-  claim if succeeds {
-    first_row_left(old reader) == if result { reader.row } else { [] }
-  }
-
-  claim if fails { first_row_left(old reader).size == 0 }
-
-  loop {
-    invariant is_ready(reader) and is_rest_csv(reader) == is_rest_csv(old reader)
-    invariant rows_left(reader) == rows_left(old reader)
-    invariant first_row_left(reader) == first_row_left(old reader)
-
-    spec before = reader
-    if not reader.next() { return false }
-    spec cells = csv.table_of(before.remaining(), before.separator_byte())[0]
-    prove as_texts(cells) == reader.row
-    proof a_row_counts_if_filled(cells, csv.table_of(reader.remaining(), reader.separator_byte()))
-    prove is_filled(as_texts(cells)) == not is_blank(reader.row)
-    if not is_blank(reader.row) { return true }
-  }
-}
-
-// Spreadsheets write an empty row as a line of separators.
-fn is_blank(cells: [Text]) -> Bool { cells.all(cell => unicode.trim(cell).is_empty()) }
-
 // Two ditto marks make one quoted cell of all that's between them, which is valid CSV. It's told
 // from a note of several lines by having a whole row's separators.
 fn may_hold_row(cell: Str, width: Int, separator: csv.Separator) -> Bool {
@@ -373,8 +326,6 @@ fn read_header(edit reader: csv.Reader, separator: csv.Separator) -> Columns {
     separator,
   }
 }
-
-fn headings_in(cells: [Text]) -> List<Text> { cells.map(cell => unicode.trim(cell).lower_ascii()) }
 
 fn find_column(headings: [Text], name: Str) -> Size? {
   if headings.count(heading => heading == name) > 1 { fail Fault.repeated_column(name) }

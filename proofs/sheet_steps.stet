@@ -2,35 +2,6 @@
 
 part of sheets
 
-spec fn rows_left(reader: csv.Reader) -> [List<Text>] {
-  rows_in(reader.remaining(), reader.separator_byte())
-}
-
-spec fn first_row_left(reader: csv.Reader) -> [Text] {
-  first_row(reader.remaining(), reader.separator_byte())
-}
-
-// The reader is as `csv.reader` made it, and hasn't failed.
-spec fn is_ready(reader: csv.Reader) -> Bool {
-  not reader.is_exact()
-    and not reader.has_failed()
-    and reader.names.size == 0
-    and reader.max_cells == system.no_limit
-}
-
-spec fn is_rest_csv(reader: csv.Reader) -> Bool {
-  csv.is_table(reader.remaining(), reader.separator_byte(), system.no_limit)
-}
-
-proof fn a_row_counts_if_filled(cells: List<List<u8>>, rest: [List<List<u8>>]) {
-  claim filled_rows([cells] + rest)
-    == if is_filled(as_texts(cells)) {
-      [as_texts(cells)] + filled_rows(rest)
-    } else {
-      filled_rows(rest)
-    }
-}
-
 spec fn Columns.are_named_in(self, header: [Text]) -> Bool {
   column_of(header, "sheath") == @sheath
     and column_of(header, "tube") == @tube
