@@ -14,6 +14,7 @@ import system
 import unicode
 import ./colors
 import ./ends { Closure, End }
+import ./kinds
 import ./mismatches
 import ./problems
 import ./reports
@@ -368,11 +369,7 @@ fn read_sheet(folder: grants.Readable, entry: io.Entry) -> Contents fails sheets
       name == entry.name
         and not bytes.has(0)
         and bytes.utf8() is some(text)
-        and if result is :sheet(sheet) {
-          sheets.is_good_sheet(text) and sheets.is_reading_of(sheet, name, text)
-        } else {
-          sheets.is_other_list(text) and (result is :may_be_sheet) == sheets.may_be_sheet(text)
-        }
+        and are_contents_of(result, name, text)
     }
   }
 
@@ -387,9 +384,7 @@ fn read_sheet(folder: grants.Readable, entry: io.Entry) -> Contents fails sheets
       or grants.Readable.read(_, entry.name, _) failed
       or any grants.Readable.read(_, name, _) returned bytes {
         name == entry.name
-          and not (bytes.utf8() is some(text)
-            and not bytes.has(0)
-            and (sheets.is_good_sheet(text) or sheets.is_other_list(text)))
+          and not (bytes.utf8() is some(text) and not bytes.has(0) and is_sheet_or_list(text))
       }
   }
 
@@ -400,15 +395,19 @@ fn read_sheet(folder: grants.Readable, entry: io.Entry) -> Contents fails sheets
   // UTF-16 with no byte-order mark can be valid UTF-8, and so can a file that a crash has zeroed.
   if bytes.has(0) { fail bad_file(entry.name, :not_utf8) }
   text = bytes.utf8() else fail bad_file(entry.name, :not_utf8)
-  if sheets.is_other_list(text) {
-    return if sheets.may_be_sheet(text) { :may_be_sheet } else { :other_list }
+  match kinds.kind_of(text) {
+    :sheet(separator) => {
+      sheet = sheets.parse(entry.name, text, separator)
+      proof sheets.a_good_sheets_ends_are_sound(sheet, entry.name, text, separator)
+      :sheet(sheet)
+    }
+    // What's wrong with a title as a header would send the user to the wrong line.
+    :under_title(line) => fail bad_file(entry.name, :header_under_title, line)
+    :may_be_sheet => :may_be_sheet
+    :other_list => :other_list
   }
-
-  sheet = sheets.parse(entry.name, text)
-  proof sheets.a_good_sheets_ends_are_sound(sheet, entry.name, text)
-  :sheet(sheet)
 }
 
-fn bad_file(sheet: Str, take fault: Fault) -> sheets.BadSheet {
-  sheets.BadSheet { problems: [Problem { sheet, line: none, fault }] }
+fn bad_file(sheet: Str, take fault: Fault, line: Size? = none) -> sheets.BadSheet {
+  sheets.BadSheet { problems: [Problem { sheet, line, fault }] }
 }

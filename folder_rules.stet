@@ -31,6 +31,26 @@ spec fn names(report: Report, path: Text) -> Bool {
 
 spec fn paths_of(files: [PassedOver]) -> [Text] { files.map(file => file.path) }
 
+spec fn are_contents_of(found: Contents, path: Str, text: Str) -> Bool {
+  kind = kinds.kind_of(text)
+  match found {
+    :sheet(sheet) => kind is :sheet(separator)
+      and sheets.is_good_sheet(text, separator)
+      and sheets.is_reading_of(sheet, path, text, separator)
+    :may_be_sheet => kind is :may_be_sheet
+    :other_list => kind is :other_list
+  }
+}
+
+// `kind_of` claims that no good sheet is taken for one under a title.
+spec fn is_sheet_or_list(text: Str) -> Bool {
+  match kinds.kind_of(text) {
+    :sheet(separator) => sheets.is_good_sheet(text, separator)
+    :under_title(_) => false
+    :may_be_sheet | :other_list => true
+  }
+}
+
 // Each of these files has been read once, as a sheet or as another list, and no other file has.
 spec fn are_all_read(paths: [Text]) -> Bool {
   read_sheet.calls.size == paths.size and read_sheet never failed and every path in paths {

@@ -2,7 +2,7 @@ import ./sheets
 
 fn end_of(sheet: Str, rows: [Str]) -> End {
   lines = rows.map(row => "S1,{row}\n")
-  sheets.parse(sheet, "sheath,tube,color,name,roll\n" + lines.join("")).ends[0]
+  sheets.parse(sheet, "sheath,tube,color,name,roll\n" + lines.join(""), ',').ends[0]
 }
 
 // Each row is a tube, a color, a name and a roll. The first is on line 2.

@@ -3,7 +3,9 @@ import ./sheets
 // Each sheet is a name and its rows, which start on line 2.
 fn report_of(project: [(Str, Str)]) -> Report {
   report_on(
-    project.flat_map(((name, rows)) => sheets.parse(name, "sheath,tube,color,name\n{rows}").ends)
+    project.flat_map(
+      ((name, rows)) => sheets.parse(name, "sheath,tube,color,name\n{rows}", ',').ends
+    )
   )
 }
 

@@ -3,34 +3,16 @@
 part of sheets
 
 // A good sheet is CSV, with a good header and good rows under it.
-pub spec fn is_good_sheet(text: Str) -> Bool {
+pub spec fn is_good_sheet(text: Str, separator: u8) -> Bool {
   body = csv.without_bom(text, true)
-  rows = rows_in(body, separator_of(text))
-  csv.is_table(body, separator_of(text), system.no_limit)
+  rows = rows_in(body, separator)
+  csv.is_table(body, separator, system.no_limit)
     and rows.size > 0
-    and is_good_header(rows[0], separator_of(text))
-    and are_good_rows(statements_in(text))
-    and names_one_closure(statements_in(text))
-    and gives_toward_alike(statements_in(text))
-    and points_elsewhere(statements_in(text))
-}
-
-// Another list has a header that can be read, and that names none of the three columns under any
-// separator. No other line or row of it is a sheet's header.
-spec fn is_list(text: Str) -> Bool {
-  is_list_with(text, ',')
-    and is_list_with(text, ';')
-    and is_list_with(text, '\t')
-    and is_list_with(text, '|')
-    and any separator in separators {
-      any heading in headings_of(text, separator) { has_words(heading) }
-    }
-}
-
-spec fn is_list_with(text: Str, separator: csv.Separator) -> Bool {
-  headings = headings_of(text, separator)
-  not (headings.has("sheath") or headings.has("tube") or headings.has("color"))
-    and not has_buried_header(text, separator)
+    and is_good_header(rows[0], separator)
+    and are_good_rows(statements_in(text, separator))
+    and names_one_closure(statements_in(text, separator))
+    and gives_toward_alike(statements_in(text, separator))
+    and points_elsewhere(statements_in(text, separator))
 }
 
 spec fn is_good_header(header: [Text], separator: u8) -> Bool {
@@ -118,27 +100,27 @@ spec fn points_elsewhere(said: [Statement]) -> Bool {
   }
 }
 
-pub spec fn is_reading_of(reading: Sheet, sheet: Str, text: Str) -> Bool {
-  is_closure_of(reading.closure, sheet, statements_in(text))
-    and are_the_ends(reading.ends, sheet, statements_in(text))
+pub spec fn is_reading_of(reading: Sheet, sheet: Str, text: Str, separator: u8) -> Bool {
+  is_closure_of(reading.closure, sheet, statements_in(text, separator))
+    and are_the_ends(reading.ends, sheet, statements_in(text, separator))
     and every end in reading.ends { end.closure == reading.closure?.name }
 }
 
 // So a sheet has no ends just when it has no rows under its header, apart from blank ones.
-pub proof fn only_a_blank_sheet_has_no_ends(reading: Sheet, sheet: Str, text: Str) {
-  require is_reading_of(reading, sheet, text)
-  claim reading.ends.is_empty() == (statements_in(text).size == 0)
+pub proof fn only_a_blank_sheet_has_no_ends(reading: Sheet, sheet: Str, text: Str, separator: u8) {
+  require is_reading_of(reading, sheet, text, separator)
+  claim reading.ends.is_empty() == (statements_in(text, separator).size == 0)
 
-  spec said = statements_in(text)
+  spec said = statements_in(text, separator)
   if said.size > 0 { prove end_rows(said, key_of(said[0])).size > 0 }
 }
 
 // So a good sheet's ends are fit to be paired.
-pub proof fn a_good_sheets_ends_are_sound(reading: Sheet, sheet: Str, text: Str) {
-  require is_good_sheet(text), is_reading_of(reading, sheet, text)
+pub proof fn a_good_sheets_ends_are_sound(reading: Sheet, sheet: Str, text: Str, separator: u8) {
+  require is_good_sheet(text, separator), is_reading_of(reading, sheet, text, separator)
   claim spans.are_sound(reading.ends)
 
-  spec said = statements_in(text)
+  spec said = statements_in(text, separator)
   spec ends = reading.ends
   prove every end in ends {
     any row in said { row.sheath == end.sheath and row.toward == end.toward }
@@ -231,9 +213,9 @@ spec data Statement {
 }
 
 // The first row that isn't blank is the header, and each later one makes a statement.
-spec fn statements_in(text: Str) -> [Statement] {
-  rows = rows_in(csv.without_bom(text, true), separator_of(text))
-  if rows.size == 0 { [] } else { statements_under(rows[0], rows[1..], separator_of(text)) }
+spec fn statements_in(text: Str, separator: u8) -> [Statement] {
+  rows = rows_in(csv.without_bom(text, true), separator)
+  if rows.size == 0 { [] } else { statements_under(rows[0], rows[1..], separator) }
 }
 
 spec fn statements_under(header: [Text], rows: [List<Text>], separator: u8) -> [Statement] {

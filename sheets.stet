@@ -6,12 +6,10 @@ import unicode
 import ./colors { Position }
 import ./directions { Directions }
 import ./ends { Closure, End, Fiber, Place, RecordedRoll }
-import ./lines { cells_of, lines_of }
 import ./problems { Fault, Problem }
 import ./rolls { Roll, Shift, Slot, Tube }
 import ./rows {
-  first_headings, heading_in, headings_in, headings_of, is_ready, is_rest_csv, next_row, rows_in,
-  rows_left, trimmed,
+  heading_in, headings_in, is_ready, is_rest_csv, next_row, rows_in, rows_left, trimmed,
 }
 import ./spans
 
@@ -25,11 +23,10 @@ pub data Sheet { closure: Closure?, ends: List<End> }
 pub data BadSheet { problems: List<Problem>, closure: Closure? = none } where problems.size > 0
 
 // Returns what the sheet says, or fails with every row that's wrong.
-pub fn parse(sheet: Str, text: Str) -> Sheet fails BadSheet {
-  claim succeeds == is_good_sheet(text)
-  claim if succeeds { is_reading_of(result, sheet, text) }
+pub fn parse(sheet: Str, text: Str, separator: csv.Separator) -> Sheet fails BadSheet {
+  claim succeeds == is_good_sheet(text, separator)
+  claim if succeeds { is_reading_of(result, sheet, text, separator) }
 
-  separator = separator_of(text)
   var reader = csv.reader(text, separator)
   spec is_csv = is_rest_csv(reader)
   var closure: Closure? = none, ends = Map<EndKey, End>(), problems = List<Problem>()
@@ -41,7 +38,8 @@ pub fn parse(sheet: Str, text: Str) -> Sheet fails BadSheet {
     spec header = reader.row
     spec var said: [Statement] = []
     while next_row(edit reader) {
-      invariant statements_in(text) == said + statements_under(header, rows_left(reader), separator)
+      invariant statements_in(text, separator)
+        == said + statements_under(header, rows_left(reader), separator)
       invariant is_ready(reader) and is_rest_csv(reader) == is_csv
       invariant problems.is_empty()
         == (are_good_rows(said) and names_one_closure(said) and gives_toward_alike(said))
@@ -95,7 +93,7 @@ pub fn parse(sheet: Str, text: Str) -> Sheet fails BadSheet {
       }
     }
 
-    prove said == statements_in(text)
+    prove said == statements_in(text, separator)
     proof directions_are_checked(directions, columns, closure, sheet, said)
 
     // Only a sheet that was read to its end is known to name no closure.
@@ -103,11 +101,6 @@ pub fn parse(sheet: Str, text: Str) -> Sheet fails BadSheet {
       problems.push(Problem { sheet, line, fault: :toward_without_closure })
     }
   } catch e {
-    // What's wrong with a title as a header would send the user to the wrong line.
-    if header_under_title(text) is some(line) {
-      fail BadSheet { problems: [Problem { sheet, line, fault: :header_under_title }] }
-    }
-
     problems.push(match e {
       Fault(fault) => Problem { sheet, line: reader.line, fault }
       csv.ParseError(error) => Problem { sheet, line: error.line, fault: :not_csv(error.kind) }
@@ -121,9 +114,15 @@ pub fn parse(sheet: Str, text: Str) -> Sheet fails BadSheet {
   }
 
   if not problems.is_empty() { fail BadSheet { problems, closure } }
-  prove are_gathered(ends, sheet, statements_in(text))
+  prove are_gathered(ends, sheet, statements_in(text, separator))
   all_ends = ends_at(closure, ends)
-  proof gathered_ends_are_a_reading(all_ends, ends, closure?.name, sheet, statements_in(text))
+  proof gathered_ends_are_a_reading(
+    all_ends,
+    ends,
+    closure?.name,
+    sheet,
+    statements_in(text, separator),
+  )
   Sheet { closure, ends: all_ends }
 }
 
@@ -135,134 +134,6 @@ fn ends_at(closure: Closure?, ends: Map<EndKey, End>) -> List<End> {
   }
 
   ends.map((_, end) => End { ..end, closure: closure?.name })
-}
-
-const separators: [csv.Separator; 4] = [',', ';', '\t', '|']
-
-// The header decides, since a guess from the rows can be misled by the marks in their names.
-fn separator_of(text: Str) -> csv.Separator {
-  claim separators.has(result)
-
-  var best: csv.Separator? = none, most = 0
-  for separator in separators {
-    found = required_headings_found(text, separator)
-    if found > most {
-      best = separator
-      most = found
-    }
-  }
-
-  // With none of the headings the sheet will be refused, and a guess gives the best reason.
-  best else csv.guess_separator(text)
-}
-
-const required_headings: List<Text> = ["sheath", "tube", "color", "name"]
-
-fn required_headings_found(text: Str, separator: csv.Separator) -> Int {
-  headings = first_headings(text, separator)
-  required_headings.count(heading => headings.has(heading))
-}
-
-// Other lists have a `name` or a `closure` too, so those don't make a file a sheet.
-const telling_headings: List<Text> = ["sheath", "tube", "color"]
-
-// Returns true for a CSV file that isn't a splice sheet, such as a materials list. One whose header
-// can't be read may be a sheet, and is left for `parse` to refuse.
-pub fn is_other_list(text: Str) -> Bool {
-  claim result == is_list(text)
-
-  // No sheet that could have been checked is lost this way.
-  claim if is_good_sheet(text) { not result }
-
-  var has_header = false
-  for separator in separators {
-    headings = first_headings(text, separator)
-    if telling_headings.any(heading => headings.has(heading)) { return false }
-    if headings.any(has_words) { has_header = true }
-  }
-
-  has_header and not separators.any(separator => has_buried_header(text, separator))
-}
-
-const separator_marks = ascii_set(",;\t|")
-
-// Under the wrong separator, a blank row such as `,,,` looks like one heading.
-fn has_words(heading: Text) -> Bool {
-  heading.split_in(separator_marks).any(piece => not unicode.trim(piece).is_empty())
-}
-
-// A sheet with a title above its header starts as a list does, and its sheaths would go unchecked.
-fn has_buried_header(text: Str, separator: csv.Separator) -> Bool {
-  // Few lists have all three words anywhere, and that's far quicker to tell.
-  lowered = text.lower_ascii()
-  if not telling_headings.all(heading => lowered.contains(heading)) { return false }
-
-  not header_lines(text, separator).is_empty() or not header_rows(text, separator).is_empty()
-}
-
-// Returns the line of the first header that has something above it. There's none if the first row
-// is a header itself, since what's under that is the sheet's own rows.
-fn header_under_title(text: Str) -> Size? {
-  if separators.any(separator => is_header(first_headings(text, separator))) { return none }
-
-  var lines = List<Size>(), rows = List<Size>()
-  for separator in separators {
-    top = title_line(text, separator) else continue
-    lines.extend(header_lines(text, separator).filter(line => line > top))
-    rows.extend(header_rows(text, separator).filter(line => line > top))
-  }
-
-  lines.min() else rows.min()
-}
-
-// It takes all three headings, since a list may have an item `tube`.
-fn is_header(headings: [Text]) -> Bool { telling_headings.all(heading => headings.has(heading)) }
-
-// The lines that are headers when each is taken by itself.
-fn header_lines(text: Str, separator: csv.Separator) -> List<Size> {
-  var found = List<Size>()
-  for at, line in lines_of(text) {
-    if is_header(cells_of(line, separator).map(cell => cell.lower_ascii())) { found.push(at + 1) }
-  }
-
-  found
-}
-
-// The lines where a header's row starts. If a heading has a line break, no one line may have all
-// three. This can't see past a quote that can't be repaired.
-fn header_rows(text: Str, separator: csv.Separator) -> List<Size> {
-  leniency = csv.Leniency { quotes: :allow_stray, trim_around_quotes: true, allow_lone_cr: true }
-  repaired = csv.repair(text, separator, leniency)
-  var reader = csv.reader(repaired, separator), found = List<Size>()
-  while reader.next() catch _ { false } {
-    if is_header(headings_in(reader.row)) { found.push(reader.line) }
-  }
-
-  found
-}
-
-// A header is under a title if it comes after this line, which is the first that isn't blank.
-fn title_line(text: Str, separator: csv.Separator) -> Size? {
-  lines = lines_of(text)
-  at = try lines.find_where(line => cells_of(line, separator).any(cell => cell != ""))
-
-  // Blank lines are in the way too, if a byte-order mark or a lone CR is all that hides the header.
-  if at > 0 and is_header(first_headings(lines[at], separator)) { at } else { at + 1 }
-}
-
-// A sheet with other headings, or with none, can only be told from a list by its colors. Its rows
-// have a tube's color and a fiber's, or else its tubes are numbered and have all twelve fibers.
-pub fn may_be_sheet(text: Str) -> Bool {
-  var seen = Set<Position>()
-  for line in lines_of(text) {
-    for separator in separators {
-      found = cells_of(line, separator).filter_map(cell => colors.position_of(cell.lower_ascii()))
-      seen.extend(found)
-      if found.size >= 2 or seen.size == colors.Color.all.size { return true }
-    }
-  }
-
-  false
 }
 
 // Two ditto marks make one quoted cell of all that's between them, which is valid CSV. It's told

@@ -1,18 +1,19 @@
+import ./kinds { separator_of }
 import ./tests/helpers { Separator, mid_span_header }
 
 const roll_header = "sheath,tube,color,name,roll\n"
 
+fn sheet_in(text: Str) -> Sheet { parse("a.csv", text, separator_of(text)) }
+
 // Returns what the user is told about a sheet, which is nothing if it's good.
 fn problems_in(text: Str) -> List<Text> {
-  _ = parse("a.csv", text) catch e { return e.problems.map(problem => "{problem}") }
+  _ = sheet_in(text) catch e { return e.problems.map(problem => "{problem}") }
   []
 }
 
 test "rows are gathered by sheath, with their lines" {
-  ends = parse(
-    "a.csv",
-    roll_header + "S1,blue,green,Bank,\nS2,14,aqua,,-2\n\ns1,orange,blue,Mill,\n",
-  ).ends
+  ends =
+    sheet_in(roll_header + "S1,blue,green,Bank,\nS2,14,aqua,,-2\n\ns1,orange,blue,Mill,\n").ends
   expect ends == [
     End {
       sheath: "S1",
@@ -39,7 +40,7 @@ test "a sheet is read however a spreadsheet saved it" {
     "Name , COLOR,Notes,Notes,Tube,Sheath\n\"Smith, J\",Green\u{a0},\"two\nlines\",, BLUE, S1 \n",
   )
 
-  expect parse("a.csv", text) == parse("a.csv", roll_header + `S1,blue,green,"Smith, J",`)
+  expect sheet_in(text) == sheet_in(roll_header + `S1,blue,green,"Smith, J",`)
 }
 
 test "marks in the cells aren't mistaken for the separator" {
@@ -58,19 +59,16 @@ test "lines are counted past blank rows and line breaks in cells" {
 }
 
 test "a roll may be repeated on the rows of its tube" {
-  ends = parse(
-    "a.csv",
-    roll_header + "S1,1,blue,A,\nS1,1,red,B,+3\nS1,1,rose,C,3\nS1,1,aqua,D,-9\n",
-  ).ends
+  ends = sheet_in(roll_header + "S1,1,blue,A,\nS1,1,red,B,+3\nS1,1,rose,C,3\nS1,1,aqua,D,-9\n").ends
   expect ends[0].rolls == Map.of_pairs([(1, RecordedRoll { roll: Roll { shift: 3 }, line: 3 })])
 }
 
 test "a sheet's closure is the first name that it gives, on any or all of its rows" {
   last = each("", "MH-7", "mh-7")
   text = "sheath,tube,color,name, Closure\nS1,1,blue,A, \nS1,2,blue,B, MH-7\nS1,3,blue,C,{last}"
-  expect parse("a.csv", text).closure
+  expect sheet_in(text).closure
     == Closure { name: "MH-7", place: Place { sheet: "a.csv", line: 3 } }
-  expect parse("a.csv", roll_header + "S1,1,blue,A,").closure is none
+  expect sheet_in(roll_header + "S1,1,blue,A,").closure is none
 }
 
 test "each row that differs from the first closure is refused, unless its cells are out of place" {
@@ -100,7 +98,7 @@ test "rows with the same sheath and toward are one end, with fibers and rolls of
     ,s1, co ,1,red,Shop,
     """
 
-  ends = parse("a.csv", mid_span_header + rows).ends
+  ends = sheet_in(mid_span_header + rows).ends
   expect ends.map(end => (end.sheath, end.toward, end.place.line))
     == [("S1", "CO", 2), ("S1", "MH-2", 3), ("S2", none, 4)]
   expect ends.map(end => end.fibers.map((_, fiber) => fiber.line)) == [[2, 5], [3], [4]]
@@ -127,7 +125,7 @@ test "a header needs each of its columns once" {
     == [`"a.csv":1: there's more than one toward column`]
   expect problems_in("sheath;tube;name\n") == [`"a.csv":1: there's no color column`]
   expect problems_in(`"pole";"height"`) == [`"a.csv":1: there's no sheath column`]
-  expect parse("a.csv", roll_header).ends.is_empty()
+  expect sheet_in(roll_header).ends.is_empty()
 }
 
 test "marks in the cells don't get the wrong column blamed" {
@@ -174,11 +172,11 @@ test "a long sheet has all of its bad rows reported" {
 
 // The proofs don't cover the choice of separator, the line numbers, or the reason for a refusal.
 // So these tests write sheets in many layouts, and read them back.
-type Piece = word | digit | quote | line_break | mark(Separator)
+pub type Piece = word | digit | quote | line_break | mark(Separator)
 type Gap = empty_line | empty_cells | spaces
 data Written { gap: Gap?, name: List<Piece>, note: List<Piece> }
 
-fn spelled(pieces: [Piece]) -> Text {
+pub fn spelled(pieces: [Piece]) -> Text {
   texts = pieces.map(piece => match piece {
     :word => Text("Bank")
     :digit => "7"
@@ -191,7 +189,7 @@ fn spelled(pieces: [Piece]) -> Text {
 }
 
 // Quotes only the cells that need it, as a spreadsheet does.
-fn csv_row(cells: [Text], separator: Str) -> Text {
+pub fn csv_row(cells: [Text], separator: Str) -> Text {
   written = cells.map(cell => {
     needs_quotes = cell.contains(separator) or cell.has('"') or cell.has('\n')
     if needs_quotes { "\"" + cell.replace("\"", "\"\"") + "\"" } else { cell }
@@ -246,7 +244,7 @@ test "a good sheet is read in any layout, and each fiber has the line that its r
   (text, fibers, joined) = written_sheet(good_headings, rows, is_reversed)
   expect problems_in(text) == joined.map(line => "\"a.csv\":{line}: {Fault.joined_rows}")
   if joined.is_empty() {
-    expect parse("a.csv", text).ends.flat_map(end => end.fibers.values()) == fibers
+    expect sheet_in(text).ends.flat_map(end => end.fibers.values()) == fibers
   }
 }
 
@@ -262,57 +260,4 @@ test "a bad header is refused for what's wrong with it, in any layout" (
 
   (text, _, _) = written_sheet(good_headings.map(cell => cell.replace(from, to)), rows, is_reversed)
   expect problems_in(text) == ["\"a.csv\":1: {complaint}"]
-}
-
-test "a file is another list if its header names none of sheath, tube and color" {
-  expect is_other_list(
-    each(
-      "item",
-      "closure,toward,name,roll\nA,B,Bank,2\n",
-      "\u{feff}\r\n;;\r\n\"Name\";\"Phone\"\r\n",
-      "sheath length\ttubes\tcolour\n",
-      "item,\"sheath, tube, color\"\n",
-      "item;\"size, color, weight\"\n",
-      "item,qty\nsheath,300\nTube,4\ncolor\n",
-      "item,qty\n2\" conduit,300\r\"Splice tray,4,spare\n",
-    )
-  )
-}
-
-test "one of those headings makes a file a sheet, whatever its separator" {
-  heading = each("sheath", " TUBE\u{a0}", "\"Color\"")
-  mark = each(Separator.all).text
-  above = each<Text>("", "\u{feff}", "\n \n", "{mark}{mark}\r\n")
-  cells = each<Text>(heading, "item{mark}{heading}", "{heading}{mark}size, weight; cost")
-  expect not is_other_list(above + cells + each("", "\n2\" conduit,300\n"))
-}
-
-test "a file with no header that can be read isn't taken for another list" {
-  above = each("", "\u{feff}", "\n \n", ",,,\n", ";\u{a0};\r\n", "\t|\n", "\"\",\"\"\n")
-  header_row = each("", "item,2\" duct\n", "\"item,qty\n", "\"item\" ,qty\n", "item,qty\rtray,4\r")
-  expect not is_other_list(above + header_row)
-}
-
-test "a sheet's header isn't hidden by a quote that only fits another separator" {
-  expect not is_other_list("sheath,tube,color,name,note;\"old\"\nS1,1,blue,A,\n")
-}
-
-test "a list's rows may mention a sheet's columns" {
-  expect is_other_list(
-    "date,note\n" + each(
-      "sheath,tube\ntube,color\ncolor,sheath\n",
-      "May 1,\"Fill in closure, sheath, tube, color, name\"\n",
-    )
-  )
-}
-
-// The rows are left unquoted, so they may be ragged or have stray quotes.
-test "a drawn file is told by its header, in any layout and whatever marks its rows have" (
-  cells: List<List<Piece>>,
-  rows: List<Piece>,
-) {
-  separator = each(Separator.all).text
-  heading = each("closure", "name", "sheath", "tube", "color")
-  header_row = csv_row(cells.map(cell => spelled(cell)) + [Text(heading)], separator)
-  expect is_other_list(header_row + "\n" + spelled(rows)) == (heading is "closure" | "name")
 }
