@@ -3,7 +3,7 @@
 import unicode
 import ./problems { Fault }
 
-// What the rows so far have said. Both maps go by `name_key`.
+// What the rows so far have said. Both maps go by `name_key`, and each list of lines is in order.
 pub data Directions {
   first_rows: Map<Text, FirstRow> = Map(),      // for each sheath
   lines_toward: Map<Text, List<Size>> = Map(),  // for each closure that's pointed toward
@@ -27,8 +27,7 @@ pub fn Directions.note(edit self, sheath: Str, toward: Str?, line: Size) -> Faul
 pub fn Directions.first_line(self) -> Size? {
   claim (result is none) == @lines_toward.is_empty()
 
-  for _, lines in @lines_toward { return lines[0] }
-  none
+  @lines_toward.map((_, lines) => lines[0]).min()
 }
 
 pub fn Directions.lines_pointing_at(self, closure: Str) -> List<Size> {

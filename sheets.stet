@@ -69,7 +69,7 @@ pub fn parse(sheet: Str, text: Str, separator: csv.Separator) -> Sheet fails Bad
           fail Fault.joined_rows
         }
 
-        prove columns.name_in(reader.row, columns.closure)
+        prove columns.cell_in(reader.row, columns.closure)
           == if next.fits_header { next.closure } else { "" }
         prove if problems.is_empty() {
           names_one_closure(said) == not is_other_closure(closure, next.closure)
@@ -77,8 +77,8 @@ pub fn parse(sheet: Str, text: Str, separator: csv.Separator) -> Sheet fails Bad
           closures_grow_by_one(closure, sheet, before, next)
         }
 
-        note_closure(edit closure, columns.name_in(reader.row, columns.closure), sheet, reader.line)
-        prove if next.fits_header { columns.name_in(reader.row, columns.closure) == next.closure }
+        note_closure(edit closure, columns.cell_in(reader.row, columns.closure), sheet, reader.line)
+        prove if next.fits_header { columns.cell_in(reader.row, columns.closure) == next.closure }
         row = columns.parse_row(reader.row, reader.line)
         if break_with_first_row is some(fault) { fail fault }
         prove next.fits_header and not breaks_with_first_row(noted, columns, next)
@@ -207,8 +207,9 @@ fn required_column(headings: [Text], name: Str) -> Size {
   find_column(headings, name) else fail Fault.missing_column(name)
 }
 
-// Returns an empty name if the row gives none, or if its cells may be under the wrong headings.
-fn Columns.name_in(self, cells: [Text], column: Size?) -> Str {
+// Returns a cell without the spaces around it. It's empty if the sheet has no such column, or if
+// the row's cells may be under the wrong headings.
+fn Columns.cell_in(self, cells: [Text], column: Size?) -> Str {
   claim result == if cells.size == @count { cell_at(cells, column) } else { "" }
 
   if column is some(at) and cells.size == @count { unicode.trim(cells[at]) } else { "" }
@@ -218,7 +219,7 @@ fn Columns.name_in(self, cells: [Text], column: Size?) -> Str {
 fn Columns.closure_in_joined(self, cells: [Text]) -> Str {
   column = @closure else return ""
   cell = cells.get(column) else return ""
-  if may_hold_row(cell, @count, @separator) { "" } else { @name_in(cells, column) }
+  if may_hold_row(cell, @count, @separator) { "" } else { @cell_in(cells, column) }
 }
 
 // Keeps the first name that the sheet gives its closure, and fails if a later one differs.
@@ -248,7 +249,7 @@ fn Columns.note_direction(self, edit directions: Directions, cells: [Text], line
   claim if next.fits_header { is_direction_noted(directions, old directions, self, next) }
 
   if @toward is none { return none }
-  directions.note(@name_in(cells, @sheath), @toward_in(cells), line)
+  directions.note(@cell_in(cells, @sheath), @toward_in(cells), line)
 }
 
 data Row { sheath: Str, toward: Str?, slot: Slot, name: Str, roll: Roll?, line: Size }
@@ -271,7 +272,7 @@ fn Columns.parse_row(self, cells: [Text], line: Size) -> Row {
 }
 
 fn Columns.toward_in(self, cells: [Text]) -> Str? {
-  toward = @name_in(cells, @toward)
+  toward = @cell_in(cells, @toward)
   if toward.is_empty() { none } else { toward }
 }
 
