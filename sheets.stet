@@ -27,103 +27,98 @@ pub fn parse(sheet: Str, text: Str, separator: csv.Separator) -> Sheet fails Bad
   claim succeeds == is_good_sheet(text, separator)
   claim if succeeds { is_reading_of(result, sheet, text, separator) }
 
-  var reader = csv.reader(text, separator)
-  spec is_csv = is_rest_csv(reader)
-  var closure: Closure? = none, ends = Map<EndKey, End>(), problems = List<Problem>()
-  var directions = Directions {}
-
   // Nothing can be read past a bad header or a misplaced quote.
-  {
-    columns = read_header(edit reader, separator)
-    spec header = reader.row
-    spec var said: [Statement] = []
-    while next_row(edit reader) {
-      invariant statements_in(text, separator)
-        == said + statements_under(header, rows_left(reader), separator)
-      invariant is_ready(reader) and is_rest_csv(reader) == is_csv
-      invariant problems.is_empty()
-        == (are_good_rows(said) and names_one_closure(said) and gives_toward_alike(said))
-      invariant if problems.is_empty() { is_closure_of(closure, sheet, said) }
-      invariant if problems.is_empty() { are_gathered(ends, sheet, said) }
-      invariant if problems.is_empty() { are_directions_of(directions, columns, said) }
-
-      spec before = said
-      spec next = statement_under(header, reader.row, separator)
-      spec said = said + [next]
-      prove identical(columns.statement_in(reader.row), next)
-      proof good_rows_grow_by_one(before, next)
-      proof closures_grow_by_one(closure, sheet, before, next)
-      proof directions_grow_by_one(directions, columns, before, next)
-      spec noted = directions
-      break_with_first_row = columns.note_direction(edit directions, reader.row, reader.line)
-
-      proof a_direction_is_noted(directions, noted, columns, before, next)
-
-      {
-        // This comes first, since it would be the cause of the row's other faults.
-        if joins_rows(reader.row, columns.count, separator) {
-          if closure is none {
-            note_closure(edit closure, columns.closure_in_joined(reader.row), sheet, reader.line)
-          }
-
-          fail Fault.joined_rows
-        }
-
-        prove columns.cell_in(reader.row, columns.closure)
-          == if next.fits_header { next.closure } else { "" }
-        prove if problems.is_empty() {
-          names_one_closure(said) == not is_other_closure(closure, next.closure)
-        } by {
-          closures_grow_by_one(closure, sheet, before, next)
-        }
-
-        note_closure(edit closure, columns.cell_in(reader.row, columns.closure), sheet, reader.line)
-        prove if next.fits_header { columns.cell_in(reader.row, columns.closure) == next.closure }
-        row = columns.parse_row(reader.row, reader.line)
-        if break_with_first_row is some(fault) { fail fault }
-        prove next.fits_header and not breaks_with_first_row(noted, columns, next)
-        prove if problems.is_empty() { names_one_closure(said) }
-
-        spec earlier = ends
-        proof a_clash_is_with_an_earlier_row(ends, sheet, row, before, next)
-        add_row(edit ends, sheet, row)
-        proof a_row_is_gathered(ends, earlier, sheet, row, before, next)
-      } catch fault {
-        problems.push(Problem { sheet, line: reader.line, fault })
-      }
-    }
-
-    prove said == statements_in(text, separator)
-    proof directions_are_checked(directions, columns, closure, sheet, said)
-
-    // Only a sheet that was read to its end is known to name no closure.
-    if closure is none and directions.first_line() is some(line) {
-      problems.push(Problem { sheet, line, fault: :toward_without_closure })
-    }
-  } catch e {
-    problems.push(match e {
+  var reader = csv.reader(text, separator)
+  columns = read_header(edit reader, separator) catch e {
+    problem = match e {
       Fault(fault) => Problem { sheet, line: reader.line, fault }
       csv.ParseError(error) => Problem { sheet, line: error.line, fault: :not_csv(error.kind) }
-    })
+    }
+
+    fail BadSheet { problems: [problem] }
   }
 
-  // A row may point toward the closure before any row has named it.
-  if closure is some(own) {
-    lines = directions.lines_pointing_at(own.name)
-    problems.append(lines.map(line => Problem { sheet, line, fault: :toward_own_closure }))
+  proof rows_are_read_by_their_columns(columns, reader.row, rows_left(reader))
+  var draft = Draft { sheet, columns }, is_read_to_end = true
+  draft.read_rows(edit reader) catch e {
+    draft.refuse(e.line, :not_csv(e.kind))
+    is_read_to_end = false
   }
 
-  if not problems.is_empty() { fail BadSheet { problems, closure } }
-  prove are_gathered(ends, sheet, statements_in(text, separator))
-  all_ends = ends_at(closure, ends)
-  proof gathered_ends_are_a_reading(
-    all_ends,
-    ends,
-    closure?.name,
-    sheet,
-    statements_in(text, separator),
-  )
-  Sheet { closure, ends: all_ends }
+  spec said = statements_in(text, separator)
+  proof directions_are_checked(draft.directions, columns, draft.closure, sheet, said)
+  draft.check_directions(is_read_to_end)
+  if not draft.problems.is_empty() {
+    fail BadSheet { problems: draft.problems, closure: draft.closure }
+  }
+
+  all_ends = ends_at(draft.closure, draft.ends)
+  proof gathered_ends_are_a_reading(all_ends, draft.ends, draft.closure?.name, sheet, said)
+  Sheet { closure: draft.closure, ends: all_ends }
+}
+
+// A sheet, as far as it has been read.
+data Draft {
+  sheet: Str,
+  columns: Columns,
+  closure: Closure? = none,
+  ends: Map<EndKey, End> = Map(),
+  directions: Directions = Directions {},
+  problems: List<Problem> = [],
+}
+
+fn Draft.refuse(edit self, line: Size, take fault: Fault) {
+  @problems.push(Problem { sheet: @sheet, line, fault })
+}
+
+// A bad row gets a problem, and the rows below it are still read.
+fn Draft.read_rows(edit self, edit reader: csv.Reader) fails csv.ParseError {
+  proved require is_ready(reader) and @is_blank()
+  spec all = (old self).columns.statements_in(rows_left(old reader))
+  claim @is_for_same_sheet(old self)
+  claim succeeds == is_rest_csv(old reader)
+  claim if succeeds { @is_draft_of(all) }
+
+  spec var said: [Statement] = []
+  while next_row(edit reader) {
+    invariant is_ready(reader) and is_rest_csv(reader) == is_rest_csv(old reader)
+    invariant all == said + @columns.statements_in(rows_left(reader))
+    invariant @is_for_same_sheet(old self) and @is_draft_of(said)
+
+    spec before = self
+    @add_row(reader.row, reader.line) catch fault { @refuse(reader.line, fault) }
+    proof a_row_extends_the_draft(self, before, said, reader.row)
+    spec said = said + [@columns.statement_in(reader.row)]
+  }
+}
+
+// Adds a row's fiber to its end, or fails with the row's first fault.
+fn Draft.add_row(edit self, cells: [Text], line: Size) fails Fault {
+  claim @is_for_same_sheet(old self) and identical(@problems, old @problems)
+  claim if succeeds { @has_added(old self, cells) } else { (old self).must_refuse(cells) }
+
+  is_joined = joins_rows(cells, @columns.count, @columns.separator)
+
+  // Even a row that's bad in another way is noted, so that its fault doesn't hide or cause others.
+  closure_fault = note_closure(edit @closure, @columns.closure_in(cells, is_joined), @sheet, line)
+  toward_fault = @columns.note_direction(edit @directions, cells, line)
+
+  // This comes first, since it would be the cause of the row's other faults.
+  if is_joined { fail Fault.joined_rows }
+  if closure_fault is some(fault) { fail fault }
+  row = @columns.parse_row(cells, line)
+  if toward_fault is some(fault) { fail fault }
+  add_fiber(edit @ends, @sheet, row)
+}
+
+// This waits for the last row, since a row may give `toward` before any has named the closure.
+fn Draft.check_directions(edit self, is_read_to_end: Bool) {
+  if @closure is some(own) {
+    for line in @directions.lines_pointing_at(own.name) { @refuse(line, :toward_own_closure) }
+  } else if is_read_to_end and @directions.first_line() is some(line) {
+    // Only a sheet that was read to its end is known to name no closure.
+    @refuse(line, :toward_without_closure)
+  }
 }
 
 // Any row may be the one that names the closure, so the ends are only given it once all are read.
@@ -215,31 +210,32 @@ fn Columns.cell_in(self, cells: [Text], column: Size?) -> Str {
   if column is some(at) and cells.size == @count { unicode.trim(cells[at]) } else { "" }
 }
 
-// A joined row still names its closure, unless that's the cell that was joined.
-fn Columns.closure_in_joined(self, cells: [Text]) -> Str {
+// A cell that may have joined rows names no closure.
+fn Columns.closure_in(self, cells: [Text], is_joined: Bool) -> Str {
+  claim if cells.size == @count and not is_joined { result == cell_at(cells, @closure) }
+
   column = @closure else return ""
   cell = cells.get(column) else return ""
-  if may_hold_row(cell, @count, @separator) { "" } else { @cell_in(cells, column) }
+  if is_joined and may_hold_row(cell, @count, @separator) { "" } else { @cell_in(cells, column) }
 }
 
-// Keeps the first name that the sheet gives its closure, and fails if a later one differs.
-fn note_closure(edit closure: Closure?, name: Str, sheet: Str, line: Size) {
-  claim fails == is_other_closure(old closure, name)
+// Keeps the first name that the sheet gives its closure, and returns a fault if this one differs.
+fn note_closure(edit closure: Closure?, name: Str, sheet: Str, line: Size) -> Fault? {
+  claim (result is not none) == is_other_closure(old closure, name)
   claim is_noted(closure, old closure, sheet, name)
 
-  if name.is_empty() { return }
+  if name.is_empty() { return none }
   first = closure else {
     closure = Closure { name, place: Place { sheet, line } }
-    return
+    return none
   }
 
   // Nearly all rows spell it alike, and those don't need a key.
-  if name != first.name and unicode.name_key(name) != unicode.name_key(first.name) {
-    fail Fault.different_closure(first.place.line)
-  }
+  is_same = name == first.name or unicode.name_key(name) == unicode.name_key(first.name)
+  if is_same { none } else { :different_closure(first.place.line) }
 }
 
-// Even a row that's bad in another way is noted, so that its fault doesn't hide or cause others.
+// Returns a fault if the row breaks with its sheath's first row.
 fn Columns.note_direction(self, edit directions: Directions, cells: [Text], line: Size) -> Fault? {
   spec next = @statement_in(cells)
   claim if next.fits_header {
@@ -254,7 +250,8 @@ fn Columns.note_direction(self, edit directions: Directions, cells: [Text], line
 
 data Row { sheath: Str, toward: Str?, slot: Slot, name: Str, roll: Roll?, line: Size }
 
-fn Columns.parse_row(self, cells: [Text], line: Size) -> Row {
+// This and `add_fiber` run for every row, and calling them costs a few percent of a check.
+inline fn Columns.parse_row(self, cells: [Text], line: Size) -> Row {
   proved require not has_joined_cell(cells, @count, @separator)
   claim succeeds == is_well_formed(@statement_in(cells))
   claim if succeeds { result.says(@statement_in(cells)) and result.line == line }
@@ -301,7 +298,7 @@ fn Row.end_key(self) -> EndKey {
   (unicode.name_key(@sheath), @toward.map(name => unicode.name_key(name)))
 }
 
-fn add_row(edit ends: Map<EndKey, End>, sheet: Str, row: Row) {
+inline fn add_fiber(edit ends: Map<EndKey, End>, sheet: Str, row: Row) {
   claim fails == clashes(end_for(old ends, sheet, row), row)
   claim if succeeds { is_added(ends, old ends, sheet, row) }
 

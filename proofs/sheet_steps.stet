@@ -27,6 +27,104 @@ spec fn Columns.statement_in(self, cells: [Text]) -> Statement {
   )
 }
 
+spec fn Columns.statements_in(self, rows: [List<Text>]) -> [Statement] {
+  rows.map(cells => @statement_in(cells))
+}
+
+proof fn rows_are_read_by_their_columns(columns: Columns, header: [Text], rows: [List<Text>]) {
+  require columns.are_named_in(header)
+  claim columns.statements_in(rows) == statements_under(header, rows, columns.separator)
+
+  prove every cells in rows {
+    identical(columns.statement_in(cells), statement_under(header, cells, columns.separator))
+  }
+}
+
+spec fn Draft.is_blank(self) -> Bool {
+  @closure is none
+    and @ends.is_empty()
+    and @directions.first_rows.is_empty()
+    and @directions.lines_toward.is_empty()
+    and @problems.is_empty()
+}
+
+spec fn Draft.is_for_same_sheet(self, other: Draft) -> Bool {
+  @sheet == other.sheet and @columns == other.columns
+}
+
+// The draft has a problem if these rows do, and otherwise holds just what they say.
+spec fn Draft.is_draft_of(self, said: [Statement]) -> Bool {
+  are_good = are_good_rows(said) and names_one_closure(said) and gives_toward_alike(said)
+  @problems.is_empty() == are_good
+    and if are_good {
+      is_closure_of(@closure, @sheet, said)
+        and are_gathered(@ends, @sheet, said)
+        and are_directions_of(@directions, @columns, said)
+    }
+}
+
+// The row is bad in itself, or is at odds with what the draft holds.
+spec fn Draft.must_refuse(self, cells: [Text]) -> Bool {
+  opaque
+
+  next = @columns.statement_in(cells)
+  not is_well_formed(next)
+    or is_other_closure(@closure, next.closure)
+    or breaks_with_first_row(@directions, @columns, next)
+    or any row: Row { row.says(next) and clashes(end_for(@ends, @sheet, row), row) }
+}
+
+// The row is good, and the draft is `before` with what the row says.
+spec fn Draft.has_added(self, before: Draft, cells: [Text]) -> Bool {
+  opaque
+
+  next = @columns.statement_in(cells)
+  is_well_formed(next)
+    and not is_other_closure(before.closure, next.closure)
+    and is_noted(@closure, before.closure, @sheet, next.closure)
+    and not breaks_with_first_row(before.directions, @columns, next)
+    and is_direction_noted(@directions, before.directions, @columns, next)
+    and any row: Row {
+      row.says(next)
+        and not clashes(end_for(before.ends, @sheet, row), row)
+        and is_added(@ends, before.ends, @sheet, row)
+    }
+}
+
+proof fn a_row_extends_the_draft(after: Draft, before: Draft, said: [Statement], cells: [Text]) {
+  spec next = before.columns.statement_in(cells)
+
+  require before.is_draft_of(said), after.is_for_same_sheet(before)
+  require (after.has_added(before, cells) and identical(after.problems, before.problems))
+    or (before.must_refuse(cells) and not after.problems.is_empty())
+
+  claim after.is_draft_of(said + [next])
+
+  spec sheet = before.sheet
+  good_rows_grow_by_one(said, next)
+  closures_grow_by_one(before.closure, sheet, said, next)
+  directions_grow_by_one(before.directions, before.columns, said, next)
+  a_direction_is_noted(after.directions, before.directions, before.columns, said, next)
+  prove every row: Row {
+    if row.says(next) and are_gathered(before.ends, sheet, said) {
+      clashes(end_for(before.ends, sheet, row), row) == is_at_odds_with(said, next)
+    }
+  } by {
+    a_clash_is_with_an_earlier_row(before.ends, sheet, row, said, next)
+  }
+
+  prove every row: Row {
+    if row.says(next)
+        and not clashes(end_for(before.ends, sheet, row), row)
+        and is_added(after.ends, before.ends, sheet, row)
+        and are_gathered(before.ends, sheet, said) {
+      are_gathered(after.ends, sheet, said + [next])
+    }
+  } by {
+    a_row_is_gathered(after.ends, before.ends, sheet, row, said, next)
+  }
+}
+
 spec fn Row.says(self, said: Statement) -> Bool {
   @sheath == said.sheath
     and @toward == said.toward
