@@ -14,6 +14,9 @@ import system
 import unicode
 import ./colors
 import ./ends { Closure, End }
+import ./folders {
+  are_alike, counts, have_same_records, list_folder, needs_checking, paths_that_count,
+}
 import ./kinds
 import ./mismatches
 import ./problems
@@ -21,6 +24,10 @@ import ./reports
 import ./rolls
 import ./sheets
 import ./spans
+import ./workbooks {
+  export_key, export_keys, is_exported, is_workbook, is_workbook_file, no_workbook_is_left_out,
+  not_exported, workbook_paths,
+}
 
 part folder_rules
 
@@ -83,8 +90,8 @@ pub fn check_folder(folder: grants.Readable) -> Report fails CheckError uses fil
   claim if succeeds { spans.are_sound(ends_read()) }
 
   // No file is taken for two closures, whatever names it has.
-  claim before read_sheet(_, entry) {
-    every read_sheet(_, earlier) returned found {
+  claim before read_csv(_, entry) {
+    every read_csv(_, earlier) returned found {
       found is not :sheet(_) or not earlier.stat.is_same_file(entry.stat)
     }
   }
@@ -120,16 +127,16 @@ pub fn check_folder(folder: grants.Readable) -> Report fails CheckError uses fil
 
   // Nor while there's a sheet with no fibers.
   claim if succeeds and result.is_clean() {
-    every read_sheet(_, _) returned found { not is_blank_sheet(found) }
+    every read_csv(_, _) returned found { not is_blank_sheet(found) }
   }
 
   // Nor while a file that may be a sheet went unread.
-  claim if succeeds and result.is_clean() { read_sheet never returned :may_be_sheet }
+  claim if succeeds and result.is_clean() { read_csv never returned :may_be_sheet }
 
   // A folder isn't refused without a reason.
   claim if fails {
     grants.Readable.walk failed
-      or read_sheet failed
+      or read_csv failed
       or not are_different(closures_read())
       or any grants.Readable.walk returned first {
         any grants.Readable.walk returned second { not are_alike(first, second) }
@@ -160,12 +167,12 @@ pub fn check_folder(folder: grants.Readable) -> Report fails CheckError uses fil
     invariant were_found_as(paths_listed(unchecked, :may_be_sheet), :may_be_sheet)
     invariant were_found_as(paths_of(passed_over), :other_list)
     invariant if all_problems.is_empty() { closures == closures_read() }
-    invariant all_problems.is_empty() or read_sheet failed or has_second_name(entries)
-    invariant every read_sheet(_, other) returned found {
+    invariant all_problems.is_empty() or read_csv failed or has_second_name(entries)
+    invariant every read_csv(_, other) returned found {
       found is not :sheet(_) or path_by_file.has(file_id(other))
     }
 
-    invariant read_sheet failed or every id, _ in path_by_file {
+    invariant read_csv failed or every id, _ in path_by_file {
       any i in 0..at { is_read_as_sheet(entries[i]) and file_id(entries[i]) == id }
     }
 
@@ -181,7 +188,7 @@ pub fn check_folder(folder: grants.Readable) -> Report fails CheckError uses fil
       continue
     }
 
-    found = read_sheet(folder, entry) catch e {
+    found = read_csv(folder, entry) catch e {
       path_by_file[file_id(entry)] = entry.name
       all_problems.append(e.problems)
       if e.closure is some(closure) { closures.push(closure) }
@@ -223,31 +230,9 @@ pub fn check_folder(folder: grants.Readable) -> Report fails CheckError uses fil
   unchecked = without_exported(unchecked, paths)
   proof no_workbook_is_left_out(entries, paths)
   report = Report { ..reports.report_on(all_ends), sheets: paths, unchecked, passed_over }
-  prove every read_sheet(_, entry) returned _ { names(report, entry.name) }
+  prove every read_csv(_, entry) returned _ { names(report, entry.name) }
   prove names_all(report, paths_that_count(entries))
   report
-}
-
-fn list_folder(folder: grants.Readable) -> List<io.Entry> fails CheckError {
-  folder.walk(path => {
-    claim result == not has_hidden_part(path)
-
-    not is_hidden(path)
-  }) catch e {
-    fail :unreadable_folder(e)
-  }
-}
-
-// Other files may come and go, as photos do.
-fn have_same_records(before: [io.Entry], after: [io.Entry]) -> Bool {
-  claim result == are_alike(before, after)
-
-  paths_where(before, needs_checking) == paths_where(after, needs_checking)
-    and paths_where(before, is_workbook) == paths_where(after, is_workbook)
-}
-
-fn paths_where(entries: [io.Entry], is_wanted: pure fn(io.Entry) -> Bool) -> List<Text> {
-  entries.filter(is_wanted).map(entry => entry.name)
 }
 
 // A copy of a sheet would agree with the original, and so hide a far end that isn't on file.
@@ -280,48 +265,6 @@ type FileId = (Int, Int)
 
 fn file_id(entry: io.Entry) -> FileId { (entry.stat.device, entry.stat.inode) }
 
-// A link counts whatever its name, since it may lead to a folder of sheets.
-fn needs_checking(entry: io.Entry) -> Bool {
-  claim result == counts(entry)
-
-  if is_hidden(entry.name) or entry.stat.kind is :folder { return false }
-  entry.stat.kind is :link or entry.name.lower_ascii().ends_with(".csv")
-}
-
-const workbook_endings: List<Text> = [".xlsx", ".xlsm", ".xls", ".ods"]
-
-fn is_workbook(entry: io.Entry) -> Bool {
-  claim result == is_workbook_file(entry)
-
-  if is_hidden(entry.name) or entry.stat.kind is :folder { return false }
-
-  // A spreadsheet keeps a lock file beside each workbook that it has open.
-  if folder_and_name(entry.name).1.starts_with("~$") { return false }
-  path = entry.name.lower_ascii()
-  workbook_endings.any(ending => path.ends_with(ending))
-}
-
-// A workbook and its export have the same key. The folder is kept as it's spelled, since north/ and
-// North/ can both exist.
-type ExportKey = (Text, Text)
-
-fn export_key(path: Str) -> ExportKey {
-  claim result.0 == folder_of(path) and result.1 == folded_stem(path)
-
-  (folder_and_name(path).0, unicode.fold_full(path.cut_last('.').0))
-}
-
-fn export_keys(sheet_paths: [Text]) -> Set<ExportKey> {
-  claim every key: ExportKey {
-    result.has(key) == has_sheet_named(sheet_paths, key.0, key.1)
-  }
-
-  var keys = Set<ExportKey>()
-  for path in sheet_paths { keys.add(export_key(path)) }
-
-  keys
-}
-
 // Leaves out each workbook that has one of these sheets as its export.
 fn without_exported(files: [Unchecked], sheet_paths: [Text]) -> List<Unchecked> {
   claim paths_listed(result, :no_fibers) == paths_listed(files, :no_fibers)
@@ -344,25 +287,10 @@ fn without_exported(files: [Unchecked], sheet_paths: [Text]) -> List<Unchecked> 
   kept
 }
 
-fn folder_and_name(path: Str) -> (Str, Str) {
-  slash = path.find_last('/') else return ("", path)
-  (path[..slash + 1], path[slash + 1..])
-}
-
-fn is_hidden(path: Str) -> Bool {
-  claim result == has_hidden_part(path)
-
-  prove every at in 1..path.size {
-    if path[at - 1] == '/' and path[at] == '.' { appears_at(path, "/.", at - 1) }
-  }
-
-  path.starts_with(".") or path.contains("/.")
-}
-
 // What a .csv file turned out to be. Only the first has a sheet's headings.
 type Contents = sheet(sheets.Sheet) | may_be_sheet | other_list
 
-fn read_sheet(folder: grants.Readable, entry: io.Entry) -> Contents fails sheets.BadSheet {
+fn read_csv(folder: grants.Readable, entry: io.Entry) -> Contents fails sheets.BadSheet {
   claim if entry.stat.kind is :link { fails }
   claim if succeeds {
     any grants.Readable.read(_, name, _) returned bytes {

@@ -1,23 +1,6 @@
-// Which of a folder's entries count, stated apart from the code that reads them.
+// What a report has to say about a folder's files, stated apart from the code that reads them.
 
 part of asbuilt
-
-spec fn has_hidden_part(path: Str) -> Bool {
-  any at in 0..path.size { path[at] == '.' and (at == 0 or path[at - 1] == '/') }
-}
-
-// Each of these has to be read, as a sheet or as another list, or else fail the check.
-spec fn counts(entry: io.Entry) -> Bool {
-  not has_hidden_part(entry.name) and match entry.stat.kind {
-    :folder => false
-    :link => true
-    else => entry.name.lower_ascii().ends_with(".csv")
-  }
-}
-
-spec fn paths_that_count(entries: [io.Entry]) -> [Text] {
-  entries.filter(entry => counts(entry)).map(entry => entry.name)
-}
 
 spec fn names_all(report: Report, paths: [Text]) -> Bool {
   every path in paths { names(report, path) }
@@ -53,45 +36,45 @@ spec fn is_sheet_or_list(text: Str) -> Bool {
 
 // Each of these files has been read once, as a sheet or as another list, and no other file has.
 spec fn are_all_read(paths: [Text]) -> Bool {
-  read_sheet.calls.size == paths.size and read_sheet never failed and every path in paths {
-    any read_sheet(_, entry) returned _ { entry.name == path }
+  read_csv.calls.size == paths.size and read_csv never failed and every path in paths {
+    any read_csv(_, entry) returned _ { entry.name == path }
   }
 }
 
 // These are the paths of just those files that turned out to be sheets.
 spec fn are_the_sheets(paths: [Text]) -> Bool {
-  none_is_lost = every read_sheet(_, entry) returned found {
+  none_is_lost = every read_csv(_, entry) returned found {
     found is not :sheet(_) or paths.has(entry.name)
   }
 
   none_is_added = every path in paths {
-    any read_sheet(_, entry) returned :sheet(_) { entry.name == path }
+    any read_csv(_, entry) returned :sheet(_) { entry.name == path }
   }
 
   none_is_lost
     and none_is_added
-    and paths.size == read_sheet.calls.count(call => call.result is some(:sheet(_)))
+    and paths.size == read_csv.calls.count(call => call.result is some(:sheet(_)))
 }
 
 // These are the paths of just those files that turned out to have these contents.
 spec fn were_found_as(paths: [Text], contents: Contents) -> Bool {
-  none_is_lost = every read_sheet(_, entry) returned found {
+  none_is_lost = every read_csv(_, entry) returned found {
     if identical(found, contents) { paths.has(entry.name) }
   }
 
   none_is_added = every path in paths {
-    any read_sheet(_, entry) returned found { entry.name == path and identical(found, contents) }
+    any read_csv(_, entry) returned found { entry.name == path and identical(found, contents) }
   }
 
   none_is_lost and none_is_added
 }
 
 spec fn are_all_sheets() -> Bool {
-  every read_sheet(_, _) returned found { found is :sheet(_) }
+  every read_csv(_, _) returned found { found is :sheet(_) }
 }
 
 spec fn is_read_as_sheet(entry: io.Entry) -> Bool {
-  any read_sheet(_, other) returned :sheet(_) { other == entry }
+  any read_csv(_, other) returned :sheet(_) { other == entry }
 }
 
 // A sheet is in the listing again, under another name that counts.
@@ -107,78 +90,21 @@ spec fn paths_listed(unchecked: [Unchecked], reason: UncheckedReason) -> [Text] 
   unchecked.filter(file => file.reason == reason).map(file => file.path)
 }
 
-spec fn workbook_paths(entries: [io.Entry]) -> [Text] {
-  entries.filter(entry => is_workbook_file(entry)).map(entry => entry.name)
-}
-
-// Two listings have the same .csv files, links and workbooks.
-spec fn are_alike(a: [io.Entry], b: [io.Entry]) -> Bool {
-  paths_that_count(a) == paths_that_count(b) and workbook_paths(a) == workbook_paths(b)
-}
-
-// A workbook holds records that go unchecked, unless one of the sheets is its export.
-spec fn not_exported(workbooks: [Text], sheet_paths: [Text]) -> [Text] {
-  workbooks.filter(path => not is_exported(path, sheet_paths))
-}
-
-spec fn is_exported(workbook: Str, sheet_paths: [Text]) -> Bool {
-  opaque
-
-  has_sheet_named(sheet_paths, folder_of(workbook), folded_stem(workbook))
-}
-
-spec fn is_workbook_file(entry: io.Entry) -> Bool {
-  path = entry.name.lower_ascii()
-  entry.stat.kind is not :folder
-    and not has_hidden_part(entry.name)
-    and not entry.name[name_start(entry.name)..].starts_with("~$")
-    and (path.ends_with(".xlsx")
-      or path.ends_with(".xlsm")
-      or path.ends_with(".xls")
-      or path.ends_with(".ods"))
-}
-
-spec fn has_sheet_named(sheet_paths: [Text], folder: Str, stem: Str) -> Bool {
-  any path in sheet_paths { folder_of(path) == folder and folded_stem(path) == stem }
-}
-
-spec fn folder_of(path: Str) -> Str {
-  opaque
-
-  path[..name_start(path)]
-}
-
-// The path without its ending or its case.
-spec fn folded_stem(path: Str) -> Text {
-  opaque
-
-  unicode.fold_full(path.cut_last('.').0)
-}
-
-// Where the last part of the path begins.
-spec fn name_start(path: Str) -> Int {
-  if path.find_last('/') is some(at) { at + 1 } else { 0 }
-}
-
 // The ends on all the sheets that have been read so far.
 spec fn ends_read() -> [End] {
-  read_sheet.calls.flat_map(call => if call.result is some(:sheet(sheet)) {
-    sheet.ends
-  } else {
-    []
-  })
+  read_csv.calls.flat_map(call => if call.result is some(:sheet(sheet)) { sheet.ends } else { [] })
 }
 
 spec fn is_blank_sheet(found: Contents) -> Bool { found is :sheet(sheet) and sheet.ends.is_empty() }
 
 // These are the paths of just those sheets that have no fibers.
 spec fn are_the_blank_sheets(paths: [Text]) -> Bool {
-  none_is_lost = every read_sheet(_, entry) returned found {
+  none_is_lost = every read_csv(_, entry) returned found {
     if is_blank_sheet(found) { paths.has(entry.name) }
   }
 
   none_is_added = every path in paths {
-    any read_sheet(_, entry) returned found { entry.name == path and is_blank_sheet(found) }
+    any read_csv(_, entry) returned found { entry.name == path and is_blank_sheet(found) }
   }
 
   none_is_lost and none_is_added
@@ -186,7 +112,7 @@ spec fn are_the_blank_sheets(paths: [Text]) -> Bool {
 
 // The closures that those sheets name.
 spec fn closures_read() -> [Closure] {
-  read_sheet.calls.flat_map(
+  read_csv.calls.flat_map(
     call => if call.result is some(:sheet(sheet)) and sheet.closure is some(closure) {
       [closure]
     } else {
@@ -220,14 +146,5 @@ proof fn a_sheet_keeps_the_ends_sound(ends: [End], closures: [Closure], sheet: s
   claim if are_different(all) { are_different(closures) }
   claim if are_different(all) and are_sound_at(ends, closures) {
     are_sound_at(ends + sheet.ends, all)
-  }
-}
-
-proof fn no_workbook_is_left_out(entries: [io.Entry], sheet_paths: [Text]) {
-  spec listed = not_exported(workbook_paths(entries), sheet_paths)
-  claim every entry in entries {
-    if is_workbook_file(entry) {
-      is_exported(entry.name, sheet_paths) or listed.has(entry.name)
-    }
   }
 }
