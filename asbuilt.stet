@@ -9,25 +9,19 @@ pub module
 must be proved
 
 import grants
-import io
-import system
-import unicode
 import ./colors
-import ./ends { Closure, End }
-import ./folders {
-  are_alike, counts, have_same_records, list_folder, needs_checking, paths_that_count,
-}
-import ./kinds
+import ./ends
+import ./folders { are_alike, paths_that_count }
 import ./mismatches
 import ./problems
+import ./records {
+  are_all_read, are_different, closures_on, ends_on, files_read, has_second_name, is_blank_sheet,
+  paths_listed, paths_of_blank_sheets, paths_of_sheets, paths_with, read_csv,
+}
 import ./reports
 import ./rolls
-import ./sheets
 import ./spans
-import ./workbooks {
-  export_key, export_keys, is_exported, is_workbook, is_workbook_file, no_workbook_is_left_out,
-  not_exported, workbook_paths,
-}
+import ./workbooks { is_exported, is_workbook_file, not_exported, workbook_paths }
 
 part folder_rules
 
@@ -75,40 +69,42 @@ pub fn check_folder(folder: grants.Readable) -> Report fails CheckError uses fil
     any grants.Readable.walk returned entries { are_all_read(paths_that_count(entries)) }
   }
 
-  claim if succeeds { are_the_sheets(result.sheets) and result.sheets.size > 0 }
-  claim if succeeds and are_all_sheets() {
-    any grants.Readable.walk returned entries { result.sheets == paths_that_count(entries) }
+  claim if succeeds {
+    result.sheets == paths_of_sheets(files_read()) and result.sheets.size > 0
   }
 
   claim if succeeds {
     every key: Text {
-      reports.accounts_for(result, key, reports.ends_of(ends_read(), key))
+      reports.accounts_for(result, key, reports.ends_of(ends_on(files_read()), key))
     }
   }
 
   // Those ends meet the condition under which a span is proved to join the right closures.
-  claim if succeeds { spans.are_sound(ends_read()) }
+  claim if succeeds { spans.are_sound(ends_on(files_read())) }
 
   // No file is taken for two closures, whatever names it has.
   claim before read_csv(_, entry) {
-    every read_csv(_, earlier) returned found {
-      found is not :sheet(_) or not earlier.stat.is_same_file(entry.stat)
+    every read_csv(_, earlier) returned file {
+      file.contents is not :sheet(_) or not earlier.stat.is_same_file(entry.stat)
     }
   }
 
   // Sheets that name the same closure are never taken for the two ends of a sheath.
-  claim if succeeds { are_different(closures_read()) }
+  claim if succeeds { are_different(closures_on(files_read())) }
 
   // A report lists just the files that went unchecked.
   claim if succeeds {
-    are_the_blank_sheets(paths_listed(result.unchecked, :no_fibers))
+    paths_listed(result.unchecked, :no_fibers) == paths_of_blank_sheets(files_read())
   }
 
   claim if succeeds {
-    were_found_as(paths_listed(result.unchecked, :may_be_sheet), :may_be_sheet)
+    paths_listed(result.unchecked, :may_be_sheet) == paths_with(files_read(), :may_be_sheet)
   }
 
-  claim if succeeds { were_found_as(paths_of(result.passed_over), :other_list) }
+  claim if succeeds {
+    paths_of(result.passed_over) == paths_with(files_read(), :other_list)
+  }
+
   claim if succeeds {
     any grants.Readable.walk returned entries {
       paths_listed(result.unchecked, :workbook)
@@ -127,215 +123,42 @@ pub fn check_folder(folder: grants.Readable) -> Report fails CheckError uses fil
 
   // Nor while there's a sheet with no fibers.
   claim if succeeds and result.is_clean() {
-    every read_csv(_, _) returned found { not is_blank_sheet(found) }
+    every read_csv(_, _) returned file { not is_blank_sheet(file.contents) }
   }
 
   // Nor while a file that may be a sheet went unread.
-  claim if succeeds and result.is_clean() { read_csv never returned :may_be_sheet }
+  claim if succeeds and result.is_clean() {
+    every read_csv(_, _) returned file { file.contents is not :may_be_sheet }
+  }
 
   // A folder isn't refused without a reason.
   claim if fails {
     grants.Readable.walk failed
       or read_csv failed
-      or not are_different(closures_read())
+      or not are_different(closures_on(files_read()))
       or any grants.Readable.walk returned first {
         any grants.Readable.walk returned second { not are_alike(first, second) }
       }
       or any grants.Readable.walk returned entries {
-        (are_all_read(paths_that_count(entries)) and are_the_sheets([])) or has_second_name(entries)
+        (are_all_read(paths_that_count(entries)) and paths_of_sheets(files_read()).size == 0)
+          or has_second_name(entries)
       }
   }
 
-  entries = list_folder(folder)
-  var paths = List<Text>(), all_ends = List<End>(), all_problems = List<Problem>()
-  var path_by_file = Map<FileId, Text>(), closures = List<Closure>(), unchecked = List<Unchecked>()
-  var passed_over = List<PassedOver>()
-  for at, entry in entries {
-    invariant paths_listed(unchecked, :workbook) == workbook_paths(entries[..at])
-    invariant if all_problems.is_empty() { are_all_read(paths_that_count(entries[..at])) }
-    invariant are_the_sheets(paths)
-    invariant if all_problems.is_empty() and are_all_sheets() {
-      paths == paths_that_count(entries[..at])
-    }
-
-    invariant identical(all_ends, ends_read())
-    invariant if all_problems.is_empty() and are_different(closures) {
-      are_sound_at(all_ends, closures)
-    }
-
-    invariant are_the_blank_sheets(paths_listed(unchecked, :no_fibers))
-    invariant were_found_as(paths_listed(unchecked, :may_be_sheet), :may_be_sheet)
-    invariant were_found_as(paths_of(passed_over), :other_list)
-    invariant if all_problems.is_empty() { closures == closures_read() }
-    invariant all_problems.is_empty() or read_csv failed or has_second_name(entries)
-    invariant every read_csv(_, other) returned found {
-      found is not :sheet(_) or path_by_file.has(file_id(other))
-    }
-
-    invariant read_csv failed or every id, _ in path_by_file {
-      any i in 0..at { is_read_as_sheet(entries[i]) and file_id(entries[i]) == id }
-    }
-
-    if is_workbook(entry) {
-      unchecked.push(Unchecked { path: entry.name, reason: :workbook })
-    }
-
-    if not needs_checking(entry) { continue }
-
-    // A second name for a sheet, such as a hard link, would have its ends agree with themselves.
-    if path_by_file.get(file_id(entry)) is some(earlier) {
-      all_problems.push(Problem { sheet: entry.name, line: none, fault: :same_file(earlier) })
-      continue
-    }
-
-    found = read_csv(folder, entry) catch e {
-      path_by_file[file_id(entry)] = entry.name
-      all_problems.append(e.problems)
-      if e.closure is some(closure) { closures.push(closure) }
-      continue
-    }
-
-    sheet = match take found {
-      :sheet(read) => read
-      :may_be_sheet => {
-        unchecked.push(Unchecked { path: entry.name, reason: :may_be_sheet })
-        continue
-      }
-      :other_list => {
-        passed_over.push(PassedOver { path: entry.name })
-        continue
-      }
-    }
-
-    path_by_file[file_id(entry)] = entry.name
-    paths.push(entry.name)
-    proof a_sheet_keeps_the_ends_sound(all_ends, closures, sheet)
-    if sheet.closure is some(closure) { closures.push(closure) }
-    if sheet.ends.is_empty() {
-      unchecked.push(Unchecked { path: entry.name, reason: :no_fibers })
-    }
-
-    all_ends.append(sheet.ends)
-  }
-
-  all_problems = repeated_closures(closures) + all_problems
-  all_problems.sort_by(problem => (problem.sheet[..], problem.line else 0))
-  if not all_problems.is_empty() { fail :bad_sheets(all_problems) }
+  entries = folders.list_folder(folder)
+  files = records.unless_bad(records.read_all(folder, entries))
+  proof records.workbooks_add_nothing(files)
 
   // A listing misses whatever is moved while it's being made, without a word.
-  if not have_same_records(entries, list_folder(folder)) { fail :folder_changed }
+  if not folders.have_same_records(entries, folders.list_folder(folder)) { fail :folder_changed }
 
   // Otherwise the wrong folder would get a clean report.
-  if paths.is_empty() { fail :no_sheets }
-  unchecked = without_exported(unchecked, paths)
-  proof no_workbook_is_left_out(entries, paths)
-  report = Report { ..reports.report_on(all_ends), sheets: paths, unchecked, passed_over }
-  prove every read_csv(_, entry) returned _ { names(report, entry.name) }
-  prove names_all(report, paths_that_count(entries))
-  report
-}
+  sheets = records.sheets_in(files)
+  if sheets.is_empty() { fail :no_sheets }
 
-// A copy of a sheet would agree with the original, and so hide a far end that isn't on file.
-// Returns a problem for each closure that has the name of an earlier one.
-fn repeated_closures(closures: [Closure]) -> List<Problem> {
-  claim result.is_empty() == are_different(closures)
-
-  var sheet_by_key = Map<Text, Text>(), found = List<Problem>()
-  for at, closure in closures {
-    // The map has every name so far, so a repeat is found as soon as it comes.
-    invariant found.is_empty() == are_different(closures[..at])
-    invariant every other: Text {
-      sheet_by_key.has(other) == any i in 0..at { unicode.name_key(closures[i].name) == other }
-    }
-
-    key = unicode.name_key(closure.name)
-    if sheet_by_key.get(key) is some(earlier) {
-      fault = Fault.same_closure(closure.name, earlier)
-      found.push(Problem { sheet: closure.place.sheet, line: closure.place.line, fault })
-    } else {
-      sheet_by_key[key] = closure.place.sheet
-    }
-  }
-
-  found
-}
-
-// A device and an inode, which a file has whatever its name.
-type FileId = (Int, Int)
-
-fn file_id(entry: io.Entry) -> FileId { (entry.stat.device, entry.stat.inode) }
-
-// Leaves out each workbook that has one of these sheets as its export.
-fn without_exported(files: [Unchecked], sheet_paths: [Text]) -> List<Unchecked> {
-  claim paths_listed(result, :no_fibers) == paths_listed(files, :no_fibers)
-  claim paths_listed(result, :may_be_sheet) == paths_listed(files, :may_be_sheet)
-  claim paths_listed(result, :workbook) == not_exported(paths_listed(files, :workbook), sheet_paths)
-
-  exports = export_keys(sheet_paths)
-  var kept = List<Unchecked>()
-  for at, file in files {
-    invariant paths_listed(kept, :no_fibers) == paths_listed(files[..at], :no_fibers)
-    invariant paths_listed(kept, :may_be_sheet) == paths_listed(files[..at], :may_be_sheet)
-    invariant paths_listed(kept, :workbook)
-      == not_exported(paths_listed(files[..at], :workbook), sheet_paths)
-
-    has_export = file.reason is :workbook and exports.has(export_key(file.path))
-    prove has_export == (file.reason is :workbook and is_exported(file.path, sheet_paths))
-    if not has_export { kept.push(file) }
-  }
-
-  kept
-}
-
-// What a .csv file turned out to be. Only the first has a sheet's headings.
-type Contents = sheet(sheets.Sheet) | may_be_sheet | other_list
-
-fn read_csv(folder: grants.Readable, entry: io.Entry) -> Contents fails sheets.BadSheet {
-  claim if entry.stat.kind is :link { fails }
-  claim if succeeds {
-    any grants.Readable.read(_, name, _) returned bytes {
-      name == entry.name
-        and not bytes.has(0)
-        and bytes.utf8() is some(text)
-        and are_contents_of(result, name, text)
-    }
-  }
-
-  claim if succeeds and result is :sheet(sheet) {
-    spans.are_sound(sheet.ends) and every end in sheet.ends { end.closure == sheet.closure?.name }
-  }
-
-  // A good sheet is read, whatever its size.
-  claim before grants.Readable.read(_, _, max_bytes) { max_bytes == system.no_limit }
-  claim if fails {
-    entry.stat.kind is :link
-      or grants.Readable.read(_, entry.name, _) failed
-      or any grants.Readable.read(_, name, _) returned bytes {
-        name == entry.name
-          and not (bytes.utf8() is some(text) and not bytes.has(0) and is_sheet_or_list(text))
-      }
-  }
-
-  // A link to another sheet would have that sheet's ends agree with themselves.
-  if entry.stat.kind is :link { fail bad_file(entry.name, :link) }
-  bytes = folder.read(entry.name) catch e { fail bad_file(entry.name, :unreadable(e)) }
-
-  // UTF-16 with no byte-order mark can be valid UTF-8, and so can a file that a crash has zeroed.
-  if bytes.has(0) { fail bad_file(entry.name, :not_utf8) }
-  text = bytes.utf8() else fail bad_file(entry.name, :not_utf8)
-  match kinds.kind_of(text) {
-    :sheet(separator) => {
-      sheet = sheets.parse(entry.name, text, separator)
-      proof sheets.a_good_sheets_ends_are_sound(sheet, entry.name, text, separator)
-      :sheet(sheet)
-    }
-    // What's wrong with a title as a header would send the user to the wrong line.
-    :under_title(line) => fail bad_file(entry.name, :header_under_title, line)
-    :may_be_sheet => :may_be_sheet
-    :other_list => :other_list
-  }
-}
-
-fn bad_file(sheet: Str, take fault: Fault, line: Size? = none) -> sheets.BadSheet {
-  sheets.BadSheet { problems: [Problem { sheet, line, fault }] }
+  unchecked = records.unchecked_in(files, sheets)
+  passed_over = records.passed_over_in(files)
+  proof workbooks.no_workbook_is_left_out(entries, sheets)
+  proof records.different_closures_have_sound_ends(files)
+  Report { ..reports.report_on(records.into_ends(files)), sheets, unchecked, passed_over }
 }

@@ -28,7 +28,11 @@ pub spec fn is_exported(workbook: Str, sheet_paths: [Text]) -> Bool {
   has_sheet_named(sheet_paths, folder_of(workbook), folded_stem(workbook))
 }
 
-pub spec fn has_sheet_named(sheet_paths: [Text], folder: Str, stem: Str) -> Bool {
+pub spec fn Exports.are_of(self, sheet_paths: [Text]) -> Bool {
+  every key: ExportKey { @keys.has(key) == has_sheet_named(sheet_paths, key.0, key.1) }
+}
+
+spec fn has_sheet_named(sheet_paths: [Text], folder: Str, stem: Str) -> Bool {
   any path in sheet_paths { folder_of(path) == folder and folded_stem(path) == stem }
 }
 

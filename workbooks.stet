@@ -19,25 +19,34 @@ pub fn is_workbook(entry: io.Entry) -> Bool {
   workbook_endings.any(ending => path.ends_with(ending))
 }
 
-// A workbook and its export have the same key. The folder is kept as it's spelled, since north/ and
-// North/ can both exist.
-pub type ExportKey = (Text, Text)
+// A folder's sheets, any of which may be a workbook's export.
+pub type Exports { keys: Set<ExportKey> }
 
-pub fn export_key(path: Str) -> ExportKey {
-  claim result.0 == folder_of(path) and result.1 == folded_stem(path)
-
-  (folder_and_name(path).0, unicode.fold_full(path.cut_last('.').0))
-}
-
-pub fn export_keys(sheet_paths: [Text]) -> Set<ExportKey> {
-  claim every key: ExportKey {
-    result.has(key) == has_sheet_named(sheet_paths, key.0, key.1)
-  }
+pub fn Exports.of(sheet_paths: [Text]) -> Exports {
+  claim result.are_of(sheet_paths)
 
   var keys = Set<ExportKey>()
   for path in sheet_paths { keys.add(export_key(path)) }
 
-  keys
+  Exports { keys }
+}
+
+pub fn Exports.has_one_for(self, workbook: Str) -> Bool {
+  claim every sheet_paths: [Text] {
+    if @are_of(sheet_paths) { result == is_exported(workbook, sheet_paths) }
+  }
+
+  @keys.has(export_key(workbook))
+}
+
+// A workbook and its export have the same key. The folder is kept as it's spelled, since north/ and
+// North/ can both exist.
+type ExportKey = (Text, Text)
+
+fn export_key(path: Str) -> ExportKey {
+  claim result.0 == folder_of(path) and result.1 == folded_stem(path)
+
+  (folder_and_name(path).0, unicode.fold_full(path.cut_last('.').0))
 }
 
 fn folder_and_name(path: Str) -> (Str, Str) {
