@@ -83,11 +83,7 @@ pub fn check_folder(folder: grants.Readable) -> Report fails CheckError uses fil
   claim if succeeds { spans.are_sound(ends_on(files_read())) }
 
   // No file is taken for two closures, whatever names it has.
-  claim before read_csv(_, entry) {
-    every read_csv(_, earlier) returned file {
-      file.contents is not :sheet(_) or not earlier.stat.is_same_file(entry.stat)
-    }
-  }
+  claim before read_csv(_, entry) { records.is_new_file(entry) }
 
   // Sheets that name the same closure are never taken for the two ends of a sheath.
   claim if succeeds { are_different(closures_on(files_read())) }
@@ -146,8 +142,12 @@ pub fn check_folder(folder: grants.Readable) -> Report fails CheckError uses fil
   }
 
   entries = folders.list_folder(folder)
-  files = records.unless_bad(records.read_all(folder, entries))
-  proof records.workbooks_add_nothing(files)
+  found = records.read_all(folder, entries)
+  prove records.are_none_bad(found) or read_csv failed or has_second_name(entries)
+  prove records.are_files_of(found, entries)
+  proof records.workbooks_add_nothing(found)
+  prove if records.are_none_bad(found) { closures_on(found) == closures_on(files_read()) }
+  files = records.unless_bad(found)
 
   // A listing misses whatever is moved while it's being made, without a word.
   if not folders.have_same_records(entries, folders.list_folder(folder)) { fail :folder_changed }
@@ -160,5 +160,9 @@ pub fn check_folder(folder: grants.Readable) -> Report fails CheckError uses fil
   passed_over = records.passed_over_in(files)
   proof workbooks.no_workbook_is_left_out(entries, sheets)
   proof records.different_closures_have_sound_ends(files)
-  Report { ..reports.report_on(records.into_ends(files)), sheets, unchecked, passed_over }
+  proof records.each_file_is_listed(files)
+  report = Report { ..reports.report_on(records.into_ends(files)), sheets, unchecked, passed_over }
+  prove every file in files_read() { names(report, file.path) }
+  prove names_all(report, paths_that_count(entries))
+  report
 }

@@ -21,12 +21,19 @@ pub fn list_folder(folder: grants.Readable) -> List<io.Entry> fails CheckError {
 pub fn have_same_records(before: [io.Entry], after: [io.Entry]) -> Bool {
   claim result == are_alike(before, after)
 
-  paths_where(before, needs_checking) == paths_where(after, needs_checking)
-    and paths_where(before, is_workbook) == paths_where(after, is_workbook)
+  paths_to_check(before) == paths_to_check(after) and workbooks_in(before) == workbooks_in(after)
 }
 
-fn paths_where(entries: [io.Entry], is_wanted: pure fn(io.Entry) -> Bool) -> List<Text> {
-  entries.filter(is_wanted).map(entry => entry.name)
+fn paths_to_check(entries: [io.Entry]) -> List<Text> {
+  claim result == paths_that_count(entries)
+
+  entries.filter(needs_checking).map(entry => entry.name)
+}
+
+fn workbooks_in(entries: [io.Entry]) -> List<Text> {
+  claim result == workbook_paths(entries)
+
+  entries.filter(is_workbook).map(entry => entry.name)
 }
 
 // A link counts whatever its name, since it may lead to a folder of sheets.

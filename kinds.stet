@@ -56,6 +56,16 @@ pub fn kind_of(text: Str) -> Kind {
 data FirstRow { separator: csv.Separator, headings: List<Text> }
 
 fn first_rows_of(text: Str) -> List<FirstRow> {
+  claim result.size == 4
+  claim every at in 0..4 {
+    result[at].separator == separators[at]
+      and result[at].headings == headings_of(text, separators[at])
+  }
+
+  claim every at in 0..4 {
+    if sheets.is_good_sheet(text, separators[at]) { is_header(result[at].headings) }
+  }
+
   separators.map(separator => FirstRow { separator, headings: first_headings(text, separator) })
 }
 
@@ -79,6 +89,8 @@ const required_headings: List<Text> = telling_headings + ["name"]
 
 // The header decides, since a guess from the rows can be misled by the marks in their names.
 fn best_separator(text: Str, first_rows: [FirstRow]) -> csv.Separator {
+  claim if first_rows.all(row => separators.has(row.separator)) { separators.has(result) }
+
   var best: csv.Separator? = none, most = 0
   for row in first_rows {
     found = required_headings.count(heading => row.headings.has(heading))

@@ -33,6 +33,13 @@ pub spec fn are_all_read(paths: [Text]) -> Bool {
   read_csv never failed and files_read().map(file => file.path) == paths
 }
 
+// No sheet that has been read is this file, under any name.
+pub spec fn is_new_file(entry: io.Entry) -> Bool {
+  every read_csv(_, earlier) returned file {
+    file.contents is not :sheet(_) or not earlier.stat.is_same_file(entry.stat)
+  }
+}
+
 spec fn is_read_as_sheet(entry: io.Entry) -> Bool {
   any read_csv(_, other) returned file { other == entry and file.contents is :sheet(_) }
 }

@@ -29,13 +29,17 @@ pub type Contents =
 pub fn read_all(folder: grants.Readable, entries: [io.Entry]) -> List<File> {
   claim are_files_of(result, entries)
   claim are_none_bad(result) or read_csv failed or has_second_name(entries)
+  claim has_each_file_read(result)
+  claim before read_csv(_, entry) { is_new_file(entry) }
 
   var files = List<File>(), path_by_id = Map<FileId, Text>()
   for at, entry in entries {
     invariant are_files_of(files, entries[..at])
     invariant are_none_bad(files) or read_csv failed or has_second_name(entries)
+    invariant has_each_file_read(files)
     invariant are_the_sheets_ids(path_by_id, entries[..at])
 
+    proof only_a_link_is_both(entry)
     if needs_checking(entry) {
       files.push(read_once(folder, entry, edit path_by_id))
     } else if is_workbook(entry) {
@@ -71,9 +75,12 @@ pub fn read_csv(folder: grants.Readable, entry: io.Entry) -> File fails sheets.B
       name == entry.name
         and not bytes.has(0)
         and bytes.utf8() is some(text)
-        and result.path == name
         and are_contents_of(result.contents, name, text)
     }
+  }
+
+  claim if succeeds {
+    result.path == entry.name and result.contents is not :workbook | :bad(_)
   }
 
   claim if succeeds and result.contents is :sheet(sheet) { is_sound(sheet) }
@@ -120,7 +127,7 @@ pub fn unless_bad(take files: List<File>) -> List<File> fails CheckError {
   claim succeeds == (are_none_bad(old files) and are_different(closures_on(old files)))
   claim if succeeds { identical(result, old files) }
 
-  var found = repeated_closures(files.filter_map(file => file.closure()))
+  var found = repeated_closures(closures_named(files))
   if found.is_empty() and files.all(file => file.contents is not :bad(_)) { return files }
 
   for file in take files {
@@ -129,6 +136,19 @@ pub fn unless_bad(take files: List<File>) -> List<File> fails CheckError {
 
   found.sort_by(problem => (problem.sheet[..], problem.line else 0))
   fail :bad_sheets(found)
+}
+
+fn closures_named(files: [File]) -> List<Closure> {
+  claim if are_none_bad(files) { result == closures_on(files) }
+
+  var closures = List<Closure>()
+  for at, file in files {
+    invariant if are_none_bad(files) { closures == closures_on(files[..at]) }
+
+    if file.closure() is some(closure) { closures.push(closure) }
+  }
+
+  closures
 }
 
 fn File.closure(self) -> Closure? {

@@ -111,8 +111,7 @@ pub proof fn only_a_blank_sheet_has_no_ends(reading: Sheet, sheet: Str, text: St
   require is_reading_of(reading, sheet, text, separator)
   claim reading.ends.is_empty() == (statements_in(text, separator).size == 0)
 
-  spec said = statements_in(text, separator)
-  if said.size > 0 { prove end_rows(said, key_of(said[0])).size > 0 }
+  ends_need_rows(reading.ends, sheet, statements_in(text, separator))
 }
 
 // So a good sheet's ends are fit to be paired.
@@ -120,18 +119,7 @@ pub proof fn a_good_sheets_ends_are_sound(reading: Sheet, sheet: Str, text: Str,
   require is_good_sheet(text, separator), is_reading_of(reading, sheet, text, separator)
   claim spans.are_sound(reading.ends)
 
-  spec said = statements_in(text, separator)
-  spec ends = reading.ends
-  prove every end in ends {
-    any row in said { row.sheath == end.sheath and row.toward == end.toward }
-  } by {
-    prove holds_just(end, end_rows(said, key_of_end(end)))
-  }
-
-  prove every end in ends { spans.points_away(end) }
-  prove every j in 0..ends.size {
-    every i in 0..j { not spans.overlap(ends[i], ends[j]) }
-  }
+  good_rows_have_sound_ends(reading, sheet, statements_in(text, separator))
 }
 
 // The closure is one that a row names, and no row names any other.

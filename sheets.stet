@@ -74,15 +74,15 @@ fn Draft.refuse(edit self, line: Size, take fault: Fault) {
 // A bad row gets a problem, and the rows below it are still read.
 fn Draft.read_rows(edit self, edit reader: csv.Reader) fails csv.ParseError {
   proved require is_ready(reader) and @is_blank()
-  spec all = (old self).columns.statements_in(rows_left(old reader))
   claim @is_for_same_sheet(old self)
   claim succeeds == is_rest_csv(old reader)
-  claim if succeeds { @is_draft_of(all) }
+  claim if succeeds { @is_draft_of(@columns.statements_in(rows_left(old reader))) }
 
   spec var said: [Statement] = []
   while next_row(edit reader) {
     invariant is_ready(reader) and is_rest_csv(reader) == is_rest_csv(old reader)
-    invariant all == said + @columns.statements_in(rows_left(reader))
+    invariant @columns.statements_in(rows_left(old reader))
+      == said + @columns.statements_in(rows_left(reader))
     invariant @is_for_same_sheet(old self) and @is_draft_of(said)
 
     spec before = self
@@ -108,7 +108,10 @@ fn Draft.add_row(edit self, cells: [Text], line: Size) fails Fault {
   if closure_fault is some(fault) { fail fault }
   row = @columns.parse_row(cells, line)
   if toward_fault is some(fault) { fail fault }
+
+  proof a_clash_is_refused(@ends, @sheet, row, @columns.statement_in(cells))
   add_fiber(edit @ends, @sheet, row)
+  proof a_fiber_is_added(@ends, old @ends, @sheet, row, @columns.statement_in(cells))
 }
 
 // This waits for the last row, since a row may give `toward` before any has named the closure.

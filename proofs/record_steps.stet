@@ -2,18 +2,31 @@
 
 part of records
 
-spec fn are_none_bad(files: [File]) -> Bool {
+pub spec fn are_none_bad(files: [File]) -> Bool {
   every file in files { file.contents is not :bad(_) }
 }
 
 // Unless one is bad, these are the entries' workbooks, and what reading their .csv files gave.
-spec fn are_files_of(files: [File], entries: [io.Entry]) -> Bool {
+pub spec fn are_files_of(files: [File], entries: [io.Entry]) -> Bool {
   if are_none_bad(files) {
     are_all_read(paths_that_count(entries))
       and identical(without_workbooks(files), files_read())
       and paths_with(files, :workbook) == workbook_paths(entries)
       and are_all_sound(files)
   }
+}
+
+spec fn has_each_file_read(files: [File]) -> Bool {
+  every read_csv(_, _) returned file {
+    any other in files { identical(other, file) }
+  }
+}
+
+proof fn only_a_link_is_both(entry: io.Entry) {
+  claim if counts(entry) and workbooks.is_workbook_file(entry) { entry.stat.kind is :link }
+
+  spec path = entry.name.lower_ascii()
+  prove if path.ends_with(".csv") { path[path.size - 1] == 'v' }
 }
 
 spec fn without_workbooks(files: [File]) -> [File] {
@@ -91,4 +104,19 @@ pub proof fn workbooks_add_nothing(files: [File]) {
   claim paths_with(rest, :other_list) == paths_with(files, :other_list)
   claim identical(ends_on(rest), ends_on(files))
   claim closures_on(rest) == closures_on(files)
+}
+
+pub proof fn each_file_is_listed(files: [File]) {
+  claim every file in files {
+    match file.contents {
+      :sheet(_) => paths_of_sheets(files).has(file.path)
+      :may_be_sheet => paths_with(files, :may_be_sheet).has(file.path)
+      :other_list => paths_with(files, :other_list).has(file.path)
+      :workbook | :bad(_) => true
+    }
+  }
+
+  claim every file in files {
+    if is_blank_sheet(file.contents) { paths_of_blank_sheets(files).has(file.path) }
+  }
 }

@@ -14,6 +14,8 @@ spec fn Columns.are_named_in(self, header: [Text]) -> Bool {
 }
 
 spec fn Columns.statement_in(self, cells: [Text]) -> Statement {
+  opaque
+
   statement_of(
     cell_at(cells, @closure),
     cell_at(cells, @sheath),
@@ -49,11 +51,13 @@ spec fn Draft.is_blank(self) -> Bool {
 }
 
 spec fn Draft.is_for_same_sheet(self, other: Draft) -> Bool {
-  @sheet == other.sheet and @columns == other.columns
+  identical(@sheet, other.sheet) and identical(@columns, other.columns)
 }
 
 // The draft has a problem if these rows do, and otherwise holds just what they say.
 spec fn Draft.is_draft_of(self, said: [Statement]) -> Bool {
+  opaque
+
   are_good = are_good_rows(said) and names_one_closure(said) and gives_toward_alike(said)
   @problems.is_empty() == are_good
     and if are_good {
@@ -71,7 +75,7 @@ spec fn Draft.must_refuse(self, cells: [Text]) -> Bool {
   not is_well_formed(next)
     or is_other_closure(@closure, next.closure)
     or breaks_with_first_row(@directions, @columns, next)
-    or any row: Row { row.says(next) and clashes(end_for(@ends, @sheet, row), row) }
+    or is_clash(@ends, @sheet, next)
 }
 
 // The row is good, and the draft is `before` with what the row says.
@@ -84,19 +88,82 @@ spec fn Draft.has_added(self, before: Draft, cells: [Text]) -> Bool {
     and is_noted(@closure, before.closure, @sheet, next.closure)
     and not breaks_with_first_row(before.directions, @columns, next)
     and is_direction_noted(@directions, before.directions, @columns, next)
-    and any row: Row {
-      row.says(next)
-        and not clashes(end_for(before.ends, @sheet, row), row)
-        and is_added(@ends, before.ends, @sheet, row)
+    and is_addition(@ends, before.ends, @sheet, next)
+}
+
+// An `every` over this covers lists of any size, and one over `[Statement]` doesn't.
+spec data Above { said: List<Statement> }
+
+// Whatever rows the ends were gathered from, one of them is at odds with this one.
+spec fn is_clash(ends: Map<EndKey, End>, sheet: Str, next: Statement) -> Bool {
+  opaque
+
+  every above: Above {
+    if are_gathered(ends, sheet, above.said) { is_at_odds_with(above.said, next) }
+  }
+}
+
+// None of them is, and the ends have now gathered this row too.
+spec fn is_addition(
+  after: Map<EndKey, End>,
+  before: Map<EndKey, End>,
+  sheet: Str,
+  next: Statement,
+) -> Bool {
+  opaque
+
+  every above: Above {
+    if are_gathered(before, sheet, above.said) {
+      not is_at_odds_with(above.said, next) and are_gathered(after, sheet, above.said + [next])
     }
+  }
+}
+
+proof fn a_clash_is_refused(ends: Map<EndKey, End>, sheet: Str, row: Row, next: Statement) {
+  require row.says(next)
+  claim if clashes(end_for(ends, sheet, row), row) { is_clash(ends, sheet, next) }
+
+  prove every above: Above {
+    if are_gathered(ends, sheet, above.said) {
+      clashes(end_for(ends, sheet, row), row) == is_at_odds_with(above.said, next)
+    }
+  } by {
+    a_clash_is_with_an_earlier_row(ends, sheet, row, above.said, next)
+  }
+}
+
+proof fn a_fiber_is_added(
+  after: Map<EndKey, End>,
+  before: Map<EndKey, End>,
+  sheet: Str,
+  row: Row,
+  next: Statement,
+) {
+  require row.says(next),
+    not clashes(end_for(before, sheet, row), row),
+    is_added(after, before, sheet, row)
+  claim is_addition(after, before, sheet, next)
+
+  prove every above: Above {
+    if are_gathered(before, sheet, above.said) {
+      not is_at_odds_with(above.said, next) and are_gathered(after, sheet, above.said + [next])
+    }
+  } by {
+    a_clash_is_with_an_earlier_row(before, sheet, row, above.said, next)
+    a_row_is_gathered(after, before, sheet, row, above.said, next)
+  }
+}
+
+spec fn Draft.is_one_row_past(self, before: Draft, cells: [Text]) -> Bool {
+  @is_for_same_sheet(before)
+    and ((@has_added(before, cells) and identical(@problems, before.problems))
+      or (before.must_refuse(cells) and not @problems.is_empty()))
 }
 
 proof fn a_row_extends_the_draft(after: Draft, before: Draft, said: [Statement], cells: [Text]) {
   spec next = before.columns.statement_in(cells)
 
-  require before.is_draft_of(said), after.is_for_same_sheet(before)
-  require (after.has_added(before, cells) and identical(after.problems, before.problems))
-    or (before.must_refuse(cells) and not after.problems.is_empty())
+  require before.is_draft_of(said), after.is_one_row_past(before, cells)
 
   claim after.is_draft_of(said + [next])
 
@@ -105,23 +172,17 @@ proof fn a_row_extends_the_draft(after: Draft, before: Draft, said: [Statement],
   closures_grow_by_one(before.closure, sheet, said, next)
   directions_grow_by_one(before.directions, before.columns, said, next)
   a_direction_is_noted(after.directions, before.directions, before.columns, said, next)
-  prove every row: Row {
-    if row.says(next) and are_gathered(before.ends, sheet, said) {
-      clashes(end_for(before.ends, sheet, row), row) == is_at_odds_with(said, next)
-    }
-  } by {
-    a_clash_is_with_an_earlier_row(before.ends, sheet, row, said, next)
+  spec above = Above { said }
+  prove if is_clash(before.ends, sheet, next) and are_gathered(before.ends, sheet, above.said) {
+    is_at_odds_with(above.said, next)
   }
 
-  prove every row: Row {
-    if row.says(next)
-        and not clashes(end_for(before.ends, sheet, row), row)
-        and is_added(after.ends, before.ends, sheet, row)
-        and are_gathered(before.ends, sheet, said) {
-      are_gathered(after.ends, sheet, said + [next])
-    }
-  } by {
-    a_row_is_gathered(after.ends, before.ends, sheet, row, said, next)
+  if before.problems.is_empty() and after.has_added(before, cells) {
+    prove not is_at_odds_with(above.said, next)
+    prove is_noted(after.closure, before.closure, sheet, next.closure)
+    prove not is_other_closure(before.closure, next.closure)
+    a_closure_is_noted(after.closure, before.closure, sheet, said, next)
+    prove are_gathered(after.ends, sheet, said + [next])
   }
 }
 
@@ -289,6 +350,18 @@ proof fn closures_grow_by_one(held: Closure?, sheet: Str, said: [Statement], nex
   }
 }
 
+proof fn a_closure_is_noted(
+  after: Closure?,
+  before: Closure?,
+  sheet: Str,
+  said: [Statement],
+  next: Statement,
+) {
+  require is_closure_of(before, sheet, said), not is_other_closure(before, next.closure)
+  require is_noted(after, before, sheet, next.closure)
+  claim is_closure_of(after, sheet, said + [next])
+}
+
 // The directions hold just what these rows say, and are left empty if there's no `toward` column.
 spec fn are_directions_of(directions: Directions, columns: Columns, said: [Statement]) -> Bool {
   opaque
@@ -396,5 +469,35 @@ proof fn directions_are_checked(
     prove every row in said {
       if row.toward is some(name) { directions.lines_toward.has(key_for(name)) }
     }
+  }
+}
+
+proof fn ends_need_rows(ends: [End], sheet: Str, said: [Statement]) {
+  require are_the_ends(ends, sheet, said)
+  claim (ends.size == 0) == (said.size == 0)
+
+  if said.size > 0 { prove end_rows(said, key_of(said[0])).size > 0 }
+
+  if ends.size > 0 {
+    prove holds_just(ends[0], end_rows(said, key_of_end(ends[0])))
+  }
+}
+
+proof fn good_rows_have_sound_ends(reading: Sheet, sheet: Str, said: [Statement]) {
+  require gives_toward_alike(said), points_elsewhere(said)
+  require is_closure_of(reading.closure, sheet, said), are_the_ends(reading.ends, sheet, said)
+  require every end in reading.ends { end.closure == reading.closure?.name }
+  claim spans.are_sound(reading.ends)
+
+  spec ends = reading.ends
+  prove every end in ends {
+    any row in said { row.sheath == end.sheath and row.toward == end.toward }
+  } by {
+    prove holds_just(end, end_rows(said, key_of_end(end)))
+  }
+
+  prove every end in ends { spans.points_away(end) }
+  prove every j in 0..ends.size {
+    every i in 0..j { not spans.overlap(ends[i], ends[j]) }
   }
 }
