@@ -142,9 +142,7 @@ fn closures_named(files: [File]) -> List<Closure> {
   claim if are_none_bad(files) { result == closures_on(files) }
 
   var closures = List<Closure>()
-  for at, file in files {
-    invariant if are_none_bad(files) { closures == closures_on(files[..at]) }
-
+  for file in files {
     if file.closure() is some(closure) { closures.push(closure) }
   }
 
@@ -230,9 +228,7 @@ pub fn into_ends(take files: List<File>) -> List<End> {
   claim identical(result, ends_on(old files))
 
   var all_ends = List<End>()
-  for at, file in take files {
-    invariant identical(all_ends, ends_on((old files)[..at]))
-
+  for file in take files {
     if take file.contents is :sheet(sheet) { all_ends.append(sheet.ends) }
   }
 

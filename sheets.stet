@@ -83,6 +83,8 @@ fn Draft.read_rows(edit self, edit reader: csv.Reader) fails csv.ParseError {
     invariant is_ready(reader) and is_rest_csv(reader) == is_rest_csv(old reader)
     invariant @columns.statements_in(rows_left(old reader))
       == said + @columns.statements_in(rows_left(reader))
+
+    // The draft holds just what the rows so far have said, unless one of them is bad.
     invariant @is_for_same_sheet(old self) and @is_draft_of(said)
 
     spec before = self

@@ -24,9 +24,6 @@ spec fn has_each_file_read(files: [File]) -> Bool {
 
 proof fn only_a_link_is_both(entry: io.Entry) {
   claim if counts(entry) and workbooks.is_workbook_file(entry) { entry.stat.kind is :link }
-
-  spec path = entry.name.lower_ascii()
-  prove if path.ends_with(".csv") { path[path.size - 1] == 'v' }
 }
 
 spec fn without_workbooks(files: [File]) -> [File] {

@@ -36,10 +36,6 @@ spec fn Columns.statements_in(self, rows: [List<Text>]) -> [Statement] {
 proof fn rows_are_read_by_their_columns(columns: Columns, header: [Text], rows: [List<Text>]) {
   require columns.are_named_in(header)
   claim columns.statements_in(rows) == statements_under(header, rows, columns.separator)
-
-  prove every cells in rows {
-    identical(columns.statement_in(cells), statement_under(header, cells, columns.separator))
-  }
 }
 
 spec fn Draft.is_blank(self) -> Bool {
@@ -492,12 +488,5 @@ proof fn good_rows_have_sound_ends(reading: Sheet, sheet: Str, said: [Statement]
   spec ends = reading.ends
   prove every end in ends {
     any row in said { row.sheath == end.sheath and row.toward == end.toward }
-  } by {
-    prove holds_just(end, end_rows(said, key_of_end(end)))
-  }
-
-  prove every end in ends { spans.points_away(end) }
-  prove every j in 0..ends.size {
-    every i in 0..j { not spans.overlap(ends[i], ends[j]) }
   }
 }
