@@ -143,10 +143,7 @@ pub fn check_folder(folder: grants.Readable) -> Report fails CheckError uses fil
 
   entries = folders.list_folder(folder)
   found = records.read_all(folder, entries)
-  prove records.are_none_bad(found) or read_csv failed or has_second_name(entries)
-  prove records.are_files_of(found, entries)
-  proof records.workbooks_add_nothing(found)
-  prove if records.are_none_bad(found) { closures_on(found) == closures_on(files_read()) }
+  prove records.is_all_that_was_read(found, entries) by { records.workbooks_add_nothing(found) }
   files = records.unless_bad(found)
 
   // A listing misses whatever is moved while it's being made, without a word.
@@ -158,10 +155,11 @@ pub fn check_folder(folder: grants.Readable) -> Report fails CheckError uses fil
 
   unchecked = records.unchecked_in(files, sheets)
   passed_over = records.passed_over_in(files)
-  proof workbooks.no_workbook_is_left_out(entries, sheets)
   proof records.different_closures_have_sound_ends(files)
-  proof records.each_file_is_listed(files)
   report = Report { ..reports.report_on(records.into_ends(files)), sheets, unchecked, passed_over }
+
+  proof workbooks.no_workbook_is_left_out(entries, report.sheets)
+  proof records.each_file_is_listed(files_read())
   prove every file in files_read() { names(report, file.path) }
   prove names_all(report, paths_that_count(entries))
   report

@@ -2,12 +2,22 @@
 
 part of records
 
-pub spec fn are_none_bad(files: [File]) -> Bool {
+// What `check_folder` needs to know of the files, in terms of the calls that it has made.
+pub spec fn is_all_that_was_read(files: [File], entries: [io.Entry]) -> Bool {
+  are_files_of(files, entries)
+    and if are_none_bad(files) {
+      have_same_lists(files_read(), files)
+    } else {
+      read_csv failed or has_second_name(entries)
+    }
+}
+
+spec fn are_none_bad(files: [File]) -> Bool {
   every file in files { file.contents is not :bad(_) }
 }
 
 // Unless one is bad, these are the entries' workbooks, and what reading their .csv files gave.
-pub spec fn are_files_of(files: [File], entries: [io.Entry]) -> Bool {
+spec fn are_files_of(files: [File], entries: [io.Entry]) -> Bool {
   if are_none_bad(files) {
     are_all_read(paths_that_count(entries))
       and identical(without_workbooks(files), files_read())
@@ -93,14 +103,23 @@ pub proof fn different_closures_have_sound_ends(files: [File]) {
   different_closures_have_sound_ends(before)
 }
 
+spec fn have_same_lists(a: [File], b: [File]) -> Bool {
+  paths_of_sheets(a) == paths_of_sheets(b)
+    and paths_of_blank_sheets(a) == paths_of_blank_sheets(b)
+    and paths_with(a, :may_be_sheet) == paths_with(b, :may_be_sheet)
+    and paths_with(a, :other_list) == paths_with(b, :other_list)
+    and identical(ends_on(a), ends_on(b))
+    and closures_on(a) == closures_on(b)
+}
+
 pub proof fn workbooks_add_nothing(files: [File]) {
-  spec rest = without_workbooks(files)
-  claim paths_of_sheets(rest) == paths_of_sheets(files)
-  claim paths_of_blank_sheets(rest) == paths_of_blank_sheets(files)
-  claim paths_with(rest, :may_be_sheet) == paths_with(files, :may_be_sheet)
-  claim paths_with(rest, :other_list) == paths_with(files, :other_list)
-  claim identical(ends_on(rest), ends_on(files))
-  claim closures_on(rest) == closures_on(files)
+  claim have_same_lists(without_workbooks(files), files)
+
+  // Each list is the same before the last file, and a workbook adds to none of them.
+  last = files.last() else return
+  spec before = files[..files.size - 1]
+  prove identical(files, before + [last])
+  workbooks_add_nothing(before)
 }
 
 pub proof fn each_file_is_listed(files: [File]) {
