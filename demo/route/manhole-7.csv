@@ -1,8 +1,8 @@
-sheath,tube,color,name,roll,notes
-F-100,blue,blue,First Bank,,
-F-100,blue,orange,Grain Mill,,
-F-100,blue,green,High School,,
-F-100,blue,brown,,,spare
-F-200,blue,blue,First Bank,+2,rolled after the March cut
-F-200,blue,orange,Grain Mill,,
-F-200,blue,green,High School,,
+closure,sheath,tube,color,name,roll,notes
+MH-7,F-100,blue,blue,First Bank,,
+MH-7,F-100,blue,orange,Grain Mill,,
+MH-7,F-100,blue,green,High School,,
+MH-7,F-100,blue,brown,,,spare
+MH-7,F-200,blue,blue,First Bank,+2,rolled after the March cut
+MH-7,F-200,blue,orange,Grain Mill,,
+MH-7,F-200,blue,green,High School,,

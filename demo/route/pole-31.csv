@@ -1,5 +1,5 @@
-sheath,tube,color,name,roll,notes
-F-200,blue,green,First Bank,,
-F-200,blue,brown,Grain Mill,,
-F-200,blue,slate,Fire Station,,
-D-310,blue,blue,First Bank,,drop
+closure,sheath,tube,color,name,roll,notes
+P-31,F-200,blue,green,First Bank,,
+P-31,F-200,blue,brown,Grain Mill,,
+P-31,F-200,blue,slate,Fire Station,,
+P-31,D-310,blue,blue,First Bank,,drop
