@@ -6,14 +6,13 @@ set -e
 package=$PWD
 work=$(mktemp -d)
 trap 'rm -rf "$work"' EXIT
-stet new "$work/records" tool empty >/dev/null
-cd "$work/records"
 
-echo "  may read route" >>package.stet
-stet add "$package" acme/asbuilt >/dev/null
-echo "  may use files.read" >>package.stet
-sed -n '/^```stet$/,/^```$/{/^```/!p;}' "$package/README.md" >src/main.stet
-cp -R "$package/demo/route" route
+# Prints README.md's block of code in this language.
+block() { sed -n "/^\`\`\`$1\$/,/^\`\`\`\$/{/^\`\`\`/!p;}" "$package/README.md"; }
+
+export TMPDIR="$work"
+eval "$(block sh)" >/dev/null
+block stet >src/main.stet
 
 code=0
 stet run src/main.stet >output || code=$?
