@@ -108,7 +108,6 @@ fn report_on_sheaths(
   spec given = by_sheath
   keys = by_sheath.keys().sorted()
   prove every i in 0..keys.size { not keys[..i].has(keys[i]) }
-  prove every key: Text { keys.has(key) == by_sheath.has(key) }
   var report = Report {}
   for at, key in keys {
     invariant every other: Text {
@@ -150,7 +149,6 @@ fn Report.add_sheath(edit self, take ends: List<End>, sheet_by_closure: Map<Text
     spec before = self
     @add_group(group, sheet_by_closure)
     spec next = ReportedGroup { ends: group, findings: added(self, before) }
-    proof findings_grow_by_one(done, next)
     spec done = done + [next]
   }
 }

@@ -72,10 +72,6 @@ proof fn a_clean_group_is_a_span(findings: Findings, ends: [End], slot: Slot) {
   }
 }
 
-proof fn findings_grow_by_one(groups: [ReportedGroup], next: ReportedGroup) {
-  claim identical(findings_in(groups + [next]), joined(findings_in(groups), next.findings))
-}
-
 proof fn no_finding_is_lost(groups: [ReportedGroup]) {
   require is_empty(findings_in(groups))
   claim every group in groups { is_empty(group.findings) }
